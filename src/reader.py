@@ -1,0 +1,222 @@
+"""The Python side of reader.stet: copies ast's tree into the types of syntax.stet."""
+import ast
+import warnings
+
+from stet import (
+    Action, Call, Clause, Container, Definition, Expr, Function, Meaning, Module, Operator,
+    Parameter, Relation, Statement, Unreadable,
+)
+
+OPERATORS = {
+    ast.Add: Operator.add, ast.Sub: Operator.subtract, ast.Mult: Operator.multiply,
+    ast.FloorDiv: Operator.floor_divide, ast.Mod: Operator.modulo, ast.RShift: Operator.shift_right,
+}
+RELATIONS = {
+    ast.Eq: Relation.equal, ast.NotEq: Relation.unequal, ast.Lt: Relation.less,
+    ast.LtE: Relation.at_most, ast.Gt: Relation.greater, ast.GtE: Relation.at_least,
+    ast.In: Relation.member, ast.NotIn: Relation.not_member,
+}
+CONTAINERS = {
+    ast.Tuple: Container.tuple, ast.List: Container.list, ast.Set: Container.set,
+    ast.ListComp: Container.list, ast.SetComp: Container.set, ast.GeneratorExp: Container.generator,
+}
+UNSUPPORTED = {
+    ast.Global: "`global`, to change a variable outside it",
+    ast.Nonlocal: "`nonlocal`, to change a variable outside it",
+    ast.While: "a `while` loop, which might never end on a cell that the recursion skips",
+    ast.FunctionDef: "a function inside a function", ast.ClassDef: "a class",
+    ast.Import: "`import`", ast.ImportFrom: "`import`", ast.Delete: "`del`", ast.Try: "`try`",
+    ast.With: "`with`", ast.Match: "`match`", ast.Yield: "`yield`", ast.YieldFrom: "`yield`",
+    ast.Await: "`await`", ast.NamedExpr: "`:=`", ast.Lambda: "a lambda that isn't a simple key",
+}
+
+
+def parse(source):
+    try:
+        with warnings.catch_warnings():
+            warnings.simplefilter("ignore")
+            tree = ast.parse(source)
+            compile(source, "source", "exec", dont_inherit=True)  # Finds errors that parsing doesn't.
+        return Module([each for node in tree.body for each in definitions(node, source)], identifiers(tree))
+    except SyntaxError as error:
+        raise Unreadable(error.lineno, error.msg)
+    except ValueError as error:
+        raise Unreadable(None, str(error))
+    except (RecursionError, MemoryError):
+        raise Unreadable(None, "the code is nested too deeply")
+
+
+def identifiers(tree):
+    names = (getattr(node, field, None) for node in ast.walk(tree) for field in ("id", "arg", "name", "asname"))
+    return sorted({name for name in names if name})
+
+
+def definitions(node, source):
+    def definition(names, meaning, statement=node):
+        return Definition(names, meaning, node.lineno, ast.unparse(statement))
+
+    match node:
+        case ast.FunctionDef(decorator_list=[_, *_]):
+            yield definition([node.name], Meaning.unsupported("has a decorator"))
+        case ast.FunctionDef() if node.args.vararg or node.args.kwarg:
+            yield definition([node.name], Meaning.unsupported("takes `*` or `**` arguments"))
+        case ast.FunctionDef():
+            yield definition([node.name], Meaning.function(function(node, source)))
+        case ast.Assign() | ast.AnnAssign(value=ast.expr()) if sets_only_names(node):
+            yield definition(names_set_by(node), Meaning.constant(expression(node.value)))
+        case ast.Import():
+            for alias in node.names:
+                yield definition(names_set_by(alias), Meaning.imported(alias.name), ast.Import([alias]))
+        case ast.ImportFrom():
+            for alias in node.names:
+                path = f"{'.' * node.level}{node.module or ''}.{alias.name}"
+                statement = ast.ImportFrom(node.module, [alias], node.level)
+                yield definition(names_set_by(alias), Meaning.imported(path), statement)
+        case _:
+            yield definition(names_set_by(node), Meaning.unsupported("isn't a plain function or constant"))
+
+
+def sets_only_names(assignment):
+    targets = assignment.targets if isinstance(assignment, ast.Assign) else [assignment.target]
+    parts = (part for target in targets for part in ast.walk(target))
+    return not any(isinstance(part, (ast.Subscript, ast.Attribute)) for part in parts)
+
+
+def names_set_by(node):
+    match node:
+        case ast.FunctionDef() | ast.AsyncFunctionDef() | ast.ClassDef():
+            return [node.name]
+        case ast.alias():
+            return [node.asname or node.name.split(".")[0]]
+        case ast.Name(ctx=ast.Store() | ast.Del()):
+            return [node.id]
+        case ast.comprehension() | ast.Lambda() | ast.AnnAssign(value=None):
+            return []
+    return [name for child in ast.iter_child_nodes(node) for name in names_set_by(child)]
+
+
+def function(node, source):
+    def parameter(arg, default, is_keyword_only):
+        return Parameter(arg.arg, is_keyword_only, optional(default), default and ast.unparse(default))
+
+    args = node.args
+    positional = args.posonlyargs + args.args
+    defaults = [None] * (len(positional) - len(args.defaults)) + args.defaults
+    parameters = [parameter(arg, default, False) for arg, default in zip(positional, defaults)]
+    parameters += [parameter(arg, default, True) for arg, default in zip(args.kwonlyargs, args.kw_defaults)]
+
+    returns = f" -> {ast.unparse(node.returns)}" if node.returns else ""
+    header = f"def {node.name}({ast.unparse(args)}){returns}:"
+    docstring = None if ast.get_docstring(node) is None else ast.get_source_segment(source, node.body[0])
+    return Function(node.name, parameters, block(node.body), header, docstring, node.lineno, node.end_lineno)
+
+
+def block(nodes):
+    return [Statement(node.lineno, action(node)) for node in nodes if not isinstance(node, ast.Pass)]
+
+
+def action(node):
+    match node:
+        case ast.Assign():
+            return Action.assign(expressions(node.targets), expression(node.value))
+        case ast.AnnAssign(value=ast.expr()):
+            return Action.assign([expression(node.target)], expression(node.value))
+        case ast.AugAssign():
+            return Action.update(expression(node.target), operator(node.op), expression(node.value))
+        case ast.Expr():
+            return Action.evaluate(expression(node.value))
+        case ast.Assert():  # Python may be told to skip it, so nothing is learned from it.
+            return Action.evaluate(Expr.formatted(expressions([node.test, node.msg])))
+        case ast.If():
+            return Action.branch(expression(node.test), block(node.body), block(node.orelse))
+        case ast.For():
+            return Action.for_each(expression(node.target), expression(node.iter), block(node.body), block(node.orelse))
+        case ast.Return():
+            return Action.give_back(expression(node.value or ast.Constant(None)))
+        case ast.Raise():
+            return Action.stop(expressions([node.exc, node.cause]))
+        case ast.Break() | ast.Continue():
+            return Action.stop([])
+    return Action.unsupported(describe(node))
+
+
+def describe(node):
+    return UNSUPPORTED.get(type(node), f"`{ast.unparse(node).splitlines()[0]}`")
+
+
+def operator(node):
+    return OPERATORS.get(type(node), Operator.other)
+
+
+def optional(node):
+    return None if node is None else expression(node)
+
+
+def expressions(nodes):
+    return [expression(node) for node in nodes if node is not None]
+
+
+def expression(node):
+    match node:
+        case ast.Constant(value=value) if type(value) is int and value < 2**63:
+            return Expr.whole(value)
+        case ast.Constant(value=int() | float() | complex()):
+            return Expr.other_number
+        case ast.Constant():
+            return Expr.other_constant(ast.unparse(node))
+        case ast.Name():
+            return Expr.variable(node.id)
+        case ast.UnaryOp(op=ast.USub()):
+            return Expr.negative(expression(node.operand))
+        case ast.UnaryOp(op=ast.Not()):
+            return Expr.opposite(expression(node.operand))
+        case ast.UnaryOp():
+            return Expr.binary(Operator.other, Expr.whole(0), expression(node.operand))
+        case ast.BinOp():
+            return Expr.binary(operator(node.op), expression(node.left), expression(node.right))
+        case ast.BoolOp():
+            return (Expr.all_of if isinstance(node.op, ast.And) else Expr.any_of)(expressions(node.values))
+        case ast.Compare():
+            links = list(map(comparison, [node.left, *node.comparators], node.ops, node.comparators))
+            return links[0] if len(links) == 1 else Expr.all_of(links)
+        case ast.IfExp():
+            return Expr.choice(*expressions([node.test, node.body, node.orelse]))
+        case ast.Call() if all(keyword.arg for keyword in node.keywords):
+            keywords = [(keyword.arg, expression(keyword.value)) for keyword in node.keywords]
+            return Expr.call(Call(expression(node.func), expressions(node.args), keywords, node.lineno, ast.unparse(node)))
+        case ast.Attribute():
+            return Expr.attribute(expression(node.value), node.attr)
+        case ast.Subscript(slice=ast.Slice() as part):
+            return Expr.slice(expression(node.value), optional(part.lower), optional(part.upper), optional(part.step))
+        case ast.Subscript():
+            return Expr.index(expression(node.value), expression(node.slice))
+        case ast.Tuple() | ast.List() | ast.Set():
+            return Expr.display(CONTAINERS[type(node)], expressions(node.elts), ast.unparse(node))
+        case ast.Dict():
+            return Expr.display(Container.dict, expressions(node.keys + node.values), ast.unparse(node))
+        case ast.ListComp() | ast.SetComp() | ast.GeneratorExp():
+            return Expr.comprehension(CONTAINERS[type(node)], [expression(node.elt)], clauses(node))
+        case ast.DictComp():
+            return Expr.comprehension(Container.dict, expressions([node.key, node.value]), clauses(node))
+        case ast.Lambda(args=ast.arguments([], [parameter], None, [], [], None, [])):
+            return Expr.key_function(parameter.arg, expression(node.body))
+        case ast.Starred():
+            return Expr.starred(expression(node.value))
+        case ast.JoinedStr():
+            return Expr.formatted(expressions(node.values))
+        case ast.FormattedValue():
+            return Expr.formatted(expressions([node.value, node.format_spec]))
+    return Expr.unsupported(describe(node))
+
+
+def comparison(left, relation, right):
+    if type(relation) in RELATIONS:
+        return Expr.compare(RELATIONS[type(relation)], expression(left), expression(right))
+    match right:
+        case ast.Constant(value=None | True | False):
+            return Expr.is_constant(expression(left))
+    return Expr.unsupported("`is`, whose answer can change once results are shared")
+
+
+def clauses(node):
+    return [Clause(expression(each.target), expression(each.iter), expressions(each.ifs)) for each in node.generators]

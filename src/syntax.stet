@@ -1,0 +1,130 @@
+// The part of Python's syntax tree that this program understands. Anything else arrives as
+// `unsupported`, with a few words that describe it.
+
+pub type Operator = add | subtract | multiply | floor_divide | modulo | shift_right | other
+pub type Relation = equal | unequal | less | at_most | greater | at_least | member | not_member
+pub type Container = tuple | list | set | dict | generator
+
+pub type Expr =
+  | whole(Int)
+  | other_number  // a float, a bool, or a whole number that doesn't fit in an Int
+  | other_constant(source: Text)  // a string, bytes or None
+  | variable(Text)
+  | negative(Expr)
+  | binary(Operator, Expr, Expr)
+  | compare(Relation, Expr, Expr)  // A chain such as `a < b < c` arrives as `a < b and b < c`.
+  | opposite(Expr)  // `not x`
+  | all_of(List<Expr>)  // `and`
+  | any_of(List<Expr>)  // `or`
+  | choice(test: Expr, if_true: Expr, if_false: Expr)
+  | call(Call)
+  | attribute(Expr, Text)
+  | index(Expr, position: Expr)
+  | slice(Expr, start: Expr?, stop: Expr?, step: Expr?)
+  | display(Container, List<Expr>, source: Text)  // A dict's items are its keys and its values.
+  | comprehension(Container, results: List<Expr>, List<Clause>)
+  | key_function(parameter: Text, Expr)  // a lambda with one parameter
+  | starred(Expr)
+  | formatted(List<Expr>)
+  | is_constant(Expr)  // a test such as `x is None` or `x is not True`
+  | unsupported(Text)
+
+pub data Call {
+  callee: Expr,
+  arguments: List<Expr>,
+  keywords: List<(Text, Expr)>,
+  line: Int,
+  source: Text,
+}
+
+pub data Clause { target: Expr, source: Expr, tests: List<Expr> }
+pub data Statement { line: Int, action: Action }
+
+pub type Action =
+  | assign(targets: List<Expr>, Expr)
+  | update(target: Expr, Operator, Expr)  // such as `x += 1`
+  | evaluate(Expr)
+  | branch(test: Expr, if_true: List<Statement>, if_false: List<Statement>)
+  | for_each(target: Expr, source: Expr, body: List<Statement>, afterward: List<Statement>)
+  | give_back(Expr)
+  | stop(List<Expr>)  // `raise`, `break` or `continue`
+  | unsupported(Text)
+
+pub data Parameter {
+  name: Text,
+  is_keyword_only: Bool,
+  default: Expr?,
+  default_source: Text?,
+}
+
+pub data Function {
+  name: Text,
+  parameters: List<Parameter>,
+  body: List<Statement>,
+  header: Text,  // such as `def f(n: int) -> int:`
+  docstring: Text?,  // as it's written, with its quotes
+  first_line: Int,
+  last_line: Int,
+}
+
+pub type Meaning =
+  | function(Function)
+  | constant(Expr)
+  | imported(Text)  // such as `math` or `math.inf`
+  | unsupported(Text)
+
+// A top-level statement, and the names that it sets. `from x import *` sets the name `*`.
+pub data Definition { names: List<Text>, meaning: Meaning, line: Int, source: Text }
+
+pub data Module { definitions: List<Definition>, identifiers: List<Text> }
+
+pub fn Expr.children(self) -> List<Expr> {
+  match self {
+    :whole(_) | :other_number | :other_constant(_) | :variable(_) | :unsupported(_) => []
+    :negative(inner) | :opposite(inner) | :starred(inner) | :is_constant(inner) => [inner]
+    :attribute(inner, _) | :key_function(_, inner) => [inner]
+    :binary(_, left, right) | :compare(_, left, right) | :index(left, right) => [left, right]
+    :all_of(parts) | :any_of(parts) | :formatted(parts) | :display(_, parts, _) => parts
+    :choice(test, if_true, if_false) => [test, if_true, if_false]
+    :call(call) => [call.callee] + call.arguments + call.keywords.map(((_, value)) => value)
+    :slice(inner, start, stop, step) => [inner] + [start, stop, step].filter_map(part => part)
+    :comprehension(_, results, clauses) => {
+      clauses.flat_map(clause => [clause.target, clause.source] + clause.tests) + results
+    }
+  }
+}
+
+// The calls inside it of the function that has this name.
+fn Expr.calls_of(self, name: Str) -> List<Call> {
+  inner = @children().flat_map(child => child.calls_of(name))
+  if self is :call(call) and call.callee == :variable(name) { [call] + inner } else { inner }
+}
+
+// Its own expressions, without those of the statements inside it.
+pub fn Statement.expressions(self) -> List<Expr> {
+  match @action {
+    :assign(targets, value) => targets + [value]
+    :update(target, _, value) | :for_each(target, value, _, _) => [target, value]
+    :evaluate(value) | :give_back(value) | :branch(value, _, _) => [value]
+    :stop(values) => values
+    :unsupported(_) => []
+  }
+}
+
+// The statements and all that are nested in them, in the order of the file.
+pub fn flattened(statements: [Statement]) -> List<Statement> {
+  statements.flat_map(statement => match statement.action {
+    :branch(_, first, second) | :for_each(_, _, first, second) => {
+      [statement] + flattened(first) + flattened(second)
+    }
+    else => [statement]
+  })
+}
+
+pub fn Function.expressions(self) -> List<Expr> {
+  flattened(@body).flat_map(statement => statement.expressions())
+}
+
+pub fn Function.recursive_calls(self) -> List<Call> {
+  @expressions().flat_map(expression => expression.calls_of(@name))
+}
