@@ -54,7 +54,9 @@ pub fn Formula.substituted(self, sums: [Linear]) -> Formula? {
 fn each_substituted(parts: [Formula], sums: [Linear]) -> List<Formula>? {
   claim if result is some(done) {
     done.size == parts.size and every at in 0..parts.size {
-      every point: Point { holds(done[at], point) == holds(parts[at], moved(point, sums)) }
+      every point: Point {
+        holds(done[at], point) == holds(parts[at], moved(point, sums))
+      }
     }
   }
 

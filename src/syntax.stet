@@ -7,15 +7,15 @@ pub type Container = tuple | list | set | dict | generator
 
 pub type Expr =
   | whole(Int)
-  | other_number  // a float, a bool, or a whole number that doesn't fit in an Int
+  | other_number                  // a float, a bool, or a whole number that doesn't fit in an Int
   | other_constant(source: Text)  // a string, bytes or None
   | variable(Text)
   | negative(Expr)
   | binary(Operator, Expr, Expr)
   | compare(Relation, Expr, Expr)  // A chain such as `a < b < c` arrives as `a < b and b < c`.
-  | opposite(Expr)  // `not x`
-  | all_of(List<Expr>)  // `and`
-  | any_of(List<Expr>)  // `or`
+  | opposite(Expr)                 // `not x`
+  | all_of(List<Expr>)             // `and`
+  | any_of(List<Expr>)             // `or`
   | choice(test: Expr, if_true: Expr, if_false: Expr)
   | call(Call)
   | attribute(Expr, Text)
@@ -50,18 +50,13 @@ pub type Action =
   | stop(List<Expr>)  // `raise`, `break` or `continue`
   | unsupported(Text)
 
-pub data Parameter {
-  name: Text,
-  is_keyword_only: Bool,
-  default: Expr?,
-  default_source: Text?,
-}
+pub data Parameter { name: Text, is_keyword_only: Bool, default: Expr?, default_source: Text? }
 
 pub data Function {
   name: Text,
   parameters: List<Parameter>,
   body: List<Statement>,
-  header: Text,  // such as `def f(n: int) -> int:`
+  header: Text,      // such as `def f(n: int) -> int:`
   docstring: Text?,  // as it's written, with its quotes
   first_line: Int,
   last_line: Int,

@@ -1,0 +1,21 @@
+// These tests run the real main, and the real Python, on a simulated machine.
+import server/scenarios { CommandResult, run_command }
+
+fn with_file(source: Str, scene: fn()) {
+  scenarios.run(main, autostart: false, files: [("in.py", source)], scene)
+}
+
+test "the recursive function is found" with scenarios {
+  with_file("def f(n): return f(n - 1)", () => {
+    expect run_command("in.py") == CommandResult { stdout: "f\n" }
+  })
+}
+
+test "a file that's missing or isn't Python exits with 2" with scenarios {
+  with_file("x = 1\ndef f(:\n", () => {
+    expect run_command("in.py")
+      == CommandResult { exit_code: 2, stderr: "tabulate: in.py:2: invalid syntax\n" }
+    expect run_command("no.py")
+      == CommandResult { exit_code: 2, stderr: "tabulate: \"no.py\": no such file or folder\n" }
+  })
+}
