@@ -1,0 +1,151 @@
+// What a function's own variables can hold, judged from every place that sets them.
+import ./syntax { Call, Expr, Function, Parameter, Statement }
+
+// One place where a name is set. The value is none if it isn't written there, as in a `for`.
+data Binding { name: Text, value: Expr? }
+
+// The names that an assignment's target sets.
+pub fn names_in(target: Expr) -> List<Text> {
+  match target {
+    :variable(name) => [name]
+    :display(_, _, _) | :starred(_) => target.children().flat_map(part => names_in(part))
+    else => []
+  }
+}
+
+fn unknown_bindings(target: Expr) -> List<Binding> {
+  names_in(target).map(name => Binding { name, value: none })
+}
+
+fn statement_bindings(statements: [Statement]) -> List<Binding> {
+  syntax.flattened(statements).flat_map(statement => match statement.action {
+    :assign(targets, value) => targets.flat_map(target => {
+      if target is :variable(name) { [Binding { name, value }] } else { unknown_bindings(target) }
+    })
+    :update(:variable(name), operator, value) => {
+      [Binding { name, value: :binary(operator, :variable(name), value) }]
+    }
+    :for_each(target, _, _, _) => unknown_bindings(target)
+    else => []
+  })
+}
+
+fn expression_bindings(expression: Expr) -> List<Binding> {
+  own: List<Binding> = match expression {
+    :comprehension(_, _, clauses) => clauses.flat_map(clause => unknown_bindings(clause.target))
+    :key_function(name, _) => [Binding { name, value: none }]
+    else => []
+  }
+
+  own + expression.children().flat_map(child => expression_bindings(child))
+}
+
+// A comprehension's variable counts as the function's variable of that name, which is cautious.
+fn bindings(function: Function) -> List<Binding> {
+  statement_bindings(function.body)
+    + function.expressions().flat_map(each => expression_bindings(each))
+}
+
+pub fn set_by(statements: [Statement]) -> List<Text> {
+  statement_bindings(statements).map(binding => binding.name)
+}
+
+// What a call passes for the parameter at this position. It's none if the call leaves it out.
+pub fn argument(call: Call, position: Size, parameter: Parameter) -> Expr? {
+  if not parameter.is_keyword_only and position < call.arguments.size {
+    return call.arguments[position]
+  }
+
+  call.keywords.first_where(((name, _)) => name == parameter.name)?.1
+}
+
+// The parameters that some recursive call doesn't simply pass along.
+pub fn changing_parameters(function: Function) -> List<Text> {
+  calls = function.recursive_calls()
+  rebound = bindings(function).map(binding => binding.name)
+  var changing = List<Text>()
+  for position, parameter in function.parameters {
+    passes_it = calls.all(call => argument(call, position, parameter) == :variable(parameter.name))
+    if not passes_it or rebound.has(parameter.name) { changing.push(parameter.name) }
+  }
+
+  changing
+}
+
+// Whether the variable only ever holds values that this call made, so that nobody else can see
+// a change to them.
+pub fn is_own(function: Function, name: Str) -> Bool {
+  values = bindings(function).filter(binding => binding.name == name)
+  not function.parameters.any(parameter => parameter.name == name)
+    and not values.is_empty()
+    and values.all(binding => binding.value is some(value) and is_new(value))
+}
+
+fn is_new(value: Expr) -> Bool {
+  match value {
+    :whole(_) | :other_number | :other_constant(_) | :formatted(_) | :negative(_) => true
+    :binary(_, _, _) | :slice(_, _, _, _) | :display(_, _, _) | :comprehension(_, _, _) => true
+    :choice(_, if_true, if_false) => is_new(if_true) and is_new(if_false)
+    :call(Call { callee: :variable(name), .. }) => name is "list" | "set" | "dict" | "sorted"
+    :call(Call { callee: :attribute(_, "copy"), .. }) => true
+    else => false
+  }
+}
+
+// The variables that only ever hold numbers, given parameters that do. It has the function's own
+// name too if that only returns numbers. It starts from all of them, and drops any that's set to
+// something else, until none is.
+pub fn numbers(function: Function, whole_parameters: [Text]) -> Set<Text> {
+  var settings = bindings(function)
+  for statement in syntax.flattened(function.body) {
+    if statement.action is :give_back(value) {
+      settings.push(Binding { name: function.name, value })
+    }
+  }
+
+  for parameter in function.parameters {
+    value: Expr? = if whole_parameters.has(parameter.name) { :whole(0) } else { none }
+    settings.push(Binding { name: parameter.name, value })
+  }
+
+  var names = Set.of(settings.map(binding => binding.name))
+  while settings.first_where(binding => {
+    names.has(binding.name) and not (binding.value is some(value) and is_number(value, names))
+  }) is some(other) {
+    _ = names.swap_remove(other.name)
+  }
+
+  names
+}
+
+pub fn is_number(value: Expr, numbers: Set<Text>) -> Bool {
+  match value {
+    :whole(_) | :other_number | :negative(_) | :compare(_, _, _) | :opposite(_) => true
+    :variable(name) => numbers.has(name)
+
+    // A number can only be added to another, but a list can be multiplied by one.
+    :binary(:add | :subtract, left, right) => is_number(left, numbers) or is_number(right, numbers)
+    :binary(_, _, _) | :all_of(_) | :any_of(_) =>
+      value.children().all(part => is_number(part, numbers))
+    :choice(_, if_true, if_false) => is_number(if_true, numbers) and is_number(if_false, numbers)
+    :attribute(_, _) => true  // Only the constants of math and sys can be read.
+    :call(call) => gives_number(call, numbers)
+    else => false
+  }
+}
+
+fn gives_number(call: Call, numbers: Set<Text>) -> Bool {
+  :variable(name) = call.callee else return false
+  if name is "len" | "int" | "float" | "abs" | "round" | "ord" | "any" | "all" { return true }
+  if name == "sum" { return call.arguments.size == 1 and call.keywords.is_empty() }
+  if name is not "min" | "max" { return numbers.has(name) }
+
+  candidates = if call.arguments is [:comprehension(_, results, _)] {
+    results
+  } else {
+    call.arguments
+  }
+
+  candidates.all(each => is_number(each, numbers))
+    and call.keywords.all(((_, value)) => is_number(value, numbers))
+}
