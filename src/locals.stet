@@ -59,17 +59,23 @@ pub fn argument(call: Call, position: Size, parameter: Parameter) -> Expr? {
   call.keywords.first_where(((name, _)) => name == parameter.name)?.1
 }
 
-// The parameters that some recursive call doesn't simply pass along.
-pub fn changing_parameters(function: Function) -> List<Text> {
+// The parameters for which some recursive call passes anything but their own names.
+pub fn replaced_parameters(function: Function) -> List<Text> {
   calls = function.recursive_calls()
-  rebound = bindings(function).map(binding => binding.name)
-  var changing = List<Text>()
+  var replaced = List<Text>()
   for position, parameter in function.parameters {
-    passes_it = calls.all(call => argument(call, position, parameter) == :variable(parameter.name))
-    if not passes_it or rebound.has(parameter.name) { changing.push(parameter.name) }
+    if calls.any(call => argument(call, position, parameter) != :variable(parameter.name)) {
+      replaced.push(parameter.name)
+    }
   }
 
-  changing
+  replaced
+}
+
+// The parameters that may have different values in different calls of one recursion.
+pub fn changing_parameters(function: Function) -> List<Text> {
+  changed = replaced_parameters(function) + bindings(function).map(binding => binding.name)
+  function.parameters.map(parameter => parameter.name).filter(name => changed.has(name))
 }
 
 // Whether the variable only ever holds values that this call made, so that nobody else can see

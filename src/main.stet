@@ -3,6 +3,7 @@ import cli
 import io
 import system
 import ./definitions
+import ./purity
 import ./reader { Reader, Unreadable }
 import ./refusal { Refusal }
 
@@ -17,6 +18,7 @@ Options is cli.Cli { file as "FILE", function as "-f --function NAME" }
 fn run(options: Options) {
   module = Reader.parse(io.read_text(options.file.path()))
   function = definitions.recursive_function(module, options.function)
+  _ = purity.check(module, function)
   io.write_stdout("{function.name}\n")
 }
 

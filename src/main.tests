@@ -19,3 +19,12 @@ test "a file that's missing or isn't Python exits with 2" with scenarios {
       == CommandResult { exit_code: 2, stderr: "tabulate: \"no.py\": no such file or folder\n" }
   })
 }
+
+test "a refusal exits with 1, and says where and why" with scenarios {
+  with_file("def f(n):\n  print(n)\n  return f(n - 1)", () => {
+    expect run_command("in.py") == CommandResult {
+      exit_code: 1,
+      stderr: "tabulate: in.py:2: refused: `print` isn't known to be free of side effects\n",
+    }
+  })
+}

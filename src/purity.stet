@@ -1,0 +1,271 @@
+// Refuses a function unless it, and all that it uses, is known to have no side effects. Whatever
+// isn't listed here is refused, since a table makes each call once and shares the result.
+import ./definitions
+import ./locals
+import ./refusal { Refusal }
+import ./syntax { Call, Expr, Function, Module, Statement }
+
+fn set_of(words: Str) -> Set<Text> { Set.of(words.words().map(word => copy word)) }
+
+const plain_builtins =
+  set_of("abs bin bool chr divmod float int isinstance len ord pow range round str type")
+
+const errors =
+  set_of("Exception IndexError KeyError OverflowError RuntimeError TypeError ValueError")
+
+// Reading an iterator uses it up, so one may only be made where it's read at once.
+const iterator_makers = set_of("enumerate reversed zip")
+const iterator_readers = set_of("all any dict frozenset list max min set sorted sum tuple")
+const iterator_reading_methods = set_of("extend fsum join prod update")
+
+const reading_methods = set_of("""
+  bit_count bit_length copy count difference endswith find get index intersection isalpha isdigit
+  items join keys lower replace split startswith strip union upper values
+  """)
+
+const changing_methods =
+  set_of("add append clear discard extend insert pop remove reverse setdefault sort update")
+
+fn is_builtin(name: Str) -> Bool {
+  plain_builtins.has(name)
+    or errors.has(name)
+    or iterator_makers.has(name)
+    or iterator_readers.has(name)
+}
+
+// Returns the names of the top-level definitions that the function needs, including its own.
+pub fn check(module: Module, function: Function) -> List<Text> {
+  if module.definitions.first_where(each => each.names.has("*")) is some(star) {
+    fail Refusal { line: star.line, reason: "`import *` hides where names come from" }
+  }
+
+  var checker = Checker { module, target: function.name }
+  checker.global(function.name, function.first_line)
+  checker.checked
+}
+
+type Checker {
+  module: read Module,
+  target: Text,
+  checking: List<Text> = [],  // Each of these definitions uses the next.
+  checked: List<Text> = [],
+}
+
+// Where an expression stands. Outside a function, there's no `function`.
+type Scope { line: Int, function: read Function? = none, locals: List<Text> = [] }
+
+fn Scope.refuse(self, what: Str) -> Refusal {
+  subject = if @function is some(function) { "`{function.name}`" } else { "this definition" }
+  Refusal { line: @line, reason: "{subject} {what}" }
+}
+
+// Whether the replaced parameters really are whole numbers is checked later, in calls.stet.
+fn Checker.numbers(self, function: Function) -> Set<Text> {
+  locals.numbers(
+    function,
+    if function.name == @target { locals.replaced_parameters(function) } else { [] },
+  )
+}
+
+fn Checker.global(edit self, name: Str, line: Int) {
+  if @checked.has(name) { return }
+  definition = definitions.find(@module, name) else {
+    if is_builtin(name) { return }
+    fail Refusal { line, reason: "`{name}` isn't known to be free of side effects" }
+  }
+
+  if @checking.has(name) {
+    fail Refusal {
+      line,
+      reason: "`{name}` depends on itself, and only `{@target}`'s own calls can be put in a table",
+    }
+  }
+
+  scope = Scope { line: definition.line }
+  if is_builtin(name) { fail scope.refuse("hides Python's own `{name}`") }
+  @checking.push(name)
+  match definition.meaning {
+    :function(function) => @function(function)
+    :constant(value) => @expression(value, scope)
+    :imported(path) => if not (path is "math" | "sys" | "sys.maxsize"
+        or path.starts_with("math.")) {
+      fail Refusal { line, reason: "`{path}` isn't known to be free of side effects" }
+    }
+    :unsupported(what) => fail Refusal { line: definition.line, reason: "`{name}` {what}" }
+  }
+
+  _ = @checking.pop()
+  @checked.push(name)
+}
+
+fn Checker.function(edit self, function: Function) {
+  for parameter in function.parameters {
+    if parameter.default is some(value) { @expression(value, Scope { line: function.first_line }) }
+  }
+
+  names = function.parameters.map(parameter => parameter.name) + locals.set_by(function.body)
+  for statement in syntax.flattened(function.body) {
+    @statement(statement, function, Scope { line: statement.line, function, locals: copy names })
+  }
+}
+
+fn Checker.statement(edit self, statement: Statement, function: Function, scope: Scope) {
+  match statement.action {
+    :unsupported(what) => fail scope.refuse("uses {what}")
+    :assign(targets, value) => {
+      for target in targets { @target(target, scope) }
+      @expression(value, scope)
+    }
+    :update(target, operator, value) => {
+      @target(target, scope)
+      @expression(value, scope)
+
+      // On a list or a set, `+=` and its like change the value that's there.
+      numbers = @numbers(function)
+      is_harmless = locals.is_number(target, numbers)
+        or (target is :variable(name) and locals.is_own(function, name))
+        or (operator is not :multiply and locals.is_number(value, numbers))
+      if not is_harmless {
+        fail scope.refuse("may change a shared value in place: for `x += y`, write `x = x + y`")
+      }
+    }
+    :for_each(target, source, _, _) => {
+      @target(target, scope)
+      @iterable(source, scope)
+    }
+    :evaluate(_) | :branch(_, _, _) | :give_back(_) | :stop(_) => {
+      for expression in statement.expressions() { @expression(expression, scope) }
+    }
+  }
+}
+
+fn Checker.target(edit self, target: Expr, scope: Scope) {
+  match target {
+    :variable(_) => {}
+    :display(_, _, _) | :starred(_) => for part in target.children() { @target(part, scope) }
+    :index(container, _) | :slice(container, _, _, _) => {
+      require_own(container, scope)
+      @expression(target, scope)
+    }
+    else => fail scope.refuse("has a side effect: it sets an attribute")
+  }
+}
+
+fn require_own(container: Expr, scope: Scope) {
+  :variable(name) = container
+    else fail scope.refuse("may have a side effect: it changes a value that could be shared")
+  if not (scope.function is some(function) and locals.is_own(function, name)) {
+    fail scope.refuse("has a side effect: it changes `{name}`, which it didn't make")
+  }
+}
+
+// The module's path, if the expression is the name of one that the file imports.
+fn Checker.module_named(self, expression: Expr, scope: Scope) -> Text? {
+  :variable(name) = expression else return none
+  if scope.locals.has(name) { return none }
+  :imported(path) = (try definitions.find(@module, name)).meaning else return none
+  path
+}
+
+fn Checker.expression(edit self, expression: Expr, scope: Scope) {
+  match expression {
+    :unsupported(what) => fail scope.refuse("uses {what}")
+    :variable(name) => if not scope.locals.has(name) { @global(name, scope.line) }
+    :attribute(owner, name) => {
+      @expression(owner, scope)
+      path = @module_named(owner, scope)
+      if not ((path == "math" and not name.starts_with("_"))
+          or (path == "sys" and name == "maxsize")) {
+        fail scope.refuse("uses `.{name}`, which isn't known to be free of side effects")
+      }
+    }
+    :call(Call { callee: :variable(name), .. }) if iterator_makers.has(name) =>
+      fail stored_iterator(scope)
+    :comprehension(:generator, _, _) => fail stored_iterator(scope)
+    :call(_) | :comprehension(_, _, _) => @iterable(expression, scope)
+    :key_function(_, _) => fail scope.refuse("uses a lambda that isn't a simple key")
+    :starred(items) => @iterable(items, scope)
+    else => for child in expression.children() { @expression(child, scope) }
+  }
+}
+
+fn stored_iterator(scope: Scope) -> Refusal {
+  scope.refuse("may keep an iterator, which can only be read once: make it a list")
+}
+
+// Checks an expression that's read at once, and so may be an iterator.
+fn Checker.iterable(edit self, expression: Expr, scope: Scope) {
+  match expression {
+    :call(call) => @call(call, Scope { ..scope, line: call.line })
+    :comprehension(_, results, clauses) => {
+      var inner = copy scope
+      for clause in clauses {
+        @iterable(clause.source, inner)
+        inner.locals.append(locals.names_in(clause.target))
+        @target(clause.target, inner)
+        for test in clause.tests { @expression(test, inner) }
+      }
+
+      for each in results { @expression(each, inner) }
+    }
+    else => @expression(expression, scope)
+  }
+}
+
+fn Checker.call(edit self, call: Call, scope: Scope) {
+  @callee(call.callee, scope)
+  for position, argument in call.arguments {
+    is_read_at_once = match call.callee {
+      :variable(name) => name == "zip"
+        or (position == 0 and (iterator_readers.has(name) or iterator_makers.has(name)))
+      :attribute(_, name) => iterator_reading_methods.has(name)
+      else => false
+    }
+
+    if is_read_at_once { @iterable(argument, scope) } else { @expression(argument, scope) }
+  }
+
+  takes_key = call.callee is :variable("min" | "max" | "sorted") | :attribute(_, "sort")
+  for (name, value) in call.keywords {
+    if not (takes_key and name == "key") {
+      @expression(value, scope)
+    } else if value is :key_function(parameter, body) {
+      @expression(body, Scope { ..scope, locals: (copy scope.locals) + [parameter] })
+    } else {
+      @function_named(value, scope)
+    }
+  }
+}
+
+fn Checker.callee(edit self, callee: Expr, scope: Scope) {
+  if callee is :attribute(owner, name) and @module_named(owner, scope) is none {
+    if changing_methods.has(name) {
+      require_own(owner, scope)
+    } else if not reading_methods.has(name) {
+      fail scope.refuse("uses `.{name}`, which isn't known to be free of side effects")
+    }
+
+    return @expression(owner, scope)
+  }
+
+  is_recursive = callee == :variable(@target)
+    and scope.function?.name == @target
+    and not scope.locals.has(@target)
+  if not is_recursive { @function_named(callee, scope) }
+}
+
+// Checks an expression whose value will be called.
+fn Checker.function_named(edit self, callee: Expr, scope: Scope) {
+  is_known = match callee {
+    :variable(name) => not scope.locals.has(name)
+      and definitions.find(@module, name)?.meaning is not some(:constant(_))
+    :attribute(_, _) => true
+    else => false
+  }
+
+  if not is_known {
+    fail scope.refuse("calls a function that's held in a value, and could have side effects")
+  }
+
+  @expression(callee, scope)
+}
