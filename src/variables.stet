@@ -1,0 +1,125 @@
+// The whole-number variables that describe one call of the recursive function. With d changing
+// arguments, the first d variables are that call's (the *cell*), and the next d are those of the
+// call that began the recursion (the *start*).
+import ./formula { Formula }
+import ./linear { Linear }
+
+// A way to reach a value inside the data that stays fixed, such as `prices[i][0]`. The root is
+// Python source: a parameter, a constant or a literal.
+pub data Place { root: Text, steps: List<Step> = [] }
+
+pub type Step =
+  | at(source: Text)  // a subscript that's a literal
+  | indexed(Linear)   // any other subscript
+  | each(Linear)      // an item that a loop gives. The sum only tells one loop from another.
+  | size              // `len`
+
+pub fn Place.then(self, step: Step) -> Place { Place { root: @root, steps: @steps + [step] } }
+
+// Whether it's a different value in different calls.
+pub fn Place.varies(self) -> Bool { @steps.any(step => step is :indexed(_) | :each(_)) }
+
+// All the values that it could be: `prices[i][0]` and `prices[j][0]` are in the same column.
+pub fn Place.column(self) -> Place {
+  steps = @steps.map(step => match step {
+    :indexed(_) => Step.indexed(Linear {})
+    :each(_) => Step.each(Linear {})
+    :at(_) | :size => step
+  })
+
+  Place { root: @root, steps }
+}
+
+pub type Role =
+  | cell(Text)
+  | start(Text)
+  | read(Place)
+  | least(column: Place)  // An empty column's least and most are both 1.
+  | most(column: Place)
+  | temporary
+
+// A definition never rules out values of the variables that it's defined from, so it can be
+// assumed even on a path that doesn't work the variable out.
+type Variable { role: Role, definition: Formula = formula.anything }
+
+pub type Variables {
+  pub readonly dimensions: Size,
+  all: List<Variable>,
+  distrusted: List<Place> = [],
+}
+
+pub fn Variables.new(changing: [Text]) -> Variables {
+  cells = changing.map(name => Variable { role: :cell(name) })
+  starts = changing.map(name => Variable { role: :start(name) })
+  Variables { dimensions: changing.size, all: cells + starts }
+}
+
+pub fn Variables.role(self, position: Size) -> Role { @all[position].role }
+
+// Whether it's known before the table is made, and so can be used in a loop's bounds.
+pub fn Variables.is_fixed(self, position: Size) -> Bool {
+  match @role(position) {
+    :start(_) | :least(_) | :most(_) => true
+    :read(place) => not place.varies()
+    :cell(_) | :temporary => false
+  }
+}
+
+// A new variable, of which `define` says what's known.
+pub fn Variables.temporary(edit self, define: fn(Linear) -> Formula) -> Linear {
+  sum = linear.variable(@all.size)
+  @all.push(Variable { role: :temporary, definition: define(sum) })
+  sum
+}
+
+pub fn Variables.any_number(edit self) -> Linear { @temporary(_ => formula.anything) }
+
+fn Variables.position_of(edit self, role: Role) -> Size {
+  if @all.find_where(each => each.role == role) is some(position) { return position }
+  @all.push(Variable { role })
+  @all.size - 1
+}
+
+// The number at a place. Data is trusted to hold whole numbers until `distrust` says otherwise,
+// and the looping version tests whatever is still trusted before it makes a table.
+pub fn Variables.number_at(edit self, place: Place) -> Linear? {
+  if @distrusted.has(place.column()) { return none }
+  position = @position_of(:read(place))
+  sum = linear.variable(position)
+
+  var known = List<Formula>()
+  if place.steps.last() == :size { known.push(:at_least(sum, linear.constant(0))) }
+  if place.varies() {
+    known.push(:at_least(sum, linear.variable(@position_of(:least(place.column())))))
+    known.push(:at_least(linear.variable(@position_of(:most(place.column()))), sum))
+  }
+
+  @all[position].definition = :all(known)
+  sum
+}
+
+pub fn Variables.distrust(edit self, column: Place) { @distrusted.push(column) }
+
+// The columns that are taken to be whole numbers. A size needs no trust.
+pub fn Variables.trusted(self) -> List<Place> {
+  var columns = List<Place>()
+  for each in @all {
+    if each.role is :read(place) and place.steps.last() != :size {
+      if not @distrusted.has(place.column()) { columns.push_unique(place.column()) }
+    }
+  }
+
+  columns
+}
+
+// The definitions of these variables, and of those that the definitions mention.
+pub fn Variables.definitions(self, positions: [Size]) -> List<Formula> {
+  var needed = Set.of(positions).keys(), found = List<Formula>()
+  while found.size < needed.size {
+    definition = @all[needed[found.size]].definition
+    for other in definition.variables() { needed.push_unique(other) }
+    found.push(definition)
+  }
+
+  found
+}
