@@ -87,6 +87,40 @@ pub fn is_own(function: Function, name: Str) -> Bool {
     and values.all(binding => binding.value is some(value) and is_new(value))
 }
 
+pub fn is_changing_method(name: Str) -> Bool {
+  "add append clear discard extend insert pop remove reverse setdefault sort update".words()
+    .has(name)
+}
+
+// Whether the function may change the list, set or dict that's in this variable.
+pub fn is_changed_in_place(function: Function, name: Str) -> Bool {
+  is_changed = syntax.flattened(function.body).any(statement => match statement.action {
+    :update(target, _, _) => target == :variable(name) or sets_part(target, name)
+    :assign(targets, _) => targets.any(target => sets_part(target, name))
+    :for_each(target, _, _, _) => sets_part(target, name)
+    else => false
+  })
+
+  is_own(function, name) and (is_changed or function.expressions().any(each => changes(each, name)))
+}
+
+fn sets_part(target: Expr, name: Str) -> Bool {
+  match target {
+    :index(container, _) | :slice(container, _, _, _) => container == :variable(name)
+    else => target.children().any(part => sets_part(part, name))
+  }
+}
+
+fn changes(expression: Expr, name: Str) -> Bool {
+  is_change = match expression {
+    :attribute(owner, method) => owner == :variable(name) and is_changing_method(method)
+    :comprehension(_, _, clauses) => clauses.any(clause => sets_part(clause.target, name))
+    else => false
+  }
+
+  is_change or expression.children().any(part => changes(part, name))
+}
+
 fn is_new(value: Expr) -> Bool {
   match value {
     :whole(_) | :other_number | :other_constant(_) | :formatted(_) | :negative(_) => true

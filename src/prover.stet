@@ -108,13 +108,16 @@ pub fn projected(facts: [Linear], is_kept: fn(Size) -> Bool) -> List<Linear> {
   left
 }
 
-// The variable whose elimination adds the fewest facts.
+// The variable whose elimination adds the fewest facts. One with large coefficients on both sides
+// goes last, since eliminating it forgets that it's a whole number.
 fn easiest_variable(facts: [Linear], is_allowed: fn(Size) -> Bool) -> Size? {
   mentioned = Set.of(facts.flat_map(fact => fact.variables())).keys().filter(is_allowed)
   mentioned.min_by(variable => {
     below = facts.count(fact => fact.coefficient(variable) > 0)
     above = facts.count(fact => fact.coefficient(variable) < 0)
-    below * above - below - above
+    is_lossy = facts.any(fact => fact.coefficient(variable) > 1)
+      and facts.any(fact => fact.coefficient(variable) < -1)
+    (is_lossy, below * above - below - above)
   })
 }
 

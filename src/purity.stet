@@ -23,9 +23,6 @@ const reading_methods = set_of("""
   items join keys lower replace split startswith strip union upper values
   """)
 
-const changing_methods =
-  set_of("add append clear discard extend insert pop remove reverse setdefault sort update")
-
 fn is_builtin(name: Str) -> Bool {
   plain_builtins.has(name)
     or errors.has(name)
@@ -239,7 +236,7 @@ fn Checker.call(edit self, call: Call, scope: Scope) {
 
 fn Checker.callee(edit self, callee: Expr, scope: Scope) {
   if callee is :attribute(owner, name) and @module_named(owner, scope) is none {
-    if changing_methods.has(name) {
+    if locals.is_changing_method(name) {
       require_own(owner, scope)
     } else if not reading_methods.has(name) {
       fail scope.refuse("uses `.{name}`, which isn't known to be free of side effects")

@@ -52,6 +52,11 @@ pub type Action =
 
 pub data Parameter { name: Text, is_keyword_only: Bool, default: Expr?, default_source: Text? }
 
+// Its default, if that's a whole number that's written out.
+pub fn Parameter.whole_default(self) -> Expr? {
+  if @default is some(:whole(_) | :negative(:whole(_))) { @default } else { none }
+}
+
 pub data Function {
   name: Text,
   parameters: List<Parameter>,

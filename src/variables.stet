@@ -74,6 +74,10 @@ pub fn Variables.temporary(edit self, define: fn(Linear) -> Formula) -> Linear {
 
 pub fn Variables.any_number(edit self) -> Linear { @temporary(_ => formula.anything) }
 
+pub fn Variables.define(edit self, position: Size, definition: Formula) {
+  @all[position].definition = definition
+}
+
 fn Variables.position_of(edit self, role: Role) -> Size {
   if @all.find_where(each => each.role == role) is some(position) { return position }
   @all.push(Variable { role })
@@ -94,7 +98,7 @@ pub fn Variables.number_at(edit self, place: Place) -> Linear? {
     known.push(:at_least(linear.variable(@position_of(:most(place.column()))), sum))
   }
 
-  @all[position].definition = :all(known)
+  @define(position, :all(known))
   sum
 }
 

@@ -1,0 +1,185 @@
+// Finds each recursive call, the cell that it asks for, and what must be true for it to be made.
+// What's recorded may be less than the whole truth, but must never be more.
+part calls/expressions
+
+import ./formula { Formula, anything }
+import ./linear { Linear, constant }
+import ./locals
+import ./refusal { Refusal }
+import ./syntax { Call, Expr, Function, Operator, Relation, Statement }
+import ./variables { Place, Variables }
+
+// Whenever a cell makes this call, the condition holds and the call asks for the cell `target`.
+pub data Site { line: Int, source: Text, condition: Formula, target: List<Linear> }
+
+pub data Recursion { variables: Variables, sites: List<Site> }
+
+// The variables may be those of an earlier run, whose fixed ones then keep their positions.
+pub fn analyze(function: Function, take variables: Variables) -> Recursion {
+  var path = Trail {}, dimension: Size = 0
+  for name in locals.set_by(function.body) { path.values[name] = :unknown }
+  changing = locals.changing_parameters(function)
+  for name in changing {
+    path.values[name] = :number(linear.variable(dimension))
+    dimension += 1
+  }
+
+  var walker = Walker { function, changing, variables }
+  _ = walker.block(function.body, path)
+  Recursion { variables: walker.variables, sites: walker.sites }
+}
+
+type Value = number(Linear) | fixed(Place) | items(List<Value>) | unknown
+
+// What's known at one point in the function. A name that has no value here is fixed data.
+type Trail { values: Map<Text, Value> = Map(), facts: List<Formula> = [] }
+
+fn Trail.given(self, fact: Formula) -> Trail { Trail { values: @values, facts: @facts + [fact] } }
+
+fn Trail.value(self, name: Str) -> Value { @values.get(name) else :fixed(Place { root: name }) }
+
+fn Trail.bind(edit self, target: Expr, value: Value) {
+  match target {
+    :variable(name) => @values[name] = value
+    :display(_, parts, _) => {
+      is_plain = not parts.any(part => part is :starred(_))
+      for position, part in parts {
+        @bind(part, if is_plain { value.part(position) } else { :unknown })
+      }
+    }
+    else => @forget(locals.names_in(target))
+  }
+}
+
+fn Trail.forget(edit self, names: [Text]) {
+  for name in names { @values[name] = :unknown }
+}
+
+fn Value.part(self, position: Int) -> Value {
+  match self {
+    :items(items) => items.get(position) else :unknown
+    :fixed(place) => :fixed(place.then(:at("{position}")))
+    :number(_) | :unknown => :unknown
+  }
+}
+
+type Walker {
+  function: read Function,
+  changing: List<Text>,
+  variables: Variables,
+  sites: List<Site> = [],
+}
+
+// Returns what's known after the statements, or none if their end can't be reached.
+fn Walker.block(edit self, statements: [Statement], take path: Trail) -> Trail? {
+  for statement in statements { path = try @statement(statement, path) }
+  path
+}
+
+fn Walker.statement(edit self, statement: Statement, take path: Trail) -> Trail? {
+  match statement.action {
+    :assign(targets, source) => {
+      var value = @value(source, path)
+
+      // A list that's changed later won't keep its items, under any of its names.
+      will_change = targets.any(target => {
+        target is :variable(name) and locals.is_changed_in_place(@function, name)
+      })
+
+      if will_change and value is not :number(_) { value = :unknown }
+      for target in targets {
+        @visit_target(target, path)
+        path.bind(target, value)
+      }
+    }
+    :update(target, operator, change) =>
+      path.bind(target, @value(:binary(operator, target, change), path))
+    :branch(test, if_true, if_false) => {
+      outcomes = @test(test, path)
+      ends = [
+        @block(if_true, path.given(outcomes.if_true)),
+        @block(if_false, path.given(outcomes.if_false)),
+      ]
+      return match ends {
+        [some(first), some(second)] => @rejoin(path, [first, second])
+        [first, second] => first else second
+      }
+    }
+    :for_each(target, source, body, afterward) => {
+      _ = @value(source, path)
+      path.forget(locals.set_by([statement]))
+      @visit_target(target, path)
+      _ = @block(body, path)
+      _ = @block(afterward, path)
+    }
+    :evaluate(expression) => _ = @value(expression, path)
+    :give_back(_) | :stop(_) => {
+      for expression in statement.expressions() { _ = @value(expression, path) }
+      return none
+    }
+    :unsupported(_) => panic("the check for side effects comes first, and refuses this")
+  }
+
+  path
+}
+
+// A target such as `row[f(n - 1)]` can hold calls too. Its other parts may be set before them.
+fn Walker.visit_target(edit self, target: Expr, path: Trail) {
+  var unsure = copy path
+  unsure.forget(locals.names_in(target))
+  _ = @value(target, unsure)
+}
+
+// What's known where the branches of an `if` meet again.
+fn Walker.rejoin(edit self, before: Trail, branches: [Trail]) -> Trail {
+  var after = copy before
+  var cases = branches.map(branch => copy branch.facts[before.facts.size..])
+  for name, _ in before.values {
+    after.values[name] = @joined(branches.map(branch => branch.value(name)), edit cases)
+  }
+
+  after.given(any_case(cases))
+}
+
+fn any_case(cases: [List<Formula>]) -> Formula { :any(cases.map(facts => :all(facts))) }
+
+// One value that stands for `values[i]` in case i, whose facts are added to `cases[i]`.
+fn Walker.joined(edit self, values: [Value], edit cases: [List<Formula>]) -> Value {
+  first = values.first() else return :unknown
+  if values.all(value => value == first) { return first }
+  if first is :items(items)
+      and values.all(value => value is :items(others) and others.size == items.size) {
+    var parts = List<Value>()
+    for at in 0..items.size {
+      parts.push(@joined(values.map(value => value.part(at)), edit cases))
+    }
+
+    return :items(parts)
+  }
+
+  numbers = @numbers(values) else return :unknown
+  chosen = @variables.any_number()
+  for at, number in numbers { cases[at].push(formula.equal(chosen, number)) }
+  :number(chosen)
+}
+
+fn Walker.record_call(edit self, call: Call, path: Trail) {
+  for part in Expr.call(call).children() { _ = @value(part, path) }
+
+  var target = List<Linear>()
+  for position, parameter in @function.parameters {
+    if not @changing.has(parameter.name) { continue }
+    argument = locals.argument(call, position, parameter) else parameter.whole_default()
+    value = if argument is some(given) { @value(given, path) } else { :unknown }
+    number = @number(value) else fail Refusal {
+      line: call.line,
+      reason: "no provable filling order: `{call.source}` changes `{parameter.name}` to something that isn't known to be a whole number",
+    }
+
+    target.push(number)
+  }
+
+  mentioned = Formula.all(path.facts).variables() + target.flat_map(sum => sum.variables())
+  condition: Formula = :all(@variables.definitions(mentioned) + path.facts)
+  @sites.push(Site { line: call.line, source: call.source, condition, target })
+}

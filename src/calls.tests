@@ -1,0 +1,85 @@
+import ./prover
+import ./samples { recursion_in }
+
+// The values from -9 to 9 that the last call may ask for, when a cell's `n` has this value.
+fn targets(n: Int, body: Str) -> List<Int> {
+  site = recursion_in("def f(n, p):| {body}").sites.last() else return []
+  var found = List<Int>()
+  for target in -9..=9 {
+    at = [
+      formula.equal(linear.variable(0), constant(n)),
+      formula.equal(site.target[0], constant(target)),
+    ]
+    if not prover.is_impossible(:all([site.condition] + at)) { found.push(target) }
+  }
+
+  found
+}
+
+fn is_refused(body: Str) -> Bool {
+  _ = recursion_in("def f(n, p):| {body}") catch Refusal(refusal) {
+    return refusal.reason.ends_with("isn't known to be a whole number")
+  }
+
+  false
+}
+
+test "arithmetic is followed as Python does it" {
+  expect targets(7, "m = n - 1; m -= 2; return f(2 * m - n, p)") == [1]
+  expect targets(-7, "return f(n // 2, p)") == [-4] and targets(-7, "return f(n >> 1, p)") == [-4]
+  expect targets(-7, "return f(n % 3, p)") == [2]
+  expect targets(-7, "return f(min(abs(n), 9, max(n, 8)), p)") == [7]
+  expect targets(3, "a, b = n + 1, n - 1; a, b = b, a; return f(p=p, n=a)") == [2]
+  expect targets(3, "return f(n * n, p)").size == 19
+}
+
+test "a call is only made when the tests before it allow" {
+  body = each(
+    "if n < 2: return 1| return f(n - 1, p)",
+    "if n in (0, 1): raise ValueError| return f(n - 1, p)",
+    "return 1 if 0 <= n <= 1 else f(n - 1, p)",
+    "return not n - 1 or f(n - 1, p)",
+    "return n != 1 and f(n - 1, p)",
+  )
+
+  expect targets(1, body) == [] and targets(2, body) == [1]
+}
+
+test "each branch keeps its own values" {
+  body = each(
+    "if n % 2: a = 1| else: a = 3| return f(n - a, p)",
+    "a, b = (1, 0) if n % 2 else (2, 1)| return f(n - a - b, p)",
+  )
+
+  expect targets(5, body) == [4] and targets(4, body) == [1]
+  expect targets(5, "return f(n - (2, 4)[p], p)") == [1, 3]
+}
+
+test "nothing is learned from a test that isn't understood, or from an assert" {
+  expect targets(1, each("if n / 2 < 1: return 0| return f(0, p)", "assert n > 1| return f(0, p)"))
+    == [0]
+}
+
+test "a call inside another's arguments or a target is found" {
+  expect recursion_in("def f(n):| a = [0]| a[f(n - 1)] = max(0, key=lambda x: f(n - 2))").sites.size
+    == 2
+}
+
+test "a left-out argument has its default" {
+  expect recursion_in("def f(n, k=-2): return f(n - 1)").sites[0].target[1] == constant(-2)
+  expect is_refused("return f(n - 1)")
+}
+
+test "an argument that may not be a whole number is refused" {
+  expect is_refused(
+    each(
+      "return f(n / 2, p)",
+      "return f(n - 1, p[1:])",
+      "return f(f(n - 1, p), p)",
+      "return f(*p)",
+      "for _ in p: n -= 1| return f(n, p)",
+      "a = b = [1]; a.append(2); return f(n - b[n], p)",
+      "a = [1]; a[0] = 0.5; return f(n - a[0], p)",
+    )
+  )
+}

@@ -1,0 +1,257 @@
+// Works out what's known of an expression's value, and records the recursive calls inside it.
+part of calls
+
+fn Walker.number(edit self, value: Value) -> Linear? {
+  match value {
+    :number(sum) => sum
+    :fixed(place) => @variables.number_at(place)
+    :items(_) | :unknown => none
+  }
+}
+
+fn Walker.numbers(edit self, values: [Value]) -> List<Linear>? {
+  if values.any(value => value is :items(_) | :unknown) { return none }
+  var sums = List<Linear>()
+  for value in values { sums.push(try @number(value)) }
+  sums
+}
+
+fn Walker.values(edit self, expressions: [Expr], path: Trail) -> List<Value> {
+  expressions.map(expression => @value(expression, path))
+}
+
+fn Walker.value(edit self, expression: Expr, path: Trail) -> Value {
+  match expression {
+    :whole(number) => :number(constant(number))
+    :variable(name) => path.value(name)
+    :negative(inner) => @value(:binary(:subtract, :whole(0), inner), path)
+    :binary(operator, left, right) => {
+      some([a, b]) = @numbers(@values([left, right], path)) else return :unknown
+      @arithmetic(operator, a, b)
+    }
+    :all_of(_) | :any_of(_) => {
+      _ = @test(expression, path)
+      :unknown
+    }
+    :choice(test, if_true, if_false) => {
+      outcomes = @test(test, path)
+      values = [
+        @value(if_true, path.given(outcomes.if_true)),
+        @value(if_false, path.given(outcomes.if_false)),
+      ]
+      @one_of(values, [[outcomes.if_true], [outcomes.if_false]])
+    }
+    :call(call) => @call(call, path)
+    :index(container, position) => @subscript(@value(container, path), position, path)
+    :display(:tuple | :list, parts, _) if not parts.any(part => part is :starred(_)) => {
+      :items(@values(parts, path))
+    }
+    :display(:dict | :set, _, source) if is_literal(expression) => :fixed(Place { root: source })
+    :comprehension(_, results, clauses) => {
+      var inner = copy path
+      for clause in clauses {
+        _ = @value(clause.source, inner)
+        inner.forget(locals.names_in(clause.target))
+        for test in clause.tests { inner.facts.push(@test(test, inner).if_true) }
+      }
+
+      _ = @values(results, inner)
+      :unknown
+    }
+    :key_function(parameter, body) => {
+      var inner = copy path
+      inner.forget([parameter])
+      _ = @value(body, inner)
+      :unknown
+    }
+    else => {
+      _ = @values(expression.children(), path)
+      :unknown
+    }
+  }
+}
+
+fn is_literal(expression: Expr) -> Bool {
+  match expression {
+    :whole(_) | :other_number | :other_constant(_) => true
+    :negative(_) | :display(_, _, _) => expression.children().all(part => is_literal(part))
+    else => false
+  }
+}
+
+// The value of a choice among `values`, where one of the cases always holds.
+fn Walker.one_of(edit self, values: [Value], take cases: List<List<Formula>>) -> Value {
+  value = @joined(values, edit cases)
+  @define(value, values, any_case(cases))
+  value
+}
+
+// Gives the definition to each variable that `joined` made for this value.
+fn Walker.define(edit self, value: Value, options: [Value], definition: Formula) {
+  if options.has(value) { return }
+  match value {
+    :number(sum) => for position in sum.variables() { @variables.define(position, definition) }
+    :items(parts) => for at, part in parts {
+      @define(part, options.map(option => option.part(at)), definition)
+    }
+    :fixed(_) | :unknown => {}
+  }
+}
+
+fn Walker.arithmetic(edit self, operator: Operator, left: Linear, right: Linear) -> Value {
+  known = right.as_constant()
+  sum: Linear? = match operator {
+    :add => left.plus(right)
+    :subtract => left.minus(right)
+    :multiply if known is some(factor) => left.times(factor)
+    :multiply if left.as_constant() is some(factor) => right.times(factor)
+    :multiply => none
+    :floor_divide => if known is some(divisor) { @quotient(left, divisor) } else { none }
+    :shift_right => if known is some(bits) and 0 <= bits < 63 {
+      @quotient(left, 1 << bits)
+    } else {
+      none
+    }
+    :modulo => @remainder(left, right)
+    :other => return :unknown
+  }
+
+  // Even when nothing more can be said, the answer is a whole number.
+  :number(sum else @variables.any_number())
+}
+
+fn Walker.quotient(edit self, dividend: Linear, divisor: Int) -> Linear? {
+  if divisor < 1 { return none }
+  quotient = @variables.any_number()
+  rest = try linear.combine(dividend, 1, quotient, -divisor)
+  definition: Formula = :all([:at_least(rest, constant(0)), :above(constant(divisor), rest)])
+  for position in quotient.variables() { @variables.define(position, definition) }
+  quotient
+}
+
+fn Walker.remainder(edit self, dividend: Linear, divisor: Linear) -> Linear? {
+  if divisor.as_constant() is some(known) and known >= 1 {
+    return linear.combine(dividend, 1, try @quotient(dividend, known), -known)
+  }
+
+  @variables.temporary(rest => :any([
+    :at_least(constant(0), divisor),
+    :all([:at_least(rest, constant(0)), :above(divisor, rest)]),
+  ]))
+}
+
+fn Walker.subscript(edit self, container: Value, position: Expr, path: Trail) -> Value {
+  index = @value(position, path)
+  known = if index is :number(sum) { sum.as_constant() } else { none }
+  match container {
+    :fixed(_) | :items(_) if known is some(at) => container.part(at)
+    :fixed(place) if position is :other_constant(source) => :fixed(place.then(:at(source)))
+    :fixed(place) => :fixed(place.then(:indexed(@number(index) else @variables.any_number())))
+    :items(items) => @one_of(items, items.map(_ => []))
+    :number(_) | :unknown => :unknown
+  }
+}
+
+// purity.stet has made sure that these names mean what Python means by them.
+fn Walker.call(edit self, call: Call, path: Trail) -> Value {
+  if call.callee == :variable(@function.name) {
+    @record_call(call, path)
+    return :unknown
+  }
+
+  _ = @value(call.callee, path)
+  for (_, keyword) in call.keywords { _ = @value(keyword, path) }
+  arguments = @values(call.arguments, path)
+  :variable(name) = call.callee else return :unknown
+  if not call.keywords.is_empty() { return :unknown }
+  if name == "len" and arguments is [container] { return :number(@size(container)) }
+  if name is not "int" | "abs" | "min" | "max" { return :unknown }
+
+  numbers = @numbers(arguments) else return :unknown
+  match (name[..], numbers[..]) {
+    ("int", [number]) => :number(number)
+    ("abs", [number]) if number.times(-1) is some(opposite) =>
+      @extreme([number, opposite], is_most: true)
+    ("min" | "max", [_, _, ..]) => @extreme(numbers, is_most: name == "max")
+    else => :unknown
+  }
+}
+
+fn Walker.size(edit self, container: Value) -> Linear {
+  match container {
+    :fixed(place) => @variables.number_at(place.then(:size)) else panic("a size is always trusted")
+    :items(items) => constant(items.size)
+    :number(_) | :unknown => @variables.temporary(size => :at_least(size, constant(0)))
+  }
+}
+
+fn Walker.extreme(edit self, numbers: [Linear], is_most: Bool) -> Value {
+  :number(@variables.temporary(chosen => {
+    beyond = numbers.map(each => if is_most {
+      Formula.at_least(chosen, each)
+    } else {
+      :at_least(each, chosen)
+    })
+
+    :all(beyond + [:any(numbers.map(each => formula.equal(chosen, each)))])
+  }))
+}
+
+// What's known when a test passes, and when it fails. One or the other always holds.
+data Outcomes { if_true: Formula = anything, if_false: Formula = anything }
+
+fn exactly(formula: Formula) -> Outcomes {
+  Outcomes { if_true: formula, if_false: formula.negated() }
+}
+
+fn Outcomes.flipped(self) -> Outcomes { Outcomes { if_true: @if_false, if_false: @if_true } }
+
+fn all_true(parts: [Outcomes]) -> Outcomes {
+  Outcomes {
+    if_true: :all(parts.map(part => part.if_true)),
+    if_false: :any(parts.map(part => part.if_false)),
+  }
+}
+
+fn Walker.test(edit self, expression: Expr, path: Trail) -> Outcomes {
+  match expression {
+    :opposite(inner) => @test(inner, path).flipped()
+    :any_of(parts) => @test(:all_of(parts.map(part => :opposite(part))), path).flipped()
+    :all_of(parts) => {
+      // Each part only runs if those before it passed.
+      var inner = copy path
+      all_true(parts.map(part => {
+        outcomes = @test(part, inner)
+        inner.facts.push(outcomes.if_true)
+        outcomes
+      }))
+    }
+    :compare(relation, left, right) => @compare(relation, @value(left, path), @value(right, path))
+    else => {
+      number = @number(@value(expression, path)) else return Outcomes {}
+      exactly(formula.unequal(number, constant(0)))
+    }
+  }
+}
+
+fn Walker.compare(edit self, relation: Relation, left: Value, right: Value) -> Outcomes {
+  match relation {
+    :equal => {
+      some([a, b]) = @numbers([left, right]) else return Outcomes {}
+      exactly(formula.equal(a, b))
+    }
+    :at_least => {
+      some([a, b]) = @numbers([left, right]) else return Outcomes {}
+      exactly(:at_least(a, b))
+    }
+    :member => {
+      :items(items) = right else return Outcomes {}
+      all_true(items.map(item => @compare(:unequal, left, item))).flipped()
+    }
+    :unequal => @compare(:equal, left, right).flipped()
+    :less => @compare(:at_least, left, right).flipped()
+    :at_most => @compare(:at_least, right, left)
+    :greater => @compare(:less, right, left)
+    :not_member => @compare(:member, left, right).flipped()
+  }
+}
