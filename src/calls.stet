@@ -1,6 +1,6 @@
 // Finds each recursive call, the cell that it asks for, and what must be true for it to be made.
 // What's recorded may be less than the whole truth, but must never be more.
-part calls/expressions
+part calls/expressions, calls/loops
 
 import ./formula { Formula, anything }
 import ./linear { Linear, constant }
@@ -105,13 +105,7 @@ fn Walker.statement(edit self, statement: Statement, take path: Trail) -> Trail?
         [first, second] => first else second
       }
     }
-    :for_each(target, source, body, afterward) => {
-      _ = @value(source, path)
-      path.forget(locals.set_by([statement]))
-      @visit_target(target, path)
-      _ = @block(body, path)
-      _ = @block(afterward, path)
-    }
+    :for_each(_, _, _, _) => @for_statement(statement, edit path)
     :evaluate(expression) => _ = @value(expression, path)
     :give_back(_) | :stop(_) => {
       for expression in statement.expressions() { _ = @value(expression, path) }

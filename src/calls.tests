@@ -83,3 +83,33 @@ test "an argument that may not be a whole number is refused" {
     )
   )
 }
+
+test "a loop gives any one of its items" {
+  body = each(
+    "for k in range(1, n): f(n - k, p)",
+    "return [f(k, p) for k in range(n - 1, 0, -1)]",
+    "return max(f(k, p) for k in reversed(range(9)) if 0 < k < n)",
+    "for a, b in ((1, 0), (2, 0), (1, 2)): f(a + b, p)",
+    "for k in range(9):|  if k >= n: break|  if not k: continue|  f(k, p)",
+    "for k, _ in enumerate(p[:n - 1], start=1): f(k, p)",
+    "for k in [j + 1 for j in range(n - 1)]: f(k, p)",
+    "return max(range(1, n), key=lambda k: f(k, p))",
+    "return [f(k, p) for _, k in zip(p, range(9)) if k in range(1, n)]",
+  )
+
+  expect targets(4, body) == [1, 2, 3]
+}
+
+test "nothing is known after a loop about what it set or tested" {
+  expect targets(1, "for k in range(2, n): return 0| return f(0, p)") == [0]
+  expect is_refused("k = 1| for k in range(n): pass| return f(n - k, p)")
+  expect is_refused("for k in (n - j for j in range(3)):|  n = 9|  f(k, p)")
+}
+
+test "two reads of one item are equal, and reads of two items needn't be" {
+  expect targets(4, "if p[n] == 1: f(n - p[n], p)") == [3]
+  expect targets(4, "for size, price in p:|  if size == 1: f(n - size, p)") == [3]
+  expect targets(4, "if p[n] == 1: f(n - p[n - 1], p)").size == 19
+  expect targets(4, "return [f(n - b, p) for a in p for b in p if a == 1]").size == 19
+  expect targets(4, "return [f(n - b, p) for a, b in p.items() if a == 1]").size == 19
+}

@@ -47,15 +47,8 @@ fn Walker.value(edit self, expression: Expr, path: Trail) -> Value {
       :items(@values(parts, path))
     }
     :display(:dict | :set, _, source) if is_literal(expression) => :fixed(Place { root: source })
-    :comprehension(_, results, clauses) => {
-      var inner = copy path
-      for clause in clauses {
-        _ = @value(clause.source, inner)
-        inner.forget(locals.names_in(clause.target))
-        for test in clause.tests { inner.facts.push(@test(test, inner).if_true) }
-      }
-
-      _ = @values(results, inner)
+    :comprehension(_, _, _) => {
+      _ = @item(expression, path)
       :unknown
     }
     :key_function(parameter, body) => {
@@ -159,6 +152,15 @@ fn Walker.call(edit self, call: Call, path: Trail) -> Value {
     return :unknown
   }
 
+  // A key function is only called with the items of what's being searched or sorted.
+  if (call.callee, call.arguments[..], call.keywords[..])
+      is (:variable(_), [source], [("key", :key_function(name, body))]) {
+    var inner = copy path
+    @enter_loop(:variable(name), @item(source, path), edit inner)
+    _ = @value(body, inner)
+    return :unknown
+  }
+
   _ = @value(call.callee, path)
   for (_, keyword) in call.keywords { _ = @value(keyword, path) }
   arguments = @values(call.arguments, path)
@@ -226,7 +228,7 @@ fn Walker.test(edit self, expression: Expr, path: Trail) -> Outcomes {
         outcomes
       }))
     }
-    :compare(relation, left, right) => @compare(relation, @value(left, path), @value(right, path))
+    :compare(relation, left, right) => @compare(relation, left, right, path)
     else => {
       number = @number(@value(expression, path)) else return Outcomes {}
       exactly(formula.unequal(number, constant(0)))
@@ -234,24 +236,23 @@ fn Walker.test(edit self, expression: Expr, path: Trail) -> Outcomes {
   }
 }
 
-fn Walker.compare(edit self, relation: Relation, left: Value, right: Value) -> Outcomes {
+fn Walker.compare(edit self, relation: Relation, left: Expr, right: Expr, path: Trail) -> Outcomes {
   match relation {
-    :equal => {
-      some([a, b]) = @numbers([left, right]) else return Outcomes {}
-      exactly(formula.equal(a, b))
-    }
+    :equal => @equality(@value(left, path), @value(right, path))
     :at_least => {
-      some([a, b]) = @numbers([left, right]) else return Outcomes {}
+      some([a, b]) = @numbers(@values([left, right], path)) else return Outcomes {}
       exactly(:at_least(a, b))
     }
-    :member => {
-      :items(items) = right else return Outcomes {}
-      all_true(items.map(item => @compare(:unequal, left, item))).flipped()
-    }
-    :unequal => @compare(:equal, left, right).flipped()
-    :less => @compare(:at_least, left, right).flipped()
-    :at_most => @compare(:at_least, right, left)
-    :greater => @compare(:less, right, left)
-    :not_member => @compare(:member, left, right).flipped()
+    :member => @membership(left, right, path)
+    :unequal => @compare(:equal, left, right, path).flipped()
+    :less => @compare(:at_least, left, right, path).flipped()
+    :at_most => @compare(:at_least, right, left, path)
+    :greater => @compare(:less, right, left, path)
+    :not_member => @compare(:member, left, right, path).flipped()
   }
+}
+
+fn Walker.equality(edit self, left: Value, right: Value) -> Outcomes {
+  some([a, b]) = @numbers([left, right]) else return Outcomes {}
+  exactly(formula.equal(a, b))
 }
