@@ -24,9 +24,9 @@ fn Walker.value(edit self, expression: Expr, path: Trail) -> Value {
   match expression {
     :whole(number) => :number(constant(number))
     :variable(name) => path.value(name)
-    :negative(inner) => @value(:binary(:subtract, :whole(0), inner), path)
+    :negative(inner) => @value(:binary(:subtract, :whole(0), copy inner), path)
     :binary(operator, left, right) => {
-      some([a, b]) = @numbers(@values([left, right], path)) else return :unknown
+      some([a, b]) = @numbers([@value(left, path), @value(right, path)]) else return :unknown
       @arithmetic(operator, a, b)
     }
     :all_of(_) | :any_of(_) => {
@@ -218,7 +218,7 @@ fn all_true(parts: [Outcomes]) -> Outcomes {
 fn Walker.test(edit self, expression: Expr, path: Trail) -> Outcomes {
   match expression {
     :opposite(inner) => @test(inner, path).flipped()
-    :any_of(parts) => @test(:all_of(parts.map(part => :opposite(part))), path).flipped()
+    :any_of(parts) => @test(:all_of(parts.map(part => :opposite(copy part))), path).flipped()
     :all_of(parts) => {
       // Each part only runs if those before it passed.
       var inner = copy path
@@ -240,7 +240,7 @@ fn Walker.compare(edit self, relation: Relation, left: Expr, right: Expr, path: 
   match relation {
     :equal => @equality(@value(left, path), @value(right, path))
     :at_least => {
-      some([a, b]) = @numbers(@values([left, right], path)) else return Outcomes {}
+      some([a, b]) = @numbers([@value(left, path), @value(right, path)]) else return Outcomes {}
       exactly(:at_least(a, b))
     }
     :member => @membership(left, right, path)
