@@ -164,3 +164,28 @@ fn canceled(below: Linear, above: Linear, variable: Size) -> Linear? {
   if below_times <= 0 or above_times <= 0 { return none }
   (try linear.combine(below, below_times, above, above_times)).tightened()
 }
+
+const max_listed_cases = 256
+
+// Lists of facts, one of which holds whenever the formula does. If there would be too many, some
+// "or"s are ignored.
+pub fn cases(formula: Formula) -> List<List<Linear>> {
+  var whole = Case {}, found = List<List<Linear>>()
+  whole.assume(formula)
+  var pending: List<Case> = [whole]
+  while pending.pop() is some(next) {
+    var case = next
+    if is_contradictory(case.facts) { continue }
+    if case.choices.pop() is some(:any(options)) and found.size + pending.size < max_listed_cases {
+      for option in options {
+        var narrower = copy case
+        narrower.assume(option)
+        pending.push(narrower)
+      }
+    } else {
+      found.push(case.facts)
+    }
+  }
+
+  found
+}

@@ -54,13 +54,22 @@ pub fn Variables.new(changing: [Text]) -> Variables {
   Variables { dimensions: changing.size, all: cells + starts }
 }
 
+pub fn Variables.count(self) -> Size { @all.size }
+pub fn Variables.start(self, argument: Size) -> Linear { linear.variable(@dimensions + argument) }
+
+pub fn Variables.argument_name(self, argument: Size) -> Text {
+  :cell(name) = @role(argument) else panic("the first variables are the cell's")
+  name
+}
+
 pub fn Variables.role(self, position: Size) -> Role { @all[position].role }
 
 // Whether it's known before the table is made, and so can be used in a loop's bounds.
 pub fn Variables.is_fixed(self, position: Size) -> Bool {
   match @role(position) {
-    :start(_) | :least(_) | :most(_) => true
-    :read(place) => not place.varies()
+    :start(_) => true
+    :least(column) | :most(column) => not @distrusted.has(column)
+    :read(place) => not place.varies() and not @distrusted.has(place)
     :cell(_) | :temporary => false
   }
 }
