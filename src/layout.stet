@@ -77,7 +77,9 @@ fn Layout.reach(self, rows: Loop) -> List<Linear>? {
     @assumptions.filter(each => each.variables().all(at => @recursion.variables.is_fixed(at)))
   var options = List<Linear>()
   for site in @recursion.sites {
-    options.append(try @ceilings(:all(about_data + [site.condition]), try rows.lag(site.target)))
+    options.append(
+      try @ceilings(:all([:all(copy about_data), site.condition]), try rows.lag(site.target))
+    )
   }
 
   if options.is_empty() { none } else { @greatest(options) }
@@ -151,7 +153,10 @@ fn first_found(ends: [End], find: fn(End) -> List<Linear>?) -> (End, List<Linear
 fn Layout.no_bound(self, each: Loop, sign: Int) -> Refusal {
   name = @recursion.variables.argument_name(each.argument)
   mover = @recursion.sites.first_where(site => {
-    not @never_leads(Loop { ..each, is_rising: sign > 0 }, site)
+    not @never_leads(
+      Loop { argument: each.argument, is_rising: sign > 0, lows: [], highs: [] },
+      site,
+    )
   })
 
   Refusal {
@@ -219,8 +224,8 @@ fn Layout.greatest(self, options: [Linear]) -> List<Linear> {
   given: Formula = :all(@assumptions)
   var kept = List<Linear>()
   for option in options {
-    if kept.any(other => prover.implies(given, :at_least(other, option))) { continue }
-    kept.retain(other => not prover.implies(given, :at_least(option, other)))
+    if kept.any(other => prover.implies(given, :at_least(other, copy option))) { continue }
+    kept.retain(other => not prover.implies(given, :at_least(copy option, other)))
     kept.push(option)
   }
 

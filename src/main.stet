@@ -3,9 +3,11 @@ import cli
 import io
 import system
 import ./definitions
+import ./planner
 import ./purity
 import ./reader { Reader, Unreadable }
 import ./refusal { Refusal }
+import ./writer
 
 // Turns a recursive Python function into loops that fill a table.
 data Options {
@@ -16,10 +18,11 @@ data Options {
 Options is cli.Cli { file as "FILE", function as "-f --function NAME" }
 
 fn run(options: Options) {
-  module = Reader.parse(io.read_text(options.file.path()))
+  source = io.read_text(options.file.path())
+  module = Reader.parse(source)
   function = definitions.recursive_function(module, options.function)
   _ = purity.check(module, function)
-  io.write_stdout("{function.name}\n")
+  io.write_stdout(writer.convert(source, module, function, planner.plan_for(function)).file)
 }
 
 fn report(exit_code: u8, file: cli.File, line: Int?, message: Str) -> u8 {

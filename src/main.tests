@@ -5,9 +5,12 @@ fn with_file(source: Str, scene: fn()) {
   scenarios.run(main, autostart: false, files: [("in.py", source)], scene)
 }
 
-test "the recursive function is found" with scenarios {
-  with_file("def f(n): return f(n - 1)", () => {
-    expect run_command("in.py") == CommandResult { stdout: "f\n" }
+const fibonacci = "def fib(n):\n  return n if n < 2 else fib(n - 1) + fib(n - 2)\n"
+
+test "the converted file is printed" with scenarios {
+  with_file(fibonacci, () => {
+    run = run_command("in.py")
+    expect run.exit_code == 0 and run.stdout.ends_with("    return read(start_n)\n")
   })
 }
 

@@ -20,6 +20,11 @@ pub data Plan {
   reach: List<Linear>?,
 }
 
+// The variables that it mentions, once each.
+pub fn Plan.variables(self) -> List<Size> {
+  Set.of(@cells().variables() + (@reach else []).flat_map(sum => sum.variables())).keys()
+}
+
 // In these definitions, a point stands for the cell that its first variables name.
 spec fn is_in_table(plan: Plan, cell: Point) -> Bool {
   meets_assumptions(plan, cell) and every each in plan.loops { is_visited(each, cell) }

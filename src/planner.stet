@@ -64,7 +64,7 @@ fn base_cases(recursion: Recursion, assumed: [Formula]) -> List<Formula> {
     gap.variables().all(at => at < variables.dimensions or variables.is_fixed(at))
       and recursion.sites.any(site => {
         gap.substituted(site.target) is some(next)
-          and not prover.implies(:all(assumed + [site.condition]), :at_least(next, gap))
+          and not prover.implies(:all(assumed + [site.condition]), :at_least(next, copy gap))
       })
   })
 
@@ -95,7 +95,7 @@ fn extended(recursion: Recursion, assumed: [Formula], guesses: [Formula]) -> Lis
 fn can_assume(recursion: Recursion, assumed: [Formula], guess: Formula) -> Bool {
   recursion.sites.all(site => {
     before: Formula = :all(assumed + [site.condition])
-    given: Formula = :all([before, guess])
+    given: Formula = :all([before, copy guess])
     guess.substituted(site.target) is some(next)
       and prover.implies(given, next)
       and (not prover.is_impossible(given) or prover.is_impossible(before))

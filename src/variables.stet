@@ -38,6 +38,14 @@ pub type Role =
   | most(column: Place)
   | temporary
 
+// The data that it comes from.
+pub fn Role.column(self) -> Place? {
+  match self {
+    :read(place) | :least(place) | :most(place) => place.column()
+    :cell(_) | :start(_) | :temporary => none
+  }
+}
+
 // A definition never rules out values of the variables that it's defined from, so it can be
 // assumed even on a path that doesn't work the variable out.
 type Variable { role: Role, definition: Formula = formula.anything }

@@ -1,0 +1,244 @@
+// Writes the looping version. The original body is kept word for word, as a function that works
+// out one cell. It's given a first parameter with the original's name, so its recursive calls go
+// to whatever is passed there: a function that reads the table.
+import ./formula { Formula }
+import ./plan { SafePlan }
+import ./prover
+import ./refusal { Refusal }
+import ./spelling { Names, Spelling }
+import ./syntax { Function, Module }
+import ./variables { Place }
+
+pub data Conversion {
+  file: Text,
+  reader: Text,  // the name of the inner function that reads the table
+}
+
+// Returns the whole file, with the function replaced. Its lines have to end in LF.
+pub fn convert(source: Str, module: Module, function: Function, safe: SafePlan) -> Conversion {
+  check_builtins(module, function)
+  var writer = Writer.new(module, function, safe)
+  lines = source.split('\n').list()
+  writer.cell_function(lines[function.first_line - 1..function.last_line].join("\n"))
+  writer.looping_function()
+
+  before = lines[..function.first_line - 1].map(line => copy line)
+  after = lines[function.last_line..].map(line => copy line)
+  Conversion { file: (before + writer.lines + after).join("\n"), reader: writer.reader }
+}
+
+fn check_builtins(module: Module, function: Function) {
+  for name in "Exception all dict int isinstance len max min range type".words() {
+    line = if function.parameters.any(each => each.name == name) {
+      function.first_line
+    } else {
+      module.definitions.first_where(each => each.names.has(name))?.line else continue
+    }
+
+    fail Refusal {
+      line,
+      reason: "the loops need Python's own `{name}`, so give this `{name}` another name",
+    }
+  }
+}
+
+type Writer {
+  function: read Function,
+  safe: read SafePlan,
+  names: Names,
+  spelling: Spelling = Spelling {},
+  lines: List<Text> = [],
+  cell: Text,
+  reader: Text,
+  table: Text,
+  error: Text,
+}
+
+fn Writer.new(module: Module, function: Function, safe: SafePlan) -> Writer {
+  var names = Names.new(module.identifiers)
+  Writer {
+    function,
+    safe,
+    cell: names.fresh("_{function.name.trim_chars("_")}_cell"),
+    reader: names.fresh("read"),
+    table: names.fresh("table"),
+    error: names.fresh("error"),
+    names,
+  }
+}
+
+fn Writer.line(edit self, depth: Int, text: Str) { @lines.push("    ".repeat(depth) + text) }
+
+fn Writer.cell_function(edit self, original: Str) {
+  (_, some(rest)) = original.cut('(') else panic("a def has parentheses")
+  @line(0, "# Works out one cell. The first parameter answers the recursive calls.")
+  @line(0, "def {@cell}({@function.name},{if rest.starts_with("\n") { "" } else { " " }}{rest}")
+  @lines.append(["", ""])
+}
+
+fn Writer.cell_call(self, answerer: Str) -> Text {
+  arguments = @function.parameters.map(each => {
+    if each.is_keyword_only { "{each.name}={each.name}" } else { each.name }
+  })
+
+  "{@cell}({answerer}, {arguments.join(", ")})"
+}
+
+fn Writer.looping_function(edit self) {
+  @line(0, @function.header)
+  if @function.docstring is some(docstring) { @line(1, docstring) }
+  @entry_test()
+  @lines.push("")
+  @line(1, "{@table} = \{}")
+  @lines.push("")
+  @reader_function()
+  @lines.push("")
+  @loops()
+}
+
+// The proof is about whole numbers that meet the plan's assumptions, so this tests for those.
+fn Writer.entry_test(edit self) {
+  variables = @safe.recursion.variables
+  var numbers = List<Text>(), setup = List<Text>()
+  for argument in 0..variables.dimensions {
+    @spelling.words[argument] = variables.argument_name(argument)
+    numbers.push(variables.argument_name(argument))
+  }
+
+  item = @names.fresh("item")
+  used = @safe.plan.variables()
+  var places = variables.trusted()
+  for at in used {
+    if variables.role(at).column() is some(column) { places.push_unique(column) }
+  }
+
+  for place in places {
+    source = spelling.place(place, item)
+    name = if place.varies() { @names.fresh("{stem(place)}_numbers") } else { copy source }
+    if place.varies() { setup.push("{name} = [{source}]") }
+    numbers.push(if place.varies() { "*{name}" } else { copy name })
+    for at in used.filter(each => variables.role(each).column() == place) {
+      @spelling.words[at] = match variables.role(at) {
+        :least(_) => @named("{stem(place)}_least", "min({name}, default=1)", edit setup)
+        :most(_) => @named("{stem(place)}_most", "max({name}, default=1)", edit setup)
+        else => copy name
+      }
+    }
+  }
+
+  are_whole = if numbers is [only] {
+    "type({only}) is int"
+  } else {
+    "all(type({item}) is int for {item} in [{numbers.join(", ")}])"
+  }
+
+  test =
+    ([are_whole] + @safe.plan.assumptions.map(each => @spelling.comparison(each))).join(" and ")
+  fits = @names.fresh("fits_table")
+  if places.is_empty() {
+    @line(1, "{fits} = {test}")
+  } else {
+    @line(1, "try:")
+    for each in setup + ["{fits} = {test}"] { @line(2, each) }
+    @line(1, "except Exception:")
+    @line(2, "{fits} = False")
+  }
+
+  @line(
+    1,
+    "if not {fits}:  # The table isn't proved for this call, so take one step of the recursion.",
+  )
+  @line(2, "return {@cell_call(@function.name)}")
+}
+
+fn Writer.named(edit self, wanted: Str, value: Str, edit setup: List<Text>) -> Text {
+  name = @names.fresh(wanted)
+  setup.push("{name} = {value}")
+  name
+}
+
+fn stem(place: Place) -> Text {
+  if place.root.starts_with("\{") { "literal" } else { place.root.lower_ascii() }
+}
+
+// Each row is a dict, so a read of a cell that isn't there raises KeyError.
+fn Writer.current_cell(self) -> Text {
+  names = @safe.plan.loops.map(each => copy @spelling.words[each.argument])
+  if names.size == 1 {
+    "{@table}[{names[0]}]"
+  } else {
+    "{@table}[{names[0]}][{names[1..].join(", ")}]"
+  }
+}
+
+// runner.py counts on the table being read in this function's first statement.
+fn Writer.reader_function(edit self) {
+  var parameters = List<Text>()
+  for each in @function.parameters {
+    if each.is_keyword_only { parameters.push_unique("*") }
+    parameters.push(match each.default_source {
+      none => each.name
+      some(source) => "{each.name}={if each.whole_default() is none { "None" } else { source }}"
+    })
+  }
+
+  value = @names.fresh("value")
+  @line(1, "def {@reader}({parameters.join(", ")}):")
+  @line(2, "{value}, {@error} = {@current_cell()}")
+  @line(2, "if {@error} is not None:")
+  @line(3, "raise {@error}")
+  @line(2, "return {value}")
+}
+
+fn Writer.loops(edit self) {
+  plan = @safe.plan
+  variables = @safe.recursion.variables
+  var answer = Map.of(@function.parameters, each => (each.name, each.name))
+  for argument in 0..variables.dimensions {
+    name = variables.argument_name(argument)
+    start = @names.fresh("start_{name}")
+    @spelling.words[variables.dimensions + argument] = start
+    answer[name] = start
+    @line(1, "{start} = {name}")
+  }
+
+  rows_kept = @names.fresh("rows_kept")
+  if plan.reach is some(reach) {
+    @line(1, "{rows_kept} = {@spelling.extreme("max", reach, 1)}")
+  }
+
+  for depth, each in plan.loops {
+    name = variables.argument_name(each.argument)
+    @line(depth + 1, "for {name} in {@spelling.range(each)}:")
+    if depth > 0 { continue }
+    if plan.reach is not none {
+      @line(2, "{@table}.pop({name} {if each.is_rising { "-" } else { "+" }} {rows_kept}, None)")
+    }
+
+    if plan.loops.size > 1 { @line(2, "{@table}[{name}] = \{}") }
+  }
+
+  @fill(plan.loops.size + 1)
+  arguments = @function.parameters.map(each => {
+    if each.is_keyword_only { "{each.name}={answer[each.name]}" } else { answer[each.name] }
+  })
+
+  @line(1, "return {@reader}({arguments.join(", ")})")
+}
+
+fn Writer.fill(edit self, depth: Int) {
+  plan = @safe.plan
+  visited: Formula = :all(plan.loops.map(each => each.cells()))
+  for assumption in plan.assumptions {
+    is_about_cell = assumption.variables().any(at => at < plan.loops.size)
+    if is_about_cell and not prover.implies(visited, assumption) {
+      @line(depth, "if not {@spelling.comparison(assumption)}:")
+      @line(depth + 1, "continue")
+    }
+  }
+
+  @line(depth, "try:")
+  @line(depth + 1, "{@current_cell()} = {@cell_call(@reader)}, None")
+  @line(depth, "except Exception as {@error}:  # It only matters if this cell is ever read.")
+  @line(depth + 1, "{@current_cell()} = None, {@error}.with_traceback(None)")
+}
