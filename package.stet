@@ -5,3 +5,5 @@ limits src/main.stet
   may read $1
 
 foreign src/reader sandboxed
+
+foreign src/runner sandboxed

@@ -1,0 +1,102 @@
+"""The Python side of runner.stet."""
+import __future__
+import sys
+import warnings
+
+from stet import BadProgram, Ending, Run
+
+# One line can double a value's size, so counting lines alone wouldn't limit time or memory.
+MAX_RESULT_SIZE = 100_000
+
+
+class OverBudget(BaseException):
+    """Isn't an Exception, so that a table's cell doesn't store it."""
+
+
+class Watch:
+    """Traces one run, counting its work and stopping it when that's too much."""
+
+    def __init__(self, job, max_lines):
+        self.job = job
+        self.lines_left = max_lines
+        self.frames = self.calls = self.missed_reads = 0
+
+    def __enter__(self):
+        sys.settrace(self.trace)
+
+    def __exit__(self, *_):
+        sys.settrace(None)
+
+    def trace(self, frame, event, value):
+        code = frame.f_code
+        if event == "line":
+            self.lines_left -= 1
+        elif event == "call":
+            self.frames += 1
+            self.calls += code.co_name == self.job.watched
+        elif event == "return":
+            self.frames -= 1
+            if size(value) > MAX_RESULT_SIZE:
+                raise OverBudget
+        elif code.co_name == self.job.watched and frame.f_lineno == code.co_firstlineno + 1:
+            self.missed_reads += value[0] is KeyError
+
+        if self.lines_left < 0 or self.frames > self.job.max_frames:
+            raise OverBudget
+        return self.trace
+
+
+def size(value):
+    if isinstance(value, int):
+        return value.bit_length()
+    if isinstance(value, tuple) and len(value) < 10:
+        return max((size(part) for part in value if not isinstance(part, tuple)), default=0)
+    return len(value) if isinstance(value, (str, bytes, tuple, list, set, dict)) else 0
+
+
+def describe(value):
+    """Like repr, but it's traced, takes numbers of any size and puts a set's items in order."""
+    if isinstance(value, (set, frozenset)):
+        return f"{type(value).__name__}({', '.join(sorted(map(describe, value)))})"
+    if isinstance(value, dict):
+        return "{" + ", ".join(f"{describe(key)}: {describe(item)}" for key, item in value.items()) + "}"
+    if isinstance(value, (list, tuple)):
+        return ("[{}]" if isinstance(value, list) else "({})").format(", ".join(map(describe, value)))
+    return hex(value) if type(value) is int and value.bit_length() > 1000 else repr(value)
+
+
+def load(job):
+    names = {}
+    try:
+        with warnings.catch_warnings():
+            warnings.simplefilter("ignore")
+            # Annotations aren't checked for side effects, so this keeps them from being run.
+            code = compile(job.program, "program", "exec", __future__.annotations.compiler_flag, dont_inherit=True)
+        with Watch(job, job.max_lines_in_all):
+            exec(code, names)
+    except OverBudget:
+        raise BadProgram("its constants take too long to work out")
+    except Exception as error:
+        raise BadProgram(f"its definitions raise {type(error).__name__}: {error}")
+    return names
+
+
+def ending_of(code, names, watch):
+    try:
+        with watch:
+            return Ending.returned(describe(eval(code, names)))
+    except (OverBudget, MemoryError):
+        return Ending.unfinished
+    except Exception as error:
+        return Ending.raised(f"{type(error).__name__}: {ascii(str(error))[1:-1]}")
+
+
+def run(job):
+    names = load(job)
+    runs, lines_left = [], job.max_lines_in_all
+    for source in job.inputs:
+        allowed = min(job.max_lines_each, lines_left)
+        watch = Watch(job, allowed)
+        runs.append(Run(ending_of(compile(source, "input", "eval"), names, watch), watch.calls, watch.missed_reads))
+        lines_left -= allowed - watch.lines_left
+    return runs

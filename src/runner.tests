@@ -1,0 +1,51 @@
+fn job(program: Str, inputs: List<Text> = []) -> Job {
+  Job {
+    program,
+    inputs,
+    watched: "f",
+    max_lines_each: 1_000,
+    max_lines_in_all: 2_500,
+    max_frames: 50,
+  }
+}
+
+fn runs(program: Str, take inputs: List<Text>) -> List<Run> {
+  :ok(done) = Runner.run(job(program, inputs)) else panic("the program loads")
+  done
+}
+
+fn endings(program: Str, take inputs: List<Text>) -> List<Ending> {
+  runs(program, inputs).map(each => each.ending)
+}
+
+test "values that Python calls equal are told apart" {
+  expect endings("", ["1", "1.0", "True", "'1'", "[1]", "(1,)", "\{2, 1}", "\{1: -0.0}"])
+    == ["1", "1.0", "True", "'1'", "[1]", "(1)", "set(1, 2)", "\{1: -0.0}"].map(
+      text => Ending.returned(text)
+    )
+}
+
+test "an error is an ending" {
+  expect endings("", ["[][0]"]) == [:raised("IndexError: list index out of range")]
+}
+
+test "calls and missed reads are counted" {
+  program = "def f(n):\n  x = \{0: 1, 1: 1}[n]\n  return n and f(n - 1) + \{}[0]"
+  expect runs(program, ["f(1)", "f(2)"]).map(each => (each.calls, each.missed_reads))
+    == [(2, 0), (1, 1)]
+}
+
+test "too many lines, frames or digits leave a run unfinished" {
+  program =
+    "def f(n): return 3 if n < 1 else f(n - 1) ** 2\ndef g(n): return [0 for _ in range(n)] and 1"
+  expect endings(program, ["g(5000)", "f(60)", "f(40)", "f(1)"])
+    == [:unfinished, :unfinished, :unfinished, :returned("9")]
+  expect endings(program, ["g(5000)", "g(5000)", "g(5000)", "f(1)"])[3] == :unfinished
+}
+
+test "annotations aren't run, and a constant that raises is reported" {
+  expect endings("def f(n: 1 / 0): return n", ["f(2)"]) == [:returned("2")]
+  expect Runner.run(job("K = 1 // 0")) == :failed(BadProgram {
+    message: "its definitions raise ZeroDivisionError: integer division or modulo by zero",
+  })
+}
