@@ -1,0 +1,119 @@
+// Runs the original and the looping version on the same inputs, and accepts only exact agreement.
+import ./refusal { Refusal }
+import ./runner { Ending, Job, Run, Runner }
+
+// A program, and the function in it whose calls show that the run did real work: the recursive
+// function in the original, and the one that reads the table in the looping version.
+pub data Version { program: Text, watched: Text }
+
+pub data Trial { input: Text, original: Run, looping: Run }
+
+pub fn Trial.is_compared(self) -> Bool {
+  @original.ending is not :unfinished and @looping.ending is not :unfinished
+}
+
+// Whether it shows the table at work. The answer itself takes one call and one read.
+pub fn Trial.is_telling(self) -> Bool {
+  @original.ending is :returned(_)
+    and @looping.ending is :returned(_)
+    and @original.calls > 1
+    and @looping.calls > 1
+}
+
+pub type Agreement { pub readonly trials: List<Trial> }
+  claim every trial in @trials {
+    trial.original.ending is :unfinished
+      or trial.looping.ending is :unfinished
+      or trial.original.ending == trial.looping.ending
+  }
+  claim every trial in @trials { trial.looping.missed_reads == 0 }
+
+  // Agreeing only on base cases and errors isn't enough.
+  claim any trial in @trials {
+    trial.looping.ending is :returned(_)
+      and trial.original.ending == trial.looping.ending
+      and trial.looping.calls > 1
+  }
+
+// No input showed the table at work.
+pub data NothingCompared { example: Trial? }
+
+pub fn Agreement.of(take trials: List<Trial>) -> Agreement {
+  claim if succeeds { result.trials == old trials }
+
+  if trials.first_where(trial => trial.looping.missed_reads != 0) is some(trial) {
+    fail Refusal {
+      reason: "the looping version read a missing cell for {trial.input}, which is a bug in tabulate",
+    }
+  }
+
+  if trials.first_where(
+    trial => trial.is_compared() and trial.original.ending != trial.looping.ending
+  ) is some(trial) {
+    fail Refusal {
+      reason: "the versions disagree: {trial.input} {told(trial.original.ending)}, but with loops it {told(trial.looping.ending)}",
+    }
+  }
+
+  if not trials.any(trial => trial.is_telling()) {
+    fail NothingCompared {
+      example: trials.first_where(trial => trial.original.ending is not :returned(_)),
+    }
+  }
+
+  Agreement { trials }
+}
+
+pub fn told(ending: Ending) -> Text {
+  match ending {
+    :returned(value) => "returns {value.first_bytes(200)}"
+    :raised(error) => "raises {error.first_bytes(200)}"
+    :unfinished => "doesn't finish"
+  }
+}
+
+pub fn compare(original: Version, looping: Version, inputs: [Text]) -> Agreement {
+  original_runs = run_original(original, inputs)
+  var finished = List<(Text, Run)>(), trials = List<Trial>()
+  for at, run in original_runs {
+    if run.ending is not :unfinished { finished.push((inputs[at], run)) }
+  }
+
+  // A table has cells that the recursion skips, and more frames for each step outside it.
+  looping_runs = run(Job {
+    program: looping.program,
+    inputs: finished.map(((input, _)) => input),
+    watched: looping.watched,
+    max_lines_each: 3_000_000,
+    max_lines_in_all: 30_000_000,
+    max_frames: 600,
+  })
+
+  for at, (input, run) in finished {
+    trials.push(Trial { input, original: run, looping: looping_runs[at] })
+  }
+
+  Agreement.of(trials)
+}
+
+pub fn run_original(original: Version, inputs: [Text]) -> List<Run> {
+  run(Job {
+    program: original.program,
+    inputs: copy inputs,
+    watched: original.watched,
+    max_lines_each: 50_000,
+    max_lines_in_all: 5_000_000,
+    max_frames: 200,
+  })
+}
+
+fn run(job: Job) -> List<Run> {
+  problem = match Runner.run(job) {
+    :ok(runs) => return runs
+    :failed(bad) => bad.message
+    :timed_out | :canceled => "running it took too long"
+    :malformed => "Python stopped while running it"
+  }
+
+  fail Refusal { reason: "the versions can't be compared: {problem}" }
+}
