@@ -163,7 +163,8 @@ fn Walker.record_call(edit self, call: Call, path: Trail) {
   var target = List<Linear>()
   for position, parameter in @function.parameters {
     if not @changing.has(parameter.name) { continue }
-    argument = locals.argument(call, position, parameter) else parameter.whole_default()
+    argument = locals.argument(call, position, parameter)
+      else parameter.whole_default().map(number => Expr.whole(number))
     value = if argument is some(given) { @value(given, path) } else { :unknown }
     number = @number(value) else fail Refusal {
       line: call.line,

@@ -53,8 +53,11 @@ pub type Action =
 pub data Parameter { name: Text, is_keyword_only: Bool, default: Expr?, default_source: Text? }
 
 // Its default, if that's a whole number that's written out.
-pub fn Parameter.whole_default(self) -> Expr? {
-  if @default is some(:whole(_) | :negative(:whole(_))) { @default } else { none }
+pub fn Parameter.whole_default(self) -> Int? { (try @default).as_whole() }
+
+// The source for passing it this value in a call.
+pub fn Parameter.passing(self, value: Str) -> Text {
+  if @is_keyword_only { "{@name}={value}" } else { value }
 }
 
 pub data Function {
@@ -91,6 +94,22 @@ pub fn Expr.children(self) -> List<Expr> {
     :comprehension(_, results, clauses) => {
       clauses.flat_map(clause => [clause.target, clause.source] + clause.tests) + results
     }
+  }
+}
+
+pub fn Expr.as_whole(self) -> Int? {
+  match self {
+    :whole(number) => number
+    :negative(:whole(number)) => -number
+    else => none
+  }
+}
+
+pub fn Expr.is_literal(self) -> Bool {
+  match self {
+    :whole(_) | :other_number | :other_constant(_) => true
+    :negative(_) | :display(_, _, _) => @children().all(part => part.is_literal())
+    else => false
   }
 }
 

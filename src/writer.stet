@@ -77,10 +77,7 @@ fn Writer.cell_function(edit self, original: Str) {
 }
 
 fn Writer.cell_call(self, answerer: Str) -> Text {
-  arguments = @function.parameters.map(each => {
-    if each.is_keyword_only { "{each.name}={each.name}" } else { each.name }
-  })
-
+  arguments = @function.parameters.map(each => each.passing(each.name))
   "{@cell}({answerer}, {arguments.join(", ")})"
 }
 
@@ -219,10 +216,7 @@ fn Writer.loops(edit self) {
   }
 
   @fill(plan.loops.size + 1)
-  arguments = @function.parameters.map(each => {
-    if each.is_keyword_only { "{each.name}={answer[each.name]}" } else { answer[each.name] }
-  })
-
+  arguments = @function.parameters.map(each => each.passing(answer[each.name]))
   @line(1, "return {@reader}({arguments.join(", ")})")
 }
 

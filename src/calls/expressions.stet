@@ -46,7 +46,7 @@ fn Walker.value(edit self, expression: Expr, path: Trail) -> Value {
     :display(:tuple | :list, parts, _) if not parts.any(part => part is :starred(_)) => {
       :items(@values(parts, path))
     }
-    :display(:dict | :set, _, source) if is_literal(expression) => :fixed(Place { root: source })
+    :display(:dict | :set, _, source) if expression.is_literal() => :fixed(Place { root: source })
     :comprehension(_, _, _) => {
       _ = @item(expression, path)
       :unknown
@@ -61,14 +61,6 @@ fn Walker.value(edit self, expression: Expr, path: Trail) -> Value {
       _ = @values(expression.children(), path)
       :unknown
     }
-  }
-}
-
-fn is_literal(expression: Expr) -> Bool {
-  match expression {
-    :whole(_) | :other_number | :other_constant(_) => true
-    :negative(_) | :display(_, _, _) => expression.children().all(part => is_literal(part))
-    else => false
   }
 }
 

@@ -1,0 +1,153 @@
+// Chooses the small inputs on which the two versions are compared, as Python calls.
+import ./locals
+import ./syntax { Definition, Expr, Function }
+
+// A value for a parameter, from the command line.
+pub data Given { name: Text, source: Text, value: Expr }
+
+// A row has Python source for each parameter. It's "" for a changing one, until that's filled in.
+type Row = List<Text>
+
+const max_guesses = 200
+const max_small_cells = 300
+const max_landmarks = 12
+const small_numbers = [0, 1, 2, 3, -1, 4, 5, 6, 7, 8, 9, 10, 11, 12, 13, 14, 15, 16, 18, 20]
+
+// Neighboring parameters take different columns, so that two strings or lists aren't equal.
+table Shape | first: Str                          | second: Str {
+  numbers   | "[1, 5, 8, 9, 10, 17, 17, 20]"      | "[2, 3, 1, 5, 4, 9, 6, 8]"
+  number    | "6"                                 | "4"
+  text      | "'abcabdab'"                        | "'bacbcaab'"
+  pairs     | "[(1, 2), (2, 5), (3, 8), (5, 11)]" | "[(2, 3), (3, 4), (4, 9), (1, 1)]"
+  dict      | "\{1: 2, 2: 5, 3: 8, 5: 11}"        | "\{2: 3, 3: 4, 4: 9, 1: 1}"
+  grid      | "[[1, 3, 1, 2], [2, 5, 1, 4], [4, 2, 6, 1], [3, 1, 2, 7]]" | "[[2, 1, 4], [3, 2, 1], [1, 5, 2]]"
+  words     | "['a', 'ab', 'bc', 'cab', 'd']"     | "['b', 'ac', 'ab', 'ca', 'c']"
+}
+
+// Nothing says what a fixed parameter holds, so some shapes of data are tried on the original.
+// `is_usable` says, for each call, whether the function recursed and returned a value.
+pub fn choose<E>(
+  function: Function,
+  used: [Definition],
+  given: [Given],
+  is_usable: fn([Text]) -> List<Bool> fails E,
+) -> List<Text> {
+  changing = locals.changing_parameters(function)
+  options = List.filled_by(function.parameters.size, at => options_for(function, Size(at), given))
+  guesses: List<Row> = combinations(options, max_guesses)
+  probes = probe_cells(changing.size) + given_cells(changing, given)
+  usable = is_usable(guesses.flat_map(row => probes.map(cell => call(function, row, cell))))
+  scores = usable.chunks(probes.size).map(answers => answers.count(answer => answer))
+  ranked = List.filled_by(guesses.size, at => at).sorted_by(at => -scores[at])
+
+  // All the data that was given is used, but only the best few guesses.
+  count = max(3, given.count(each => not changing.has(each.name)))
+  rows = ranked.first_items(count).map(at => copy guesses[at])
+  cells = given_cells(changing, given)
+    + probe_cells(changing.size)
+    + landmark_cells(changing.size, landmarks(used, given))
+    + combinations(List.filled(changing.size, copy small_numbers[..]), max_small_cells)
+  Set.of(cells.flat_map(cell => rows.map(row => call(function, row, cell)))).keys()
+}
+
+fn options_for(function: Function, position: Size, given: [Given]) -> List<Text> {
+  parameter = function.parameters[position]
+  if locals.changing_parameters(function).has(parameter.name) { return [""] }
+  values = given.filter(each => each.name == parameter.name).map(each => each.source)
+  if not values.is_empty() { return values }
+
+  is_number = function.expressions().any(each => is_operand(each, parameter.name))
+  shapes = Shape.all.sorted_by(shape => not (is_number and shape is :number))
+  guesses = shapes.map(shape => copy if position % 2 == 0 { shape.first } else { shape.second })
+  if parameter.default_source is some(default) { [default] + guesses } else { guesses }
+}
+
+fn is_operand(expression: Expr, name: Str) -> Bool {
+  is_arithmetic = expression is :binary(_, _, _)
+    | :compare(:equal | :less | :at_most | :greater | :at_least, _, _)
+  expression.children()
+    .any(part => (is_arithmetic and part == :variable(name)) or is_operand(part, name))
+}
+
+// Ways to pick one item from each list, starting with those that stay nearest the lists' fronts.
+fn combinations<T: Copy>(lists: [List<T>], limit: Size) -> List<List<T>> {
+  var picks: List<List<Size>> = [List.filled(lists.size, Size(0))], done: Size = 0
+  while done < picks.size and picks.size < limit {
+    for at, list in lists {
+      var next = copy picks[done]
+      next[at] += 1
+      if next[at] < list.size { picks.push_unique(next) }
+    }
+
+    done += 1
+  }
+
+  picks.first_items(limit).map(pick => List.filled_by(lists.size, at => copy lists[at][pick[at]]))
+}
+
+// A few cells, of which one is likely to recurse whichever way the arguments move.
+fn probe_cells(dimensions: Size) -> List<List<Int>> {
+  [(0, 0), (1, 1), (2, 2), (3, 3), (5, 5), (0, 3), (1, 5), (3, 1)].map(((even, odd)) => {
+    List.filled_by(dimensions, at => if at % 2 == 0 { even } else { odd })
+  })
+}
+
+// Every combination of the values given for changing parameters, with small ones for the others.
+fn given_cells(changing: [Text], given: [Given]) -> List<List<Int>> {
+  values = changing.map(
+    name => given.filter(each => each.name == name).filter_map(each => each.value.as_whole())
+  )
+  if values.all(each => each.is_empty()) { return [] }
+  combinations(values.map(each => if each.is_empty() { [0, 2] } else { each }), max_small_cells)
+}
+
+// What's small depends on the code: if the shortest cut is 600, nothing happens below that. So
+// these are the first few numbers in the code and the data that small inputs wouldn't get past.
+fn landmarks(used: [Definition], given: [Given]) -> List<Int> {
+  expressions = given.map(each => each.value) + used.flat_map(each => match each.meaning {
+    :function(function) => function.expressions() + function.parameters.filter_map(it => it.default)
+    :constant(value) => [value]
+    :imported(_) | :unsupported(_) => []
+  })
+
+  numbers = Set.of(expressions.flat_map(each => literals(each)))
+    .keys()
+    .filter(number => 8 < number <= 100_000)
+  copy numbers.sorted().first_items(max_landmarks)
+}
+
+fn literals(expression: Expr) -> List<Int> {
+  if expression is :whole(number) {
+    [number]
+  } else {
+    expression.children().flat_map(part => literals(part))
+  }
+}
+
+fn landmark_cells(dimensions: Size, landmarks: [Int]) -> List<List<Int>> {
+  var cells = List<List<Int>>()
+  for large in landmarks.flat_map(number => [number - 1, number, 2 * number + 1]).sorted() {
+    for chosen in 0..dimensions {
+      for small in [0, 2] {
+        cells.push_unique(List.filled_by(dimensions, at => if at == chosen {
+          large
+        } else {
+          small
+        }))
+      }
+    }
+  }
+
+  cells
+}
+
+fn call(function: Function, row: Row, cell: [Int]) -> Text {
+  var arguments = List<Text>(), next: Size = 0
+  for position, parameter in function.parameters {
+    value = if row[position].is_empty() { "{cell[next]}" } else { row[position] }
+    if row[position].is_empty() { next += 1 }
+    arguments.push(parameter.passing(value))
+  }
+
+  "{function.name}({arguments.join(", ")})"
+}
