@@ -46,3 +46,12 @@ fn only_recursive_name(module: Module) -> Text {
     }
   }
 }
+
+pub fn named(module: Module, names: [Text]) -> List<Definition> {
+  module.definitions.filter(each => each.names.any(name => names.has(name)))
+}
+
+// A program that has only these definitions, and none of the file's other code.
+pub fn program(definitions: [Definition]) -> Text {
+  definitions.map(each => each.source).join("\n")
+}

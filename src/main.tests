@@ -7,10 +7,45 @@ fn with_file(source: Str, scene: fn()) {
 
 const fibonacci = "def fib(n):\n  return n if n < 2 else fib(n - 1) + fib(n - 2)\n"
 
-test "the converted file is printed" with scenarios {
+test "the converted file is printed, and the summary goes to standard error" with scenarios {
   with_file(fibonacci, () => {
     run = run_command("in.py")
     expect run.exit_code == 0 and run.stdout.ends_with("    return read(start_n)\n")
+    expect run.stderr == """
+      converted: fib
+      order:     n from min(start_n, 0) up to start_n
+      rows kept: 3, with the one being filled
+      used when: n is an int
+      compared:  the same on all 20 inputs, of which 17 put the table to work
+
+      """
+  })
+}
+
+test "data of a shape that can't be guessed is given by --with" with scenarios {
+  source = "def f(n, s):\n  return max([0] + [x['p'] + f(n - x['n'], s) for x in s if x['n'] <= n])"
+  with_file(source, () => {
+    refused = run_command("in.py")
+    expect refused.exit_code == 1
+      and refused.stdout == ""
+      and refused.stderr.contains("--with NAME=VALUE")
+    expect run_command("in.py --with \"s=[\{'n': 600, 'p': 2.5}]\"").exit_code == 0
+  })
+}
+
+test "a constant that breaks the plan's assumptions is refused" with scenarios {
+  with_file("C = [0, 2]\ndef f(n): return sum(f(n - c) for c in C if c <= n)", () => {
+    run = run_command("in.py")
+    expect run.exit_code == 1 and run.stderr.contains("min(x for x in C) >= 1")
+  })
+}
+
+test "a --with that isn't a parameter and a literal exits with 2" with scenarios {
+  with_file(fibonacci, () => {
+    for value in ["n", "k=1", "n=abs(1)", "n=1.5", "n=1;n=2", "n=("] {
+      run = run_command("in.py --with '{value}'")
+      expect run.exit_code == 2 and run.stderr.starts_with("tabulate: --with {value}: ")
+    }
   })
 }
 

@@ -11,6 +11,7 @@ import ./variables { Place }
 
 pub data Conversion {
   file: Text,
+  cell: Text,    // the name of the new top-level function, which has the original's body
   reader: Text,  // the name of the inner function that reads the table
 }
 
@@ -24,7 +25,11 @@ pub fn convert(source: Str, module: Module, function: Function, safe: SafePlan) 
 
   before = lines[..function.first_line - 1].map(line => copy line)
   after = lines[function.last_line..].map(line => copy line)
-  Conversion { file: (before + writer.lines + after).join("\n"), reader: writer.reader }
+  Conversion {
+    file: (before + writer.lines + after).join("\n"),
+    cell: writer.cell,
+    reader: writer.reader,
+  }
 }
 
 fn check_builtins(module: Module, function: Function) {

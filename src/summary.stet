@@ -1,0 +1,80 @@
+// Tells the user, in words, what the looping version does and how it was compared.
+import ./comparison { Agreement, Trial }
+import ./plan { SafePlan }
+import ./spelling { Spelling }
+
+fn spelling_for(safe: SafePlan) -> Spelling {
+  var words = Map<Size, Text>()
+  for at in safe.plan.variables() {
+    words[at] = match safe.recursion.variables.role(at) {
+      :cell(name) => name
+      :start(name) => "start_{name}"
+      :read(place) => spelling.place(place, "x")
+      :least(column) => "min({spelling.place(column, "x")})"
+      :most(column) => "max({spelling.place(column, "x")})"
+      :temporary => panic("a safe plan only uses values that are known")
+    }
+  }
+
+  Spelling { words }
+}
+
+// When the looping version uses a table.
+pub fn conditions(safe: SafePlan) -> Text {
+  variables = safe.recursion.variables
+  arguments = List.filled_by(variables.dimensions, at => variables.argument_name(Size(at)))
+  numbers = arguments + variables.trusted().map(place => {
+    if place.varies() { "each {spelling.place(place, "x")}" } else { spelling.place(place, "x") }
+  })
+
+  words = spelling_for(safe)
+  are_whole = "{numbers.join(", ")} {if numbers.size == 1 { "is an int" } else { "are ints" }}"
+  ([are_whole] + safe.plan.assumptions.map(each => words.comparison(each))).join(" and ")
+}
+
+pub fn lines(safe: SafePlan, agreement: Agreement) -> List<Text> {
+  words = spelling_for(safe)
+  order = safe.plan.loops.map(each => {
+    name = safe.recursion.variables.argument_name(each.argument)
+    (low, high) = (words.extreme("min", each.lows), words.extreme("max", each.highs))
+    if each.is_rising {
+      "{name} from {low} up to {high}"
+    } else {
+      "{name} from {high} down to {low}"
+    }
+  })
+
+  kept = if safe.plan.reach is some(reach) {
+    "{words.extreme("max", reach, 1)}, with the one being filled"
+  } else {
+    "all"
+  }
+
+  compared = agreement.trials.count(trial => trial.is_compared())
+  telling = agreement.trials.count(trial => trial.is_telling())
+  var report: List<Text> = [
+    "order:     {order.join(", and in each turn ")}",
+    "rows kept: {kept}",
+    "used when: {conditions(safe)}",
+    "compared:  the same on all {compared} inputs, of which {telling} put the table to work",
+  ]
+
+  if agreement.trials.first_where(trial => not trial.is_compared()) is some(slow) {
+    report.push(
+      "warning:   the loops were too slow to compare on {slow.input}, which the recursion finishes"
+    )
+  }
+
+  report
+}
+
+pub fn why_nothing_was_compared(safe: SafePlan, example: Trial?) -> Text {
+  instance = if example is some(trial) {
+    " ({trial.input} {comparison.told(trial.original.ending)})"
+  } else {
+    ""
+  }
+
+  "the versions can't be compared, as no small input put the table to work{instance}. "
+    + "The table is used when {conditions(safe)}. Give values to try by --with NAME=VALUE"
+}
