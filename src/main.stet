@@ -1,4 +1,4 @@
-// tabulate FILE [--function NAME] [--with NAME=VALUE]...
+// tabulate FILE [--function NAME] [--with NAME=VALUE]... [--out FILE]
 import cli
 import io
 import system
@@ -11,6 +11,7 @@ import ./purity
 import ./reader { Reader, Unreadable }
 import ./refusal { Refusal }
 import ./runner { Runner }
+import ./source_file { SourceFile }
 import ./summary
 import ./syntax { Function, Module }
 import ./writer { Conversion }
@@ -19,17 +20,22 @@ import ./writer { Conversion }
 claim before Runner.run(_) { purity.check returned _ }
 
 // No looping version is given out until the comparison has passed.
-claim before io.write_stdout(_) { comparison.compare returned _ }
+claim before io.save_or_print(_, _) { comparison.compare returned _ }
+claim never uses files except [io.read_text, io.is_same_file, io.save_or_print]
 
 // Turns a recursive Python function into loops that fill a table.
 data Options {
   file: cli.File,
   function: Text?,     // the function to convert, if several call themselves
   values: List<Text>,  // a parameter's value to compare the versions on, such as 'cuts=[3, 5]'
+  out: cli.File?,      // where to save the converted file, in place of printing it
 }
 
 Options is cli.Cli {
-  file as "FILE", function as "-f --function NAME", values as "-w --with NAME=VALUE"
+  file as "FILE",
+  function as "-f --function NAME",
+  values as "-w --with NAME=VALUE",
+  out as "-o --out FILE"
 }
 
 data BadOption { message: Text }
@@ -74,20 +80,24 @@ fn compare_versions(
 }
 
 fn run(options: Options) {
-  source = io.read_text(options.file.path())
-  module = Reader.parse(source)
+  source = SourceFile.new(io.read_text(options.file.path()))
+  if options.out is some(out) and io.is_same_file(out.path(), options.file.path()) {
+    fail BadOption { message: "--out would overwrite the file that's being converted" }
+  }
+
+  module = Reader.parse(source.text)
   function = definitions.recursive_function(module, options.function)
   given = options.values.map(text => read_given(text, function))
   needs = purity.check(module, function)
   safe = planner.plan_for(function)
-  conversion = writer.convert(source, module, function, safe)
+  conversion = writer.convert(source.text, module, function, safe)
   agreement = compare_versions(
     module, function, needs, conversion, given,
   ) catch NothingCompared(nothing) {
     fail Refusal { reason: summary.why_nothing_was_compared(safe, nothing.example) }
   }
 
-  io.write_stdout(conversion.file)
+  io.save_or_print(options.out?.path(), add => add(source.in_same_style(conversion.file)))
   io.print_error((["converted: {function.name}"] + summary.lines(safe, agreement)).join("\n"))
 }
 

@@ -1,5 +1,5 @@
 // These tests run the real main, and the real Python, on a simulated machine.
-import server/scenarios { CommandResult, run_command }
+import server/scenarios { CommandResult, read_file, run_command, write_file }
 
 fn with_file(source: Str, scene: fn()) {
   scenarios.run(main, autostart: false, files: [("in.py", source)], scene)
@@ -64,5 +64,21 @@ test "a refusal exits with 1, and says where and why" with scenarios {
       exit_code: 1,
       stderr: "tabulate: in.py:2: refused: `print` isn't known to be free of side effects\n",
     }
+  })
+}
+
+test "--out saves what would be printed, in the file's own style" with scenarios {
+  with_file("\u{feff}" + fibonacci.replace("\n", "\r\n"), () => {
+    printed = run_command("in.py").stdout
+    expect printed.starts_with("\u{feff}# Works") and printed.count("\n") == printed.count("\r\n")
+    expect run_command("in.py --out out.py").stdout == "" and read_file("out.py") == printed
+  })
+}
+
+test "the input is never overwritten, and a refusal leaves the output alone" with scenarios {
+  with_file(fibonacci, () => {
+    expect run_command("in.py --out ./in.py").exit_code == 2 and read_file("in.py") == fibonacci
+    write_file("bad.py", "def f(n): return f(n)")
+    expect run_command("bad.py --out in.py").exit_code == 1 and read_file("in.py") == fibonacci
   })
 }
