@@ -165,8 +165,9 @@ pub fn is_number(value: Expr, numbers: Set<Text>) -> Bool {
 
     // A number can only be added to another, but a list can be multiplied by one.
     :binary(:add | :subtract, left, right) => is_number(left, numbers) or is_number(right, numbers)
-    :binary(_, _, _) | :all_of(_) | :any_of(_) =>
+    :binary(:multiply, _, _) | :all_of(_) | :any_of(_) =>
       value.children().all(part => is_number(part, numbers))
+    :binary(_, left, _) => is_number(left, numbers)
     :choice(_, if_true, if_false) => is_number(if_true, numbers) and is_number(if_false, numbers)
     :attribute(_, _) => true  // Only the constants of math and sys can be read.
     :call(call) => gives_number(call, numbers)

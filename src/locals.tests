@@ -19,6 +19,7 @@ test "only a value that the call made is its own" {
 test "numbers are followed through recursive calls" {
   counts = function_in("def f(n):| if n < 2: return 1| a = f(n - 1)| return max(a, f(n - 2))")
   expect numbers(counts, ["n"]) == Set.of(["n", "a", "f"])
+  expect numbers(function_in("def f(n): return 1 if n < 2 else f(n - 1) % M"), ["n"]).has("f")
   lists = function_in("def f(n):| if n < 2: return [1]| a = f(n - 1)| return a * 2")
   expect numbers(lists, ["n"]) == Set.of(["n"])
 }
