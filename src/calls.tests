@@ -30,7 +30,12 @@ test "arithmetic is followed as Python does it" {
   expect targets(-7, "return f(n % 3, p)") == [2]
   expect targets(-7, "return f(min(abs(n), 9, max(n, 8)), p)") == [7]
   expect targets(3, "a, b = n + 1, n - 1; a, b = b, a; return f(p=p, n=a)") == [2]
-  expect targets(3, "return f(n * n, p)").size == 19
+}
+
+test "a product is at least its factors, unless one is below 1" {
+  expect targets(3, "return f(n * n, p)") == [3, 4, 5, 6, 7, 8, 9]
+  expect targets(0, "return f(n * n, p)") == [0] and targets(-1, "return f(n * n, p)").size == 19
+  expect targets(3, "return [f(n - k * k, p) for k in range(1, n) if k * k <= n]") == [0, 1, 2]
 }
 
 test "a call is only made when the tests before it allow" {

@@ -12,7 +12,7 @@ fn spelling_for(safe: SafePlan) -> Spelling {
       :read(place) => spelling.place(place, "x")
       :least(column) => "min({spelling.place(column, "x")})"
       :most(column) => "max({spelling.place(column, "x")})"
-      :temporary => panic("a safe plan only uses values that are known")
+      :product(_, _) | :temporary => panic("a safe plan only uses values that are known")
     }
   }
 

@@ -36,13 +36,14 @@ pub type Role =
   | read(Place)
   | least(column: Place)  // An empty column's least and most are both 1.
   | most(column: Place)
+  | product(Linear, Linear)
   | temporary
 
 // The data that it comes from.
 pub fn Role.column(self) -> Place? {
   match self {
     :read(place) | :least(place) | :most(place) => place.column()
-    :cell(_) | :start(_) | :temporary => none
+    :cell(_) | :start(_) | :product(_, _) | :temporary => none
   }
 }
 
@@ -78,7 +79,7 @@ pub fn Variables.is_fixed(self, position: Size) -> Bool {
     :start(_) => true
     :least(column) | :most(column) => not @distrusted.has(column)
     :read(place) => not place.varies() and not @distrusted.has(place)
-    :cell(_) | :temporary => false
+    :cell(_) | :product(_, _) | :temporary => false
   }
 }
 
@@ -99,6 +100,21 @@ fn Variables.position_of(edit self, role: Role) -> Size {
   if @all.find_where(each => each.role == role) is some(position) { return position }
   @all.push(Variable { role })
   @all.size - 1
+}
+
+// A product isn't a sum, so all that's known is that it's at least each factor, where that's so.
+pub fn Variables.product(edit self, a: Linear, b: Linear) -> Linear {
+  position = @position_of(:product(a, b))
+  product = linear.variable(position)
+  (zero, one) = (linear.constant(0), linear.constant(1))
+  @define(position, :any([
+    :above(zero, a),
+    :above(zero, b),
+    :all([:any([formula.equal(a, zero), formula.equal(b, zero)]), formula.equal(product, zero)]),
+    :all([:at_least(a, one), :at_least(b, one), :at_least(product, a), :at_least(product, b)]),
+  ]))
+
+  product
 }
 
 // The number at a place. Data is trusted to hold whole numbers until `distrust` says otherwise,

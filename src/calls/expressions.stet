@@ -90,7 +90,7 @@ fn Walker.arithmetic(edit self, operator: Operator, left: Linear, right: Linear)
     :subtract => left.minus(right)
     :multiply if known is some(factor) => left.times(factor)
     :multiply if left.as_constant() is some(factor) => right.times(factor)
-    :multiply => none
+    :multiply => @variables.product(left, right)
     :floor_divide => if known is some(divisor) { @quotient(left, divisor) } else { none }
     :shift_right => if known is some(bits) and 0 <= bits < 63 {
       @quotient(left, 1 << bits)
