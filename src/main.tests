@@ -14,7 +14,7 @@ test "the converted file is printed, and the summary goes to standard error" wit
     expect run.stderr == """
       converted: fib
       order:     n from min(start_n, 0) up to start_n
-      rows kept: 3, with the one being filled
+      rows kept: 3
       used when: n is an int
       compared:  the same on all 20 inputs, of which 17 put the table to work
 
@@ -36,7 +36,7 @@ test "data of a shape that can't be guessed is given by --with" with scenarios {
 test "a constant that breaks the plan's assumptions is refused" with scenarios {
   with_file("C = [0, 2]\ndef f(n): return sum(f(n - c) for c in C if c <= n)", () => {
     run = run_command("in.py")
-    expect run.exit_code == 1 and run.stderr.contains("min(x for x in C) >= 1")
+    expect run.exit_code == 1 and run.stderr.contains("min(C) >= 1")
   })
 }
 

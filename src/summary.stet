@@ -2,6 +2,22 @@
 import ./comparison { Agreement, Trial }
 import ./plan { SafePlan }
 import ./spelling { Spelling }
+import ./variables { Place }
+
+// Shorter than the Python: `CUTS[*][0]` is the first part of each item.
+fn label(place: Place) -> Text {
+  var text = copy place.root
+  for at, step in place.steps {
+    text = match step {
+      :at(position) => "{text}[{position}]"
+      :size => "len({text})"
+      :each(_) if at == 0 and place.steps.size == 1 => text
+      :each(_) | :indexed(_) => "{text}[*]"
+    }
+  }
+
+  text
+}
 
 fn spelling_for(safe: SafePlan) -> Spelling {
   var words = Map<Size, Text>()
@@ -9,9 +25,9 @@ fn spelling_for(safe: SafePlan) -> Spelling {
     words[at] = match safe.recursion.variables.role(at) {
       :cell(name) => name
       :start(name) => "start_{name}"
-      :read(place) => spelling.place(place, "x")
-      :least(column) => "min({spelling.place(column, "x")})"
-      :most(column) => "max({spelling.place(column, "x")})"
+      :read(place) => label(place)
+      :least(column) => "min({label(column)})"
+      :most(column) => "max({label(column)})"
       :product(_, _) | :temporary => panic("a safe plan only uses values that are known")
     }
   }
@@ -23,13 +39,11 @@ fn spelling_for(safe: SafePlan) -> Spelling {
 pub fn conditions(safe: SafePlan) -> Text {
   variables = safe.recursion.variables
   arguments = List.filled_by(variables.dimensions, at => variables.argument_name(Size(at)))
-  numbers = arguments + variables.trusted().map(place => {
-    if place.varies() { "each {spelling.place(place, "x")}" } else { spelling.place(place, "x") }
-  })
-
+  numbers = arguments + variables.trusted()
+    .map(place => if place.varies() { "all of {label(place)}" } else { label(place) })
   words = spelling_for(safe)
-  are_whole = "{numbers.join(", ")} {if numbers.size == 1 { "is an int" } else { "are ints" }}"
-  ([are_whole] + safe.plan.assumptions.map(each => words.comparison(each))).join(" and ")
+  are_whole = "{numbers.join(" and ")} {if numbers.size == 1 { "is an int" } else { "are ints" }}"
+  ([are_whole] + safe.plan.assumptions.map(each => words.comparison(each))).join(", ")
 }
 
 pub fn lines(safe: SafePlan, agreement: Agreement) -> List<Text> {
@@ -44,11 +58,7 @@ pub fn lines(safe: SafePlan, agreement: Agreement) -> List<Text> {
     }
   })
 
-  kept = if safe.plan.reach is some(reach) {
-    "{words.extreme("max", reach, 1)}, with the one being filled"
-  } else {
-    "all"
-  }
+  kept = if safe.plan.reach is some(reach) { words.extreme("max", reach, 1) } else { "all" }
 
   compared = agreement.trials.count(trial => trial.is_compared())
   telling = agreement.trials.count(trial => trial.is_telling())
