@@ -1,0 +1,65 @@
+"""Loads a function's two versions for the scripts, sharing no code with the program."""
+import ast
+import os
+import subprocess
+from pathlib import Path
+
+EXAMPLES = Path(__file__).resolve().parent.parent / "examples"
+
+
+def convert(path, *options):
+    return subprocess.run([os.environ["PROGRAM"], str(path), *options], capture_output=True, text=True)
+
+
+def outcome(function, *args, **keywords):
+    try:
+        return repr(function(*args, **keywords))
+    except RecursionError:
+        raise
+    except Exception as error:
+        return f"raises {error!r}"
+
+
+def remembering(source, name):
+    """The original with a plain cache, so that it can take inputs far beyond the comparison's."""
+    names, cache = {"__name__": "original"}, {}
+    exec(source, names)
+    plain = names[name]
+
+    def cached(*args, **keywords):
+        key = repr((args, keywords))
+        if key not in cache:
+            cache[key] = plain(*args, **keywords)
+        return cache[key]
+
+    names[name] = cached
+    return cached
+
+
+class Audited:
+    """The looping version, with a table that notes bad reads in every cell, even unneeded ones."""
+
+    def __init__(self, source, name):
+        self.bad_reads, self.most_rows = [], 0
+        audit = self
+
+        class Row(dict):
+            def __missing__(self, key):
+                audit.bad_reads.append(key)
+                raise KeyError(key)
+
+        class Table(Row):
+            def __setitem__(self, key, value):
+                super().__setitem__(key, value)
+                audit.most_rows = max(audit.most_rows, len(self))
+
+        tree = ast.parse(source)
+        [looping] = [node for node in tree.body if getattr(node, "name", None) == name]
+        for node in ast.walk(looping):
+            if isinstance(node, ast.Assign) and ast.unparse(node.value) == "{}":
+                kind = "Table" if isinstance(node.targets[0], ast.Name) else "Row"
+                node.value = ast.parse(f"{kind}()", mode="eval").body
+
+        names = {"__name__": "looping", "Table": Table, "Row": Row}
+        exec(ast.unparse(tree), names)
+        self.function = names[name]
