@@ -1,5 +1,6 @@
 """Loads a function's two versions for the scripts, sharing no code with the program."""
 import ast
+import math
 import os
 import subprocess
 from pathlib import Path
@@ -36,11 +37,15 @@ def remembering(source, name):
     return cached
 
 
+class TooSlow(BaseException):
+    """The looping version took too many steps of plain recursion."""
+
+
 class Audited:
     """The looping version, with a table that notes bad reads in every cell, even unneeded ones."""
 
     def __init__(self, source, name):
-        self.bad_reads, self.most_rows = [], 0
+        self.bad_reads, self.most_rows, self.plain_steps_left = [], 0, math.inf
         audit = self
 
         class Row(dict):
@@ -63,3 +68,11 @@ class Audited:
         names = {"__name__": "looping", "Table": Table, "Row": Row}
         exec(ast.unparse(tree), names)
         self.function = names[name]
+
+        def plain_step(*args, **keywords):
+            self.plain_steps_left -= 1
+            if self.plain_steps_left < 0:
+                raise TooSlow
+            return self.function(*args, **keywords)
+
+        names[name] = plain_step
