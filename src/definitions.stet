@@ -39,7 +39,7 @@ fn only_recursive_name(module: Module) -> Text {
   match names {
     [name] => name
     [] => fail Refusal {
-      reason: "no plain top-level function calls itself (one with a decorator or `*args` isn't plain)",
+      reason: "no plain top-level function calls itself (name one by --function to see why it isn't plain)",
     }
     else => fail Refusal {
       reason: "several functions call themselves, so choose with --function: {names.join(", ")}",

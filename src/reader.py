@@ -30,6 +30,9 @@ UNSUPPORTED = {
     ast.Await: "`await`", ast.NamedExpr: "`:=`", ast.Lambda: "a lambda that isn't a simple key",
 }
 
+# Stet takes a result of about 250 levels, and one of ast's nodes can become two.
+MAX_DEPTH = 120
+
 
 def parse(source):
     try:
@@ -56,6 +59,8 @@ def definitions(node, source):
         return Definition(names, meaning, node.lineno, ast.unparse(statement))
 
     match node:
+        case _ if depth(node) > MAX_DEPTH:
+            yield definition(names_set_by(node), Meaning.unsupported(f"is nested more than {MAX_DEPTH} levels deep"))
         case ast.FunctionDef(decorator_list=[_, *_]):
             yield definition([node.name], Meaning.unsupported("has a decorator"))
         case ast.FunctionDef() if node.args.vararg or node.args.kwarg:
@@ -74,6 +79,11 @@ def definitions(node, source):
                 yield definition(names_set_by(alias), Meaning.imported(path), statement)
         case _:
             yield definition(names_set_by(node), Meaning.unsupported("isn't a plain function or constant"))
+
+
+def depth(node):
+    parts = [part for part in ast.iter_child_nodes(node) if not isinstance(part, ast.expr_context)]
+    return 1 + max(map(depth, parts), default=0)
 
 
 def sets_only_names(assignment):

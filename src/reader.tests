@@ -23,3 +23,9 @@ test "code that Python rejects is unreadable" {
   expect Reader.parse("def f(n, n): pass") fails Unreadable { line: 1, .. }
   expect Reader.parse("x = 1{" + 1".repeat(5_000)}") fails Unreadable { line: none, .. }
 }
+
+test "a definition is either read or set aside, however deep it is" {
+  levels = each(100, 118, 119, 126, 130, 190)
+  meaning = Reader.parse("x = {"abs(".repeat(levels)}1{")".repeat(levels)}").definitions[0].meaning
+  expect (meaning is :constant(_)) == (levels <= 118)
+}
