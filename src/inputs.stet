@@ -10,7 +10,7 @@ type Row = List<Text>
 
 const max_guesses = 200
 const max_small_cells = 300
-const max_landmarks = 12
+const landmarks_at_each_end = 6
 const small_numbers = [0, 1, 2, 3, -1, 4, 5, 6, 7, 8, 9, 10, 11, 12, 13, 14, 15, 16, 18, 20]
 
 // Neighboring parameters take different columns, so that two strings or lists aren't equal.
@@ -102,7 +102,7 @@ fn given_cells(changing: [Text], given: [Given]) -> List<List<Int>> {
 }
 
 // What's small depends on the code: if the shortest cut is 600, nothing happens below that. So
-// these are the first few numbers in the code and the data that small inputs wouldn't get past.
+// these are the least and the most of the numbers in the code and the data that small inputs miss.
 fn landmarks(used: [Definition], given: [Given]) -> List<Int> {
   expressions = given.map(each => each.value) + used.flat_map(each => match each.meaning {
     :function(function) => function.expressions() + function.parameters.filter_map(it => it.default)
@@ -113,7 +113,9 @@ fn landmarks(used: [Definition], given: [Given]) -> List<Int> {
   numbers = Set.of(expressions.flat_map(each => literals(each)))
     .keys()
     .filter(number => 8 < number <= 100_000)
-  copy numbers.sorted().first_items(max_landmarks)
+  sorted = numbers.sorted()
+  Set.of(sorted.first_items(landmarks_at_each_end) + sorted.last_items(landmarks_at_each_end))
+    .keys()
 }
 
 fn literals(expression: Expr) -> List<Int> {

@@ -22,6 +22,7 @@ test "numbers near those in the code are tried" {
   inputs = chosen("CUTS = [600, 1000000007]|def f(n): return f(n - CUTS[0])")
   expect ["f(599)", "f(600)", "f(1201)"].all(each => inputs.has(each))
   expect not inputs.has("f(1000000007)")
+  expect chosen("P = {List.filled_by(60, at => at)}|def f(n): return f(n - 1)").has("f(119)")
 }
 
 test "the shape of data that works is found" {
