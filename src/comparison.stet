@@ -35,7 +35,7 @@ pub type Agreement { pub readonly trials: List<Trial> }
       and trial.looping.calls > 1
   }
 
-// No input showed the table at work.
+// No input showed the table at work. The example may show why.
 pub data NothingCompared { example: Trial? }
 
 pub fn Agreement.of(take trials: List<Trial>) -> Agreement {
@@ -57,7 +57,8 @@ pub fn Agreement.of(take trials: List<Trial>) -> Agreement {
 
   if not trials.any(trial => trial.is_telling()) {
     fail NothingCompared {
-      example: trials.first_where(trial => trial.original.ending is not :returned(_)),
+      example: trials.first_where(trial => not trial.is_compared())
+        else trials.first_where(trial => trial.original.ending is :raised(_)),
     }
   }
 

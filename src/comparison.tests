@@ -47,3 +47,9 @@ test "a run that times out or breaks is refused" {
   Runner.run.answer_next(each(:timed_out, :malformed))
   expect verdict("n", ["f(3)"]).starts_with("the versions can't be compared")
 }
+
+test "loops that never finish aren't taken to agree, and are given as the example" {
+  slow = Run { ending: :unfinished, calls: 9, missed_reads: 0 }
+  trial = Trial { input: "f(3)", original: Run { ..slow, ending: :returned("3") }, looping: slow }
+  expect Agreement.of([trial]) fails NothingCompared { example: some(Trial { input: "f(3)", .. }) }
+}

@@ -80,7 +80,7 @@ pub fn lines(safe: SafePlan, agreement: Agreement) -> List<Text> {
 
 pub fn why_nothing_was_compared(safe: SafePlan, example: Trial?) -> Text {
   instance = if example is some(trial) {
-    " ({trial.input} {comparison.told(trial.original.ending)})"
+    " (with loops, {trial.input} {comparison.told(trial.looping.ending)})"
   } else {
     ""
   }
