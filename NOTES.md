@@ -1,7 +1,12 @@
 # Notes
 
 ## Open questions
-None yet.
+- **What should the looping version do with a call that its table isn't proved for,** such as a
+  float length, or a price list with a cut of 0? It takes one step of the original recursion and
+  tries again, so the answer is the same, but may be as slow as before. It could raise an error
+  instead.
+- **Is a cache a side effect?** A function that fills a `memo` dict or has `@cache` is refused.
+  Take the cache out first.
 
 ## Rules that must always hold
 1. No table cell is read before it's filled.
@@ -11,3 +16,33 @@ None yet.
 4. A function with side effects is refused with a reason, and is never run.
 5. A function with no provable filling order is refused with a reason.
 6. My own file is never changed, and a refusal writes nothing.
+
+## Other rules
+What's refused:
+- Anything that isn't known to be harmless counts as a side effect. src/purity.stet has the lists.
+- These are refused too: `while`, `try`, `with`, `match`, `:=`, inner functions, decorators, `*args`, `import *`,
+  `is` on anything but None, True or False, an iterator that's kept, and a helper that recurses.
+- A function may change a list, set or dict only through a variable that never holds anyone else's.
+- Each name that the function uses must be set just once, at the file's top level.
+- A file or a parameter that hides a builtin that the loops need, such as `max`, is refused.
+- A definition can be nested up to 120 levels deep, and each `elif` or `+` in a chain is a level.
+- The order has to be nested loops, one for each changing argument, each running one way.
+- A bool isn't a whole number here, so pass a changing flag as 0 or 1.
+
+The looping version:
+- Fixed data is taken to be plain: numbers, strings, lists, tuples, sets and dicts.
+- It reads the constants at each call, so the prices can be edited without converting again.
+- It keeps only recent rows if a constant or the data limits how far back a call reaches. Of the
+  possible orders, it takes the one that keeps the fewest. The count includes the row being filled.
+- An error in a cell is raised only if the recursion would have reached that cell. It keeps its
+  type and message, but not its traceback.
+- The file must be UTF-8. A byte-order mark is kept, and if any line ends in CR LF, all of them will.
+
+The comparison:
+- Only the function, and the constants, helpers and imports that it uses, are run. A constant has
+  the value that it's first given, even if other code in the file adds to it.
+- Changing arguments run from -1 to 20, and near the numbers up to 100,000 in the code and the data.
+- An input is left out if the original takes over 50,000 lines or 200 frames, or makes a huge
+  value. If only the loops are too slow for one, it's left out with a warning. Each version also has
+  a limit of lines for all of its inputs, and of two minutes.
+- A function is refused if no input both returns a value and uses the table.

@@ -108,26 +108,12 @@ fn Writer.entry_test(edit self) {
   }
 
   item = @names.fresh("item")
-  used = @safe.plan.variables()
   var places = variables.trusted()
-  for at in used {
+  for at in @safe.plan.variables() {
     if variables.role(at).column() is some(column) { places.push_unique(column) }
   }
 
-  for place in places {
-    source = spelling.place(place, item)
-    name = if place.varies() { @names.fresh("{stem(place)}_numbers") } else { copy source }
-    if place.varies() { setup.push("{name} = [{source}]") }
-    numbers.push(if place.varies() { "*{name}" } else { copy name })
-    for at in used.filter(each => variables.role(each).column() == place) {
-      @spelling.words[at] = match variables.role(at) {
-        :least(_) => @named("{stem(place)}_least", "min({name}, default=1)", edit setup)
-        :most(_) => @named("{stem(place)}_most", "max({name}, default=1)", edit setup)
-        else => copy name
-      }
-    }
-  }
-
+  for place in places { numbers.push(@introduce(place, item, edit setup)) }
   are_whole = if numbers is [only] {
     "type({only}) is int"
   } else {
@@ -151,6 +137,28 @@ fn Writer.entry_test(edit self) {
     "if not {fits}:  # The table isn't proved for this call, so take one step of the recursion.",
   )
   @line(2, "return {@cell_call(@function.name)}")
+}
+
+// Gives a spelling to the plan's variables that come from this data, with any lines that set them
+// up. Returns the data's numbers, as they'd be written inside a list.
+fn Writer.introduce(edit self, place: Place, item: Str, edit setup: List<Text>) -> Text {
+  variables = @safe.recursion.variables
+  source = spelling.place(place, item)
+  name = if place.varies() {
+    @named("{stem(place)}_numbers", "[{source}]", edit setup)
+  } else {
+    source
+  }
+
+  for at in @safe.plan.variables().filter(each => variables.role(each).column() == place) {
+    @spelling.words[at] = match variables.role(at) {
+      :least(_) => @named("{stem(place)}_least", "min({name}, default=1)", edit setup)
+      :most(_) => @named("{stem(place)}_most", "max({name}, default=1)", edit setup)
+      else => copy name
+    }
+  }
+
+  if place.varies() { "*{name}" } else { name }
 }
 
 fn Writer.named(edit self, wanted: Str, value: Str, edit setup: List<Text>) -> Text {
