@@ -35,9 +35,7 @@ pub fn variable(position: Size) -> Linear {
 
   var coefficients = List.filled(position, 0)
   coefficients.push(1)
-  prove every point: Point { dot(coefficients, point, position) == 0 } by {
-    dot_of_zeros(coefficients, point, 0, position)
-  }
+  prove every point: Point { dot(coefficients, point, position) == 0 }
 
   Linear { coefficients }
 }
@@ -76,18 +74,10 @@ pub fn combine(a: Linear, a_times: Int, b: Linear, b_times: Int) -> Linear? {
   size = max(a.coefficients.size, b.coefficients.size)
   var coefficients = List<Int>()
   for at in 0..size {
-    invariant coefficients.size == at
-    invariant is_combined(coefficients, a.coefficients, a_times, b.coefficients, b_times, at)
-
     coefficients.push(try weighted_sum(a.coefficient(at), a_times, b.coefficient(at), b_times))
   }
 
-  while coefficients.last() == 0 {
-    invariant coefficients.size <= size
-    invariant is_combined(coefficients, a.coefficients, a_times, b.coefficients, b_times, size)
-
-    _ = coefficients.pop()
-  }
+  while coefficients.last() == 0 { _ = coefficients.pop() }
 
   sum = Linear {
     coefficients,

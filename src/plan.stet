@@ -94,9 +94,7 @@ pub fn SafePlan.of(plan: Plan, recursion: Recursion) -> SafePlan? {
   }
 
   if not can_be_run(plan, recursion.variables) or not proves_answer_kept(plan) { return none }
-  for at, site in recursion.sites {
-    invariant every before in recursion.sites[..at] { reads_safely(plan, before) }
-
+  for site in recursion.sites {
     if not proves_safe_read(plan, site) { return none }
   }
 

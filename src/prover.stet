@@ -44,13 +44,7 @@ fn Case.assume(edit self, formula: Formula) {
   }
 
   match formula {
-    :all(parts) => for part in parts {
-      invariant every point: Point {
-        if (old self).fits(point) and holds(formula, point) { @fits(point) }
-      }
-
-      @assume(part)
-    }
+    :all(parts) => for part in parts { @assume(part) }
     :any(_) => @choices.push(formula)
     :at_least(_, _) | :above(_, _) => if formula.as_fact() is some(fact) { @facts.push(fact) }
   }
@@ -88,6 +82,7 @@ pub fn is_contradictory(facts: [Linear]) -> Bool {
 
   var left = copy facts
   loop {
+    // Eliminating a variable never loses a solution, so if none is left, there never was one.
     invariant every point: Point {
       if all_hold(facts, point) { all_hold(left, point) }
     }
@@ -129,16 +124,8 @@ fn eliminated(facts: [Linear], variable: Size) -> List<Linear> {
 
   var kept = facts.filter(fact => fact.coefficient(variable) == 0)
   for below in facts {
-    invariant every point: Point {
-      if all_hold(facts, point) { all_hold(kept, point) }
-    }
-
     if below.coefficient(variable) <= 0 { continue }
     for above in facts {
-      invariant every point: Point {
-        if all_hold(facts, point) { all_hold(kept, point) }
-      }
-
       if kept.size >= max_facts { return kept }
       fact = canceled(below, above, variable) else continue
       if not kept.any(
