@@ -82,3 +82,51 @@ test "the input is never overwritten, and a refusal leaves the output alone" wit
     expect run_command("bad.py --out in.py").exit_code == 1 and read_file("in.py") == fibonacci
   })
 }
+
+// A table shares each result, and Python takes a list's item to equal itself, even if it's NaN.
+const unequal_twins = "def f(n): return [float('nan')] if n <= 0 else [f(n - 1) == f(n - 1)]\n"
+
+test "a looping version that gives another answer isn't given out" with scenarios {
+  with_file(unequal_twins, () => {
+    expect run_command("in.py") == CommandResult {
+      exit_code: 1,
+      stderr: "tabulate: in.py: refused: the versions disagree: f(1) returns [False], but with loops it returns [True]\n",
+    }
+  })
+}
+
+test "the versions are compared on the values that are given" with scenarios {
+  source = """
+    def f(n, p):
+      if n <= 0: return [float('nan')]
+      return [f(n - 1, p) == f(n - 1, p)] if n == len(p) * 5 * 5 else f(n - 1, p)
+    """
+
+  with_file(source, () => {
+    expect run_command("in.py --with p=[1]").exit_code == 0
+    expect run_command("in.py --with p=[1] --with n=25").stderr
+      .contains("the versions disagree: f(25, [1])")
+  })
+}
+
+test "no kind of refusal prints, saves or changes anything" with scenarios {
+  (source, reason) = each(
+    ("def f(n): return n", "no plain top-level function calls itself"),
+    ("def f(n): return n and f(n - 1) or print(n)", "side effects"),
+    ("def f(n): return n < 2 or f(3 * n + 1 if n % 2 else n // 2)", "no provable filling order"),
+    ("def f(n, max): return n and f(n - 1, max)", "the loops need Python's own `max`"),
+    ("def f(n): return f(n - 1) if n > 0 else 1 // 0", "no small input put the table to work"),
+    (unequal_twins, "the versions disagree"),
+  )
+
+  with_file(source, () => {
+    write_file("old.py", "kept")
+    for options in ["", " --out old.py", " --out new.py"] {
+      run = run_command("in.py{options}")
+      expect run.exit_code == 1 and run.stdout == "" and run.stderr.contains(reason)
+    }
+
+    expect read_file("in.py") == source and read_file("old.py") == "kept"
+    expect read_file("new.py") is none
+  })
+}
