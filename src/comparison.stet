@@ -1,10 +1,20 @@
 // Runs the original and the looping version on the same inputs, and accepts only exact agreement.
+import ./definitions
 import ./refusal { Refusal }
 import ./runner { Ending, Job, Run, Runner }
+import ./syntax { Definition, Module }
 
-// A program, and the function in it whose calls show that the run did real work: the recursive
-// function in the original, and the one that reads the table in the looping version.
-pub data Version { program: Text, watched: Text }
+pub data Version {
+  module: Module,
+  names: List<Text>,  // Only the definitions of these are run.
+
+  // The function whose calls show that a run did real work: the recursive function in the
+  // original, and the one that reads the table in the looping version.
+  watched: Text,
+}
+
+pub fn Version.definitions(self) -> List<Definition> { definitions.named(@module, @names) }
+pub fn Version.program(self) -> Text { definitions.program(@definitions()) }
 
 pub data Trial { input: Text, original: Run, looping: Run }
 
@@ -74,15 +84,28 @@ pub fn told(ending: Ending) -> Text {
 }
 
 pub fn compare(original: Version, looping: Version, inputs: [Text]) -> Agreement {
-  original_runs = run_original(original, inputs)
-  var finished = List<(Text, Run)>(), trials = List<Trial>()
-  for at, run in original_runs {
-    if run.ending is not :unfinished { finished.push((inputs[at], run)) }
+  // The trials are what each version's own program did, on every input that the original finished.
+  claim if succeeds {
+    any Runner.run(job) returned :ok(runs) {
+      job.program == original.program()
+        and job.inputs == inputs
+        and result.trials.map(trial => (trial.input, trial.original)) == finished_runs(inputs, runs)
+    }
   }
+
+  claim if succeeds {
+    any Runner.run(job) returned :ok(runs) {
+      job.program == looping.program()
+        and job.inputs == result.trials.map(trial => trial.input)
+        and every at, trial in result.trials { runs.get(at) == trial.looping }
+    }
+  }
+
+  finished = finished_runs(inputs, run_original(original, inputs))
 
   // A table has cells that the recursion skips, and more frames for each step outside it.
   looping_runs = run(Job {
-    program: looping.program,
+    program: looping.program(),
     inputs: finished.map(((input, _)) => input),
     watched: looping.watched,
     max_lines_each: 3_000_000,
@@ -90,16 +113,26 @@ pub fn compare(original: Version, looping: Version, inputs: [Text]) -> Agreement
     max_frames: 600,
   })
 
-  for at, (input, run) in finished {
-    trials.push(Trial { input, original: run, looping: looping_runs[at] })
-  }
+  trials = List.filled_by(finished.size, at => {
+    Trial { input: finished[at].0, original: finished[at].1, looping: looping_runs[at] }
+  })
 
+  prove trials.map(trial => trial.input) == finished.map(((input, _)) => input)
   Agreement.of(trials)
+}
+
+fn finished_runs(inputs: [Text], runs: [Run]) -> List<(Text, Run)> {
+  require runs.size == inputs.size
+  claim every at, run in runs { run.ending is :unfinished or result.has((inputs[at], run)) }
+
+  List
+    .filled_by(runs.size, at => (copy inputs[at], copy runs[at]))
+    .filter(((_, run)) => run.ending is not :unfinished)
 }
 
 pub fn run_original(original: Version, inputs: [Text]) -> List<Run> {
   run(Job {
-    program: original.program,
+    program: original.program(),
     inputs: copy inputs,
     watched: original.watched,
     max_lines_each: 50_000,

@@ -1,18 +1,25 @@
-const original = Version {
-  program: "def f(n): return 1 // n if n < 2 else f(n - 1) + 1",
-  watched: "f",
+import ./samples { parse }
+
+fn original() -> Version {
+  Version {
+    module: parse("def f(n): return 1 // n if n < 2 else f(n - 1) + 1"),
+    names: ["f"],
+    watched: "f",
+  }
 }
 
 // Stands in for a looping version, whose `read` is called twice.
 fn looping(answer: Str) -> Version {
   Version {
-    program: "def read(n):\n  return \{0: 0}[n]\ndef f(n): return read(0) + read(0) + {answer}",
+    module: parse("def read(n):|  return \{0: 0}[n]|def f(n): return read(0) + read(0) + {answer}"),
+    names: ["read", "f"],
     watched: "read",
   }
 }
 
 fn verdict(answer: Str, inputs: [Text]) -> Text {
-  agreement = compare(original, looping(answer), inputs) catch e {
+  (plain, looped) = (original(), looping(answer))
+  agreement = compare(plain, looped, inputs) catch e {
     return match e {
       Refusal(refusal) => refusal.reason
       NothingCompared(_) => "nothing compared"

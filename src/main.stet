@@ -19,9 +19,23 @@ import ./writer { Conversion }
 // No code is run until it has passed the check for side effects.
 claim before Runner.run(_) { purity.check returned _ }
 
-// No looping version is given out until the comparison has passed.
-claim before io.save_or_print(_, _) { comparison.compare returned _ }
-claim never uses files except [io.read_text, io.is_same_file, io.save_or_print]
+// The only text that's given out is one whose code passed the comparison with the user's file's.
+claim before give_out(_, text) {
+  any comparison.compare(original, looping, _) returned _ {
+    is_read_from(looping, text)
+      and any io.read_text(_, _) returned contents { is_read_from(original, contents) }
+  }
+}
+
+claim never uses files except [io.read_text, io.is_same_file, give_out]
+claim never uses Stdout except [cli.read, cli.report, give_out]
+
+// Whether the version's code is just what Python reads in a file that has these contents.
+spec fn is_read_from(version: Version, contents: Str) -> Bool {
+  any Reader.parse(text) returned module {
+    text == SourceFile.new(contents).text and version.module == module
+  }
+}
 
 // Turns a recursive Python function into loops that fill a table.
 data Options {
@@ -65,19 +79,25 @@ fn compare_versions(
   function: Function,
   needs: [Text],
   conversion: Conversion,
+  output: Str,
   given: [Given],
 ) -> Agreement {
-  used = definitions.named(module, needs)
-  original = Version { program: definitions.program(used), watched: function.name }
-  written = definitions.named(Reader.parse(conversion.file), needs + [conversion.cell])
-  looping = Version { program: definitions.program(written), watched: conversion.reader }
-  calls = inputs.choose(function, used, given, probes => {
+  original = Version { module, names: copy needs, watched: function.name }
+  looping = Version {
+    module: Reader.parse(SourceFile.new(output).text),
+    names: needs + [conversion.cell],
+    watched: conversion.reader,
+  }
+
+  calls = inputs.choose(function, original.definitions(), given, probes => {
     comparison.run_original(original, probes)
       .map(run => run.ending is :returned(_) and run.calls > 1)
   })
 
   comparison.compare(original, looping, calls)
 }
+
+fn give_out(out: Path?, text: Str) { io.save_or_print(out, add => add(text)) }
 
 fn run(options: Options) {
   source = SourceFile.new(io.read_text(options.file.path()))
@@ -91,13 +111,14 @@ fn run(options: Options) {
   needs = purity.check(module, function)
   safe = planner.plan_for(function)
   conversion = writer.convert(source.text, module, function, safe)
+  output = source.in_same_style(conversion.file)
   agreement = compare_versions(
-    module, function, needs, conversion, given,
+    module, function, needs, conversion, output, given,
   ) catch NothingCompared(nothing) {
     fail Refusal { reason: summary.why_nothing_was_compared(safe, nothing.example) }
   }
 
-  io.save_or_print(options.out?.path(), add => add(source.in_same_style(conversion.file)))
+  give_out(options.out?.path(), output)
   io.print_error((["converted: {function.name}"] + summary.lines(safe, agreement)).join("\n"))
 }
 

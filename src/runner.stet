@@ -28,4 +28,5 @@ pub data BadProgram { message: Text }
 pub port Runner {
   // The time limit is for work that isn't counted in lines, such as `sum(range(10 ** 12))`.
   run(job: Job) within 120s -> ok(List<Run>) | failed(BadProgram)
+    guarded claim if result is :ok(runs) { runs.size == job.inputs.size }
 }
