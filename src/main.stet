@@ -16,8 +16,26 @@ import ./summary
 import ./syntax { Function, Module }
 import ./writer { Conversion }
 
-// No code is run until it has passed the check for side effects.
-claim before Runner.run(_) { purity.check returned _ }
+// The only definitions that are run are those that passed the check for side effects, and the
+// looping version of the function that passed it.
+claim before Runner.run(job) {
+  any purity.check(module, function) returned needs {
+    job.program == definitions.program(definitions.named(module, needs))
+      or is_looping_program(job.program, function, needs)
+  }
+}
+
+// The loops that are written follow the plan that was proved for that very function.
+claim before writer.convert(_, _, function, safe) {
+  any planner.plan_for(planned) returned found { planned == function and found == safe }
+}
+
+// Nothing is saved over the file that was read.
+claim before give_out(out, _) {
+  if out is some(saved) {
+    any io.read_text(input, _) returned _ { io.is_same_file(saved, input) returned false }
+  }
+}
 
 // The only text that's given out is one whose code passed the comparison with the user's file's.
 claim before give_out(_, text) {
@@ -36,6 +54,17 @@ spec fn is_read_from(version: Version, contents: Str) -> Bool {
     text == SourceFile.new(contents).text and version.module == module
   }
 }
+
+spec fn is_looping_program(program: Str, function: Function, needs: [Text]) -> Bool {
+  any writer.convert(_, _, converted, _) returned conversion {
+    converted == function
+      and any Reader.parse(_) returned written {
+        program == definitions.program(definitions.named(written, looping_names(needs, conversion)))
+      }
+  }
+}
+
+fn looping_names(needs: [Text], conversion: Conversion) -> List<Text> { needs + [conversion.cell] }
 
 // Turns a recursive Python function into loops that fill a table.
 data Options {
@@ -85,7 +114,7 @@ fn compare_versions(
   original = Version { module, names: copy needs, watched: function.name }
   looping = Version {
     module: Reader.parse(SourceFile.new(output).text),
-    names: needs + [conversion.cell],
+    names: looping_names(needs, conversion),
     watched: conversion.reader,
   }
 
@@ -100,6 +129,8 @@ fn compare_versions(
 fn give_out(out: Path?, text: Str) { io.save_or_print(out, add => add(text)) }
 
 fn run(options: Options) {
+  claim if fails Refusal(_) { give_out never called }
+
   source = SourceFile.new(io.read_text(options.file.path()))
   if options.out is some(out) and io.is_same_file(out.path(), options.file.path()) {
     fail BadOption { message: "--out would overwrite the file that's being converted" }
