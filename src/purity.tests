@@ -1,8 +1,13 @@
+import ./positions { file_with }
 import ./samples
 
 // Checks a file whose function `f` starts with these statements.
 fn verdict(statements: Str, rest_of_file: Str = "") -> Text {
-  module = samples.parse("def f(n, p):| {statements}| return f(n - 1, p)|{rest_of_file}")
+  verdict_on("def f(n, p):| {statements}| return f(n - 1, p)|{rest_of_file}")
+}
+
+fn verdict_on(file: Str) -> Text {
+  module = samples.parse(file)
   needs = check(module, definitions.recursive_function(module, "f")) catch Refusal(refusal) {
     return "{refusal.line else 0}: {refusal.reason}"
   }
@@ -80,4 +85,138 @@ test "recursion that a table wouldn't see is refused" {
 test "code that could behave differently in a table is refused" {
   expect verdict("while n: pass").starts_with("2: `f` uses a `while` loop")
   expect verdict("p is f(n - 1, p)").starts_with("2: `f` uses `is`")
+}
+
+test "a side effect is refused at every position, where harmless code is accepted" {
+  position = each(positions.all)
+  expect verdict_on(file_with(position, "abs(n)")).starts_with("needs")
+  expect verdict_on(file_with(position, "print(n)"))
+    .ends_with("`print` isn't known to be free of side effects")
+  expect verdict_on(file_with(position, "p.pop()")).ends_with("changes `p`, which it didn't make")
+}
+
+test "a side effect is refused in every position that's inside another" {
+  set_time_limit(120s)
+  expect verdict_on(file_with(positions.each_nested(), "print(n)"))
+    .ends_with("`print` isn't known to be free of side effects")
+}
+
+test "a statement that has a side effect is refused in every block" {
+  block = each(positions.in_blocks)
+  (harmless, harmful) = each(("a[0] = 1", "p[0] = 1"), ("a += [1]", "p += [1]"), ("n", "del p[0]"))
+  expect verdict_on(file_with(block, harmless)) == "needs f"
+  expect not verdict_on(file_with(block, harmful)).starts_with("needs")
+}
+
+test "a side effect is refused in every definition that the function leads to" {
+  file = each(
+    "def f(n, p=$): return f(n - 1, p)",
+    "def f(n, *, p=$): return f(n - 1, p=p)",
+    "K = $|def f(n, p=K): return f(n - 1, p)",
+    "J, K = 1, $|def f(n): return f(n - J)",
+    "J = $|K = [J]|def f(n): return f(n - K[0])",
+    "def g(x=$): return 1|def f(n): return f(n - g(1))",
+    "def h(): return $|def g(): return h()|K = g()|def f(n): return f(n - K)",
+    "def g(x): return $|def f(n): return f(n - max(1, 2, key=g))",
+
+    // A default is worked out where the parameters aren't in scope.
+    "K = $|def f(n, K=K): return f(n - 1, K)",
+    "K = $|def f(n): return [f(n - K) for K in K]",
+    "K = $|def f(n): return [0 for K in 'a'] + f(n - K)",
+    "K = $|def f(n): return max([1], key=lambda K: K, default=K) + f(n - 1)",
+  )
+
+  expect verdict_on(file.replace("$", "1")).starts_with("needs")
+  expect verdict_on(file.replace("$", "input()"))
+    .ends_with("`input` isn't known to be free of side effects")
+}
+
+test "a helper may not change what it's given, even if the caller's name for it is its own" {
+  helper = each("a.pop()", "a[0] = 1", "a += [1]", "a *= 2", "b = a; b.clear()")
+  expect verdict("a = []; g(p)", "def g(a): {helper}").starts_with("4: `g` ")
+}
+
+test "the builtins that reach outside or keep state are refused" {
+  names = """
+    __import__ breakpoint compile delattr eval exec exit filter getattr globals hash help id input
+    iter locals map memoryview next open print quit setattr vars
+    """
+
+  name = each(names.words().list())
+  expect verdict(each("{name}(p)", "max(p, key={name})"))
+    == "2: `{name}` isn't known to be free of side effects"
+}
+
+test "only math and sys.maxsize can be imported" {
+  (file, path) = each(
+    ("import os as m", "os"),
+    ("import mathematics as m", "mathematics"),
+    ("from sys import exit as m", "sys.exit"),
+    ("from .math import sqrt as m", ".math.sqrt"),
+  )
+
+  expect verdict("m", file) == "2: `{path}` isn't known to be free of side effects"
+  expect verdict("math.__dict__", "import math").contains("uses `.__dict__`")
+  expect verdict("math = p; math.pop()", "import math").contains("changes `math`")
+}
+
+test "every method that changes a list, a set or a dict is refused on an argument" {
+  methods = """
+    __delitem__ __iadd__ __setitem__ add append clear difference_update discard extend insert
+    intersection_update pop popitem remove reverse setdefault sort symmetric_difference_update update
+    """
+
+  method = each(methods.words().list())
+  expect verdict(each("p.{method}(n)", "max(p, key=p.{method})", "type(p).{method}(p)"))
+    .contains("side effect")
+}
+
+test "whatever may be the argument itself can't be changed" {
+  alias = each(
+    "p",
+    "p[0]",
+    "p or []",
+    "[] or p",
+    "n and p",
+    "p if n else []",
+    "[] if n else p",
+    "g(p)",
+    "p.get(0)",
+    "max(p)",
+    "max(p, p)",
+    "max(1, p)",
+    "min(x for x in p)",
+    "max([], default=p)",
+    "max([1 for x in p], default=p)",
+    "sum([], p)",
+    "sum([], start=p)",
+  )
+
+  change = each("a.pop()", "a[0] = 1", "a += [1]", "a *= 2", "a ^= \{1}", "b = []; b = a; b += [1]")
+  expect verdict("a = {alias}; {change}", "def g(x): return x").starts_with("2: `f` ")
+}
+
+test "a list that's made from numbers isn't taken for a number" {
+  list = each("[0] * n", "n * [0]", "[n] + [n]", "sum([[n]], [])", "max([n], [0])", "n and [n]")
+  expect verdict_on("def f(n):| if n < 1: return {list}| a = f(n - 1)| a *= 2| return 0")
+    .contains("may change a shared value in place")
+}
+
+test "a form that isn't understood is refused" {
+  statement = each(
+    "try: pass| finally: pass",
+    "with p: pass",
+    "match n:|  case 1: pass",
+    "import os",
+    "def g(): pass",
+    "class C: pass",
+    "yield n",
+    "yield from p",
+    "(x := 1)",
+    "abs(**p)",
+    "a = lambda x: x",
+  )
+
+  expect verdict(statement).starts_with("2: `f` uses ")
+  expect verdict("max(p, key=lambda x, y=print(): x)").contains("held in a value")
 }
