@@ -178,7 +178,12 @@ pub fn is_number(value: Expr, numbers: Set<Text>) -> Bool {
 fn gives_number(call: Call, numbers: Set<Text>) -> Bool {
   :variable(name) = call.callee else return false
   if name is "len" | "int" | "float" | "abs" | "round" | "ord" | "any" | "all" { return true }
-  if name == "sum" { return call.arguments.size == 1 and call.keywords.is_empty() }
+
+  // A sum of nothing is its starting value, which a `*` could pass too.
+  if name == "sum" {
+    return call.arguments is [items] and items is not :starred(_) and call.keywords.is_empty()
+  }
+
   if name is not "min" | "max" { return numbers.has(name) }
 
   candidates = if call.arguments is [:comprehension(_, results, _)] {

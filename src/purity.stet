@@ -213,6 +213,7 @@ fn Checker.call(edit self, call: Call, scope: Scope) {
   @callee(call.callee, scope)
   for position, argument in call.arguments {
     is_read_at_once = match call.callee {
+      :variable("min" | "max") => call.arguments.size == 1  // Of several, one is given back.
       :variable(name) => name == "zip"
         or (position == 0 and (iterator_readers.has(name) or iterator_makers.has(name)))
       :attribute(_, name) => iterator_reading_methods.has(name)

@@ -74,6 +74,8 @@ test "a function that can't be seen is refused" {
 test "an iterator that may be kept is refused" {
   expect verdict(each("return (x for x in p)", "a = zip(p, p)", "return [reversed(p)]"))
     .contains("may keep an iterator")
+  expect verdict(each("return max(zip(p, p), 0, key=bool)", "return sum([], zip(p, p))"))
+    .contains("may keep an iterator")
 }
 
 test "recursion that a table wouldn't see is refused" {
@@ -190,6 +192,7 @@ test "whatever may be the argument itself can't be changed" {
     "max([1 for x in p], default=p)",
     "sum([], p)",
     "sum([], start=p)",
+    "sum(*[[], p])",
   )
 
   change = each("a.pop()", "a[0] = 1", "a += [1]", "a *= 2", "a ^= \{1}", "b = []; b = a; b += [1]")
