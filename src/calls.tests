@@ -118,3 +118,15 @@ test "two reads of one item are equal, and reads of two items needn't be" {
   expect targets(4, "return [f(n - b, p) for a in p for b in p if a == 1]").size == 19
   expect targets(4, "return [f(n - b, p) for a, b in p.items() if a == 1]").size == 19
 }
+
+test "a name that a later `for` sets has its old value only in a comprehension's first source" {
+  expect targets(4, "k = 1| return [0 for x in [f(n - k, p)] for k in [5]]") == [3]
+  expect is_refused(
+    each(
+      "k = 1| return [0 for x in p for y in [x and f(n - k, p)] for k in [5]]",
+      "return [0 for k in [1] for x in p if f(n - k, p) for k in [5]]",
+      "return [f(n - x, p) for k in [1] for x in (k for _ in p) for k in [5]]",
+      "k = 1| a = \{}| return [0 for a[f(n - k, p)] in p for k in [5]]",
+    )
+  )
+}

@@ -1,5 +1,5 @@
 // What a function's own variables can hold, judged from every place that sets them.
-import ./syntax { Call, Expr, Function, Parameter, Statement }
+import ./syntax { Call, Clause, Expr, Function, Parameter, Statement }
 
 // One place where a name is set. The value is none if it isn't written there, as in a `for`.
 data Binding { name: Text, value: Expr? }
@@ -11,6 +11,12 @@ pub fn names_in(target: Expr) -> List<Text> {
     :display(_, _, _) | :starred(_) => target.children().flat_map(part => names_in(part))
     else => []
   }
+}
+
+// The names that a comprehension's `for`s set. Python gives these their own scope, which is all of
+// the comprehension but its first source.
+pub fn set_by_clauses(clauses: [Clause]) -> List<Text> {
+  clauses.flat_map(clause => names_in(clause.target))
 }
 
 fn unknown_bindings(target: Expr) -> List<Binding> {

@@ -193,12 +193,12 @@ fn stored_iterator(scope: Scope) -> Refusal {
 // Checks an expression that's read at once, and so may be an iterator.
 fn Checker.iterable(edit self, expression: Expr, scope: Scope) {
   match expression {
-    :call(call) => @call(call, Scope { ..scope, line: call.line })
+    :call(call) => @call(call, Scope { ..copy scope, line: call.line })
     :comprehension(_, results, clauses) => {
       var inner = copy scope
-      for clause in clauses {
-        @iterable(clause.source, inner)
-        inner.locals.append(locals.names_in(clause.target))
+      inner.locals.append(locals.set_by_clauses(clauses))
+      for at, clause in clauses {
+        if at == 0 { @iterable(clause.source, scope) } else { @iterable(clause.source, inner) }
         @target(clause.target, inner)
         for test in clause.tests { @expression(test, inner) }
       }

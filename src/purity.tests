@@ -223,3 +223,12 @@ test "a form that isn't understood is refused" {
   expect verdict(statement).starts_with("2: `f` uses ")
   expect verdict("max(p, key=lambda x, y=print(): x)").contains("held in a value")
 }
+
+// In Python, each `for` of a comprehension sets its name for all of it but the first source.
+test "a name that a later `for` sets isn't taken for the file's" {
+  file = "import math|def g(x): return x"
+  expect verdict("[0 for x in (0, 1) for y in [x and math.pop()] for math in [p]]", file)
+    .contains("changes `math`")
+  expect verdict("[0 for x in (0, 1) if not x or g(n) for g in [p]]", file)
+    .contains("held in a value")
+}

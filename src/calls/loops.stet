@@ -40,8 +40,13 @@ fn Walker.item(edit self, source: Expr, path: Trail) -> Item {
     }
     :comprehension(_, results, clauses) => {
       var inner = copy path
-      for clause in clauses {
-        @enter_loop(clause.target, @item(clause.source, inner), edit inner)
+      inner.forget(locals.set_by_clauses(clauses))
+      for at, clause in clauses {
+        item = if at == 0 { @item(clause.source, path) } else { @item(clause.source, inner) }
+        @enter_loop(clause.target, item, edit inner)
+
+        // From its second turn on, this loop sees what the later ones have set.
+        inner.forget(locals.set_by_clauses(clauses[at + 1..]))
         for test in clause.tests { inner.facts.push(@test(test, inner).if_true) }
       }
 
