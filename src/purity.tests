@@ -232,3 +232,11 @@ test "a name that a later `for` sets isn't taken for the file's" {
   expect verdict("[0 for x in (0, 1) if not x or g(n) for g in [p]]", file)
     .contains("held in a value")
 }
+
+test "a name that another function replaces is refused" {
+  replacer = each("def loud():", "class Loud:") + "| global g| g = print"
+  expect verdict("g(n)", "def g(x): return x|{replacer}")
+    == "6: `g` is set more than once in the file"
+  expect verdict("abs(n)", "def loud():| global abs| abs = print").contains("hides Python's own")
+  expect verdict("g(n)", "def g(x): return x|def h():| global g| return g(1)") == "needs g f"
+}

@@ -40,7 +40,8 @@ def parse(source):
             warnings.simplefilter("ignore")
             tree = ast.parse(source)
             compile(source, "source", "exec", dont_inherit=True)  # Finds errors that parsing doesn't.
-        return Module([each for node in tree.body for each in definitions(node, source)], identifiers(tree))
+        found = [each for node in tree.body for each in definitions(node, source)]
+        return Module(found + list(set_as_globals(tree)), identifiers(tree))
     except SyntaxError as error:
         raise Unreadable(error.lineno, error.msg)
     except ValueError as error:
@@ -79,6 +80,16 @@ def definitions(node, source):
                 yield definition(names_set_by(alias), Meaning.imported(path), statement)
         case _:
             yield definition(names_set_by(node), Meaning.unsupported("isn't a plain function or constant"))
+
+
+def set_as_globals(tree):
+    """A function or a class can set the file's names too, by `global`."""
+    for scope in ast.walk(tree):
+        if isinstance(scope, (ast.FunctionDef, ast.AsyncFunctionDef, ast.ClassDef)):
+            for node in ast.walk(scope):
+                if isinstance(node, ast.Global):
+                    names = [name for each in scope.body for name in names_set_by(each) if name in node.names]
+                    yield Definition(names, Meaning.unsupported("is set through `global`"), node.lineno, ast.unparse(node))
 
 
 def depth(node):
