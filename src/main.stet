@@ -91,7 +91,7 @@ fn read_given(text: Str, function: Function) -> Given {
   module = Reader.parse(text) catch _ { fail bad }
   [definition] = module.definitions[..] else fail bad
   ([name], :constant(value)) = (definition.names[..], definition.meaning) else fail bad
-  (_, some(source)) = definition.source.cut_text(" = ") else fail bad
+  source = definition.source.strip_prefix("{name} = ") else fail bad
   if not value.is_literal() or not function.parameters.any(each => each.name == name) { fail bad }
   if locals.changing_parameters(function).has(name) and value.as_whole() is none {
     fail BadOption {

@@ -49,6 +49,15 @@ test "a --with that isn't a parameter and a literal exits with 2" with scenarios
   })
 }
 
+test "no code in a --with is run" with scenarios {
+  with_file("def f(n, p): return n and f(n - 1, p)", () => {
+    for value in ["p=print(1)", "p=[-print(1)]", "p=\{1: print(1)}", "p: 'x = print(1)) #' = 1"] {
+      run = run_command("in.py --with \"{value}\"")
+      expect run.exit_code == 2 and run.stderr.starts_with("tabulate: --with {value}: ")
+    }
+  })
+}
+
 test "a file that's missing or isn't Python exits with 2" with scenarios {
   with_file("x = 1\ndef f(:\n", () => {
     expect run_command("in.py")
