@@ -10,12 +10,32 @@ import ./syntax { Call, Expr, Function, Operator, Relation, Statement }
 import ./variables { Place, Variables }
 
 // Whenever a cell makes this call, the condition holds and the call asks for the cell `target`.
-pub data Site { line: Int, source: Text, condition: Formula, target: List<Linear> }
+pub data Site { line: Int, column: Int, source: Text, condition: Formula, target: List<Linear> }
 
 pub data Recursion { variables: Variables, sites: List<Site> }
 
+// Whether each call of itself that the function can reach is among the sites.
+pub spec fn has_every_call(recursion: Recursion, function: Function) -> Bool {
+  every start in function.reachable_calls {
+    any site in recursion.sites { site.line == start.0 and site.column == start.1 }
+  }
+}
+
 // The variables may be those of an earlier run, whose fixed ones then keep their positions.
 pub fn analyze(function: Function, take variables: Variables) -> Recursion {
+  claim if succeeds { has_every_call(result, function) }
+
+  recursion = follow(function, variables)
+  for (line, column) in function.reachable_calls {
+    if not recursion.sites.any(site => site.line == line and site.column == column) {
+      fail Refusal { line, reason: "a recursive call was overlooked, which is a bug in tabulate" }
+    }
+  }
+
+  recursion
+}
+
+fn follow(function: Function, take variables: Variables) -> Recursion {
   var path = Trail {}, dimension: Size = 0
   for name in locals.set_by(function.body) { path.values[name] = :unknown }
   changing = locals.changing_parameters(function)
@@ -176,5 +196,5 @@ fn Walker.record_call(edit self, call: Call, path: Trail) {
 
   mentioned = Formula.all(path.facts).variables() + target.flat_map(sum => sum.variables())
   condition: Formula = :all(@variables.definitions(mentioned) + path.facts)
-  @sites.push(Site { line: call.line, source: call.source, condition, target })
+  @sites.push(Site { line: call.line, column: call.column, source: call.source, condition, target })
 }

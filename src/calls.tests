@@ -1,5 +1,6 @@
+import ./positions { file_with }
 import ./prover
-import ./samples { recursion_in }
+import ./samples { function_in, recursion_in }
 
 // The values from -9 to 9 that the last call may ask for, when a cell's `n` has this value.
 fn targets(n: Int, body: Str) -> List<Int> {
@@ -129,4 +130,41 @@ test "a name that a later `for` sets has its old value only in a comprehension's
       "k = 1| a = \{}| return [0 for a[f(n - k, p)] in p for k in [5]]",
     )
   )
+}
+
+test "a call is found at every position, even inside another" {
+  set_time_limit(120s)
+  sites = recursion_in(file_with(positions.each_nested(), "f(n - 7, p)")).sites
+  expect sites.any(site => site.target == [Linear { coefficients: [1], constant: -7 }])
+}
+
+test "Python's own walk finds a call at every position" {
+  function = function_in(file_with(each(positions.all), "f(n - 7, p)"))
+  call = function.recursive_calls().first_where(call => call.source == "f(n - 7, p)")
+    else panic("it's in the tree")
+  expect function.reachable_calls.has((call.line, call.column))
+}
+
+test "a call that the walk overlooks is refused, even beside one that's spelled the same" {
+  both = function_in("def f(n):| f(n - 1); f(n - 1)")
+  expect analyze(Function { ..both, body: copy both.body[..1] }, Variables.new([
+    "n",
+  ])) fails Refusal {
+    line: 2,
+    reason: "a recursive call was overlooked, which is a bug in tabulate",
+  }
+}
+
+test "only a call that can't be reached is left out" {
+  unreachable = each(
+    "return 0| f(n / 2, p)",
+    "if n: return 0| else: raise ValueError| f(n / 2, p)",
+    "for k in p:|  continue|  f(n / 2, p)",
+    "x: f(n / 2, p) = 0",
+  )
+
+  expect recursion_in("def f(n, p):| f(n - 1, p)| {unreachable}").sites.size == 1
+
+  before = each("if n: return 0", "if n: pass| else: return 0", "for k in p: return 0", "assert n")
+  expect function_in("def f(n, p):| {before}| f(n - 1, p)").reachable_calls.size == 1
 }

@@ -2,6 +2,7 @@
 import cli
 import io
 import system
+import ./calls
 import ./comparison { Agreement, NothingCompared, Version }
 import ./definitions
 import ./inputs { Given }
@@ -25,9 +26,10 @@ claim before Runner.run(job) {
   }
 }
 
-// The loops that are written follow the plan that was proved for that very function.
+// The loops that are written follow a plan that was proved for each call in that very function.
 claim before writer.convert(_, _, function, safe) {
-  any planner.plan_for(planned) returned found { planned == function and found == safe }
+  calls.has_every_call(safe.recursion, function)
+    and any planner.plan_for(planned) returned found { planned == function and found == safe }
 }
 
 // Nothing is saved over the file that was read.
@@ -118,12 +120,12 @@ fn compare_versions(
     watched: conversion.reader,
   }
 
-  calls = inputs.choose(function, original.definitions(), given, probes => {
+  chosen = inputs.choose(function, original.definitions(), given, probes => {
     comparison.run_original(original, probes)
       .map(run => run.ending is :returned(_) and run.calls > 1)
   })
 
-  comparison.compare(original, looping, calls)
+  comparison.compare(original, looping, chosen)
 }
 
 fn give_out(out: Path?, text: Str) { io.save_or_print(out, add => add(text)) }

@@ -2,7 +2,7 @@
 //
 // Many recursions only end for some inputs: `if n == 0` needs n >= 0, and `f(n - cut)` needs each
 // cut to be at least 1. So this assumes all that might help, and then drops what wasn't needed.
-import ./calls { Recursion }
+import ./calls { Recursion, has_every_call }
 import ./formula { Formula }
 import ./layout
 import ./linear { Linear, constant }
@@ -14,6 +14,8 @@ import ./syntax { Function }
 import ./variables { Variables }
 
 pub fn plan_for(function: Function) -> SafePlan {
+  claim if succeeds { has_every_call(result.recursion, function) }
+
   changing = locals.changing_parameters(function)
   if changing.is_empty() {
     fail Refusal {

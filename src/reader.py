@@ -129,7 +129,27 @@ def function(node, source):
     returns = f" -> {ast.unparse(node.returns)}" if node.returns else ""
     header = f"def {node.name}({ast.unparse(args)}){returns}:"
     docstring = None if ast.get_docstring(node) is None else ast.get_source_segment(source, node.body[0])
-    return Function(node.name, parameters, block(node.body), header, docstring, node.lineno, node.end_lineno)
+    calls = [each for each in reachable(node.body) if isinstance(each, ast.Call)]
+    starts = [(call.lineno, call.col_offset) for call in calls if getattr(call.func, "id", None) == node.name]
+    return Function(node.name, parameters, block(node.body), header, docstring, node.lineno, node.end_lineno, starts)
+
+
+def reachable(nodes):
+    """Like ast.walk, but leaves out what's never run. It mustn't share code with `block`, which it checks."""
+    for node in nodes:
+        if isinstance(node, ast.AST):
+            yield node
+            for field, part in ast.iter_fields(node):
+                if field != "annotation":
+                    yield from reachable(part if isinstance(part, list) else [part])
+            if leaves_block(node):
+                return
+
+
+def leaves_block(node):
+    if isinstance(node, ast.If):
+        return any(map(leaves_block, node.body)) and any(map(leaves_block, node.orelse))
+    return isinstance(node, (ast.Return, ast.Raise, ast.Break, ast.Continue))
 
 
 def block(nodes):
@@ -204,7 +224,8 @@ def expression(node):
             return Expr.choice(*expressions([node.test, node.body, node.orelse]))
         case ast.Call() if all(keyword.arg for keyword in node.keywords):
             keywords = [(keyword.arg, expression(keyword.value)) for keyword in node.keywords]
-            return Expr.call(Call(expression(node.func), expressions(node.args), keywords, node.lineno, ast.unparse(node)))
+            callee, arguments = expression(node.func), expressions(node.args)
+            return Expr.call(Call(callee, arguments, keywords, node.lineno, node.col_offset, ast.unparse(node)))
         case ast.Attribute():
             return Expr.attribute(expression(node.value), node.attr)
         case ast.Subscript(slice=ast.Slice() as part):

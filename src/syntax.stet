@@ -34,6 +34,7 @@ pub data Call {
   arguments: List<Expr>,
   keywords: List<(Text, Expr)>,
   line: Int,
+  column: Int,
   source: Text,
 }
 
@@ -68,6 +69,10 @@ pub data Function {
   docstring: Text?,  // as it's written, with its quotes
   first_line: Int,
   last_line: Int,
+
+  // The line and column of each call of itself, but for those after a `return` or the like. Python
+  // finds these without the types here, so they're a check on the code that walks `body`.
+  reachable_calls: List<(Int, Int)>,
 }
 
 pub type Meaning =
