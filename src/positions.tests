@@ -2,10 +2,7 @@
 // syntax tree has to reach them all, so add a line here when reader.py learns a new form.
 //
 // The code may use the parameters `n` and `p`, its own list `a`, a helper `g` and `math`.
-
-fn listed(text: Str) -> List<Text> {
-  text.lines().flat_map(line => line.split(';').map(each => copy each.trim()))
-}
+import ./samples { listed }
 
 const in_expressions = listed("""
   $;  -$;  ~$;  not $;  $ + 1;  1 - $;  $ * p;  p // $;  $ / 2;  2 ** $

@@ -9,6 +9,11 @@ import ./variables
 // Reads source in which `|` stands for a line break, so that a small case fits on one line.
 pub fn parse(source: Str) -> Module { Reader.parse(source.replace("|", "\n")) }
 
+// Splits a block of text at each `;` and line break.
+pub fn listed(text: Str) -> List<Text> {
+  text.lines().flat_map(line => line.split(';').map(each => copy each.trim()))
+}
+
 pub fn function_in(source: Str) -> Function { definitions.recursive_function(parse(source), none) }
 
 pub fn recursion_in(source: Str) -> calls.Recursion {
