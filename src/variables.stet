@@ -139,6 +139,12 @@ pub fn Variables.distrust(edit self, column: Place) { @distrusted.push(column) }
 
 // The columns that are taken to be whole numbers. A size needs no trust.
 pub fn Variables.trusted(self) -> List<Place> {
+  claim every each in @all {
+    if each.role is :read(place) and place.steps.last() != :size {
+      result.has(place.column()) or @distrusted.has(place.column())
+    }
+  }
+
   var columns = List<Place>()
   for each in @all {
     if each.role is :read(place) and place.steps.last() != :size {

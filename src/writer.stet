@@ -98,6 +98,20 @@ fn Writer.looping_function(edit self) {
   @loops()
 }
 
+// The data that the proof takes to be whole numbers, and any other that the plan is worked out
+// from.
+fn data_to_test(safe: SafePlan) -> List<Place> {
+  claim every column in safe.recursion.variables.trusted() { result.has(column) }
+
+  variables = safe.recursion.variables
+  var places = variables.trusted()
+  for at in safe.plan.variables() {
+    if variables.role(at).column() is some(column) { places.push_unique(column) }
+  }
+
+  places
+}
+
 // The proof is about whole numbers that meet the plan's assumptions, so this tests for those.
 fn Writer.entry_test(edit self) {
   variables = @safe.recursion.variables
@@ -108,11 +122,7 @@ fn Writer.entry_test(edit self) {
   }
 
   item = @names.fresh("item")
-  var places = variables.trusted()
-  for at in @safe.plan.variables() {
-    if variables.role(at).column() is some(column) { places.push_unique(column) }
-  }
-
+  places = data_to_test(@safe)
   for place in places { numbers.push(@introduce(place, item, edit setup)) }
   are_whole = if numbers is [only] {
     "type({only}) is int"

@@ -1,5 +1,6 @@
 import ./definitions
 import ./planner
+import ./runner { Job, Run, Runner }
 import ./samples
 
 fn converted(source: Str) -> Text {
@@ -72,4 +73,75 @@ test "a file that hides a name that the loops need is refused" {
     line: 2,
     ..,
   }
+}
+
+fn run_of(program: Str, input: Str) -> Run {
+  job = Job {
+    program,
+    inputs: [input],
+    watched: "read",
+    max_lines_each: 1_000_000,
+    max_lines_in_all: 1_000_000,
+    max_frames: 200,
+  }
+
+  :ok([run]) = Runner.run(job) else panic("the program loads")
+  run
+}
+
+// Whether the looping version reads its table for this call. It has to give the original's answer.
+fn uses_table(source: Str, input: Str) -> Bool {
+  original = run_of(source.replace("|", "\n"), input)
+  looping = run_of(converted(source), input)
+  expect original.ending is :returned(_) and looping.ending == original.ending
+  expect looping.missed_reads == 0
+  looping.calls > 0
+}
+
+// No whole number is between 0 and 1, so the plan keeps no rows for `f(n - 5, p)`, and has no need
+// to mention the data.
+test "data that only the proof takes to be whole numbers is tested too" {
+  (clause, data) = each(
+    ("x in [p]", "$"),
+    ("x in [p[1]]", "[2, $]"),
+    ("x in [p['step']]", "\{'step': $}"),
+    ("x in [p[n % 2]]", "[2, $]"),
+    ("x in [p[n % 2]]", "\{0: 2, 1: $}"),
+    ("x in [p[n % 2][n % 1]]", "[[2], [$]]"),
+    ("x in p", "[2, $]"),
+    ("x in p", "\{2: 1, $: 1}"),
+    ("x in p.values()", "\{1: 2, 2: $}"),
+    ("x, _ in p.items()", "\{2: 1, $: 1}"),
+    ("_, x in p.items()", "\{1: 2, 2: $}"),
+    ("_, x in p", "[(1, 2), (2, $)]"),
+    ("row in p for x in row", "[[2], [2, $]]"),
+  )
+
+  source = "def f(n, p): return n < 1 or f(n - 1, p) + sum(f(n - 5, p) for {clause} if 0 < x < 1)"
+  expect uses_table(source, "f(9, {data.replace("$", "1")})")
+  expect not uses_table(source, "f(9, {data.replace("$", "0.5")})")
+}
+
+test "a constant that the proof takes to be a whole number is tested at each call" {
+  source = "def f(n): return n < 1 or f(n - 1) + (f(n - 5) if 0 < K < 1 else 0)|K = "
+  expect uses_table(source + "1", "f(9)") and not uses_table(source + "0.5", "f(9)")
+}
+
+test "a table is used only for whole arguments that meet every assumption" {
+  source = "def f(n, k, p): return k if n == 0 or k > 4 else sum(f(n - 1, k + x, p) for x in p)"
+  expect uses_table(source, "f(3, 0, [1, 2])")
+  expect not uses_table(source, each("f(3.0, 0, [1])", "f(3, 0.5, [1])", "f(3, 0, [1, 0.5])"))
+  expect not uses_table(source, "f(-1, 0, [1, 2])")
+}
+
+test "a cut of 0, or prices that can't be listed, are left to the recursion" {
+  source = "def f(n, p): return 0 if n < 1 else f(n - p[n], p) + 1"
+  expect uses_table(source, each("f(3, [1, 1, 1, 2])", "f(3, \{1: 1, 3: 2})", "f(0, [])"))
+  expect not uses_table(source, each("f(3, [0, 1, 1, 2])", "f(3, [None, 1, 1, 2])", "f(0, None)"))
+}
+
+test "the runner sees a read of a row that was discarded, even in a cell that isn't needed" {
+  file = converted("def f(n): return 1 if n < 2 or n == 5 else f(n - 1) + f(n - 2)")
+  run = run_of(file.replace("rows_kept = 3", "rows_kept = 2"), "f(5)")
+  expect run.ending == :returned("1") and run.missed_reads == 1
 }
