@@ -58,19 +58,6 @@ fn Trail.given(self, fact: Formula) -> Trail { Trail { values: @values, facts: @
 
 fn Trail.value(self, name: Str) -> Value { @values.get(name) else :fixed(Place { root: name }) }
 
-fn Trail.bind(edit self, target: Expr, value: Value) {
-  match target {
-    :variable(name) => @values[name] = value
-    :display(_, parts, _) => {
-      is_plain = not parts.any(part => part is :starred(_))
-      for position, part in parts {
-        @bind(part, if is_plain { value.part(position) } else { :unknown })
-      }
-    }
-    else => @forget(locals.names_in(target))
-  }
-}
-
 fn Trail.forget(edit self, names: [Text]) {
   for name in names { @values[name] = :unknown }
 }
@@ -88,6 +75,17 @@ type Walker {
   changing: List<Text>,
   variables: Variables,
   sites: List<Site> = [],
+}
+
+fn Walker.bind(edit self, target: Expr, value: Value, edit path: Trail) {
+  match target {
+    :variable(name) => path.values[name] = value
+    :display(_, parts, _) if not parts.any(part => part is :starred(_)) => {
+      if value is :fixed(place) { @variables.note_unpacked(place) }
+      for position, part in parts { @bind(part, value.part(position), edit path) }
+    }
+    else => path.forget(locals.names_in(target))
+  }
 }
 
 // Returns what's known after the statements, or none if their end can't be reached.
@@ -109,11 +107,11 @@ fn Walker.statement(edit self, statement: Statement, take path: Trail) -> Trail?
       if will_change and value is not :number(_) { value = :unknown }
       for target in targets {
         @visit_target(target, path)
-        path.bind(target, value)
+        @bind(target, value, edit path)
       }
     }
     :update(target, operator, change) =>
-      path.bind(target, @value(:binary(operator, target, change), path))
+      @bind(target, @value(:binary(operator, target, change), path), edit path)
     :branch(test, if_true, if_false) => {
       outcomes = @test(test, path)
       ends = [

@@ -105,3 +105,7 @@ pub fn place(place: Place, item: Str) -> Text {
 
   value + loops
 }
+
+pub fn is_never_dict(column: Place, item: Str) -> Text {
+  "all(not isinstance({item}, dict) for {item} in [{place(column, item)}])"
+}

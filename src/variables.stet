@@ -19,6 +19,12 @@ pub fn Place.then(self, step: Step) -> Place { Place { root: @root, steps: @step
 // Whether it's a different value in different calls.
 pub fn Place.varies(self) -> Bool { @steps.any(step => step is :indexed(_) | :each(_)) }
 
+fn Place.is_inside(self, outer: Place) -> Bool {
+  @root == outer.root
+    and @steps.size > outer.steps.size
+    and @steps[..outer.steps.size] == outer.steps
+}
+
 // All the values that it could be: `prices[i][0]` and `prices[j][0]` are in the same column.
 pub fn Place.column(self) -> Place {
   steps = @steps.map(step => match step {
@@ -55,6 +61,7 @@ pub type Variables {
   pub readonly dimensions: Size,
   all: List<Variable>,
   distrusted: List<Place> = [],
+  unpacked: List<Place> = [],
 }
 
 pub fn Variables.new(changing: [Text]) -> Variables {
@@ -153,6 +160,18 @@ pub fn Variables.trusted(self) -> List<Place> {
   }
 
   columns
+}
+
+pub fn Variables.note_unpacked(edit self, place: Place) { @unpacked.push_unique(place.column()) }
+
+// `a, b = x` is read as `x[0]` and `x[1]`, but a dict would give its keys. These are the columns
+// that a number is read from in that way, so the looping version tests that they hold no dict.
+pub fn Variables.sequences(self) -> List<Place> {
+  @unpacked.filter(outer => @all.any(each => {
+    each.role is :read(place)
+      and place.column().is_inside(outer)
+      and not @distrusted.has(place.column())
+  }))
 }
 
 // The definitions of these variables, and of those that the definitions mention.

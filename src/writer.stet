@@ -130,10 +130,11 @@ fn Writer.entry_test(edit self) {
     "all(type({item}) is int for {item} in [{numbers.join(", ")}])"
   }
 
-  test =
-    ([are_whole] + @safe.plan.assumptions.map(each => @spelling.comparison(each))).join(" and ")
+  sequences = variables.sequences().map(place => spelling.is_never_dict(place, item))
+  assumptions = @safe.plan.assumptions.map(each => @spelling.comparison(each))
+  test = ([are_whole] + sequences + assumptions).join(" and ")
   fits = @names.fresh("fits_table")
-  if places.is_empty() {
+  if places.is_empty() and sequences.is_empty() {
     @line(1, "{fits} = {test}")
   } else {
     @line(1, "try:")

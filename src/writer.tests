@@ -145,3 +145,16 @@ test "the runner sees a read of a row that was discarded, even in a cell that is
   run = run_of(file.replace("rows_kept = 3", "rows_kept = 2"), "f(5)")
   expect run.ending == :returned("1") and run.missed_reads == 1
 }
+
+// `a, b = x` gives a dict's keys, where the plan is about `x[0]` and `x[1]`.
+test "a dict that's unpacked like a pair is left to the recursion" {
+  (body, data) = each(
+    ("return sum(f(n - a, p) for a, b in p)", "[$]"),
+    ("a, b = p| return f(n - a, p)", "$"),
+    ("return sum(f(n - a, p) for _, (a, b) in p.items())", "\{1: $}"),
+  )
+
+  source = "def f(n, p):| if n < 1: return 1| {body}"
+  expect uses_table(source, "f(9, {data.replace("$", each("(3, 0)", "[3, 0]"))})")
+  expect not uses_table(source, "f(9, {data.replace("$", "\{3: 1, 0: 2}")})")
+}

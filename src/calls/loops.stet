@@ -7,7 +7,7 @@ data Item { value: Value, fact: Formula = anything }
 // Sets the target to any one item of the source.
 fn Walker.enter_loop(edit self, target: Expr, item: Item, edit path: Trail) {
   @visit_target(target, path)
-  path.bind(target, item.value)
+  @bind(target, item.value, edit path)
   path.facts.push(item.fact)
 }
 
