@@ -83,9 +83,17 @@ spec fn keeps_answer(plan: Plan) -> Bool {
   }
 }
 
+// Otherwise two cells could share a place in the table, or one could be filled twice.
+spec fn has_one_loop_each(plan: Plan, dimensions: Int) -> Bool {
+  plan.loops.size == dimensions and every argument in 0..dimensions {
+    any each in plan.loops { each.argument == argument }
+  }
+}
+
 pub type SafePlan { pub readonly plan: Plan, pub readonly recursion: Recursion }
   claim every site in @recursion.sites { reads_safely(@plan, site) }
   claim keeps_answer(@plan)
+  claim has_one_loop_each(@plan, @recursion.variables.dimensions)
 
 // It's none if the plan can't be proved safe.
 pub fn SafePlan.of(plan: Plan, recursion: Recursion) -> SafePlan? {
@@ -103,6 +111,8 @@ pub fn SafePlan.of(plan: Plan, recursion: Recursion) -> SafePlan? {
 
 // Each argument has one loop, and no value is used before it's known.
 fn can_be_run(plan: Plan, variables: Variables) -> Bool {
+  claim if result { has_one_loop_each(plan, variables.dimensions) }
+
   arguments = plan.loops.map(each => each.argument)
   if arguments.sorted() != List.filled_by(variables.dimensions, at => Size(at)) { return false }
 
