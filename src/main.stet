@@ -47,6 +47,11 @@ claim before give_out(_, text) {
   }
 }
 
+// No input that was chosen is dropped on the way to the comparison.
+claim before comparison.compare(_, _, compared) {
+  any inputs.choose returned chosen { chosen == compared }
+}
+
 claim never uses files except [io.read_text, io.is_same_file, give_out]
 claim never uses Stdout except [cli.read, cli.report, give_out]
 

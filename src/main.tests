@@ -139,3 +139,33 @@ test "no kind of refusal prints, saves or changes anything" with scenarios {
     expect read_file("new.py") is none
   })
 }
+
+test "the versions are compared near a number that's in a constant" with scenarios {
+  source = """
+    LONG = 25
+    def f(n):
+      if n <= 0: return [float('nan')]
+      return [f(n - 1) == f(n - 1)] if n == LONG else f(n - 1)
+    """
+
+  with_file(source, () => {
+    expect run_command("in.py").stderr.contains("the versions disagree: f(25)")
+  })
+}
+
+test "agreeing only by plain recursion isn't enough" with scenarios {
+  with_file("CUT = 1.5\ndef f(n): return 0 if n <= 0 else f(n - CUT) + 1", () => {
+    run = run_command("in.py")
+    expect run.exit_code == 1 and run.stderr.contains("no small input put the table to work")
+  })
+}
+
+test "all of a long file is given out" with scenarios {
+  rest = "# A line that has nothing to do with it.\n".repeat(5_000)
+  with_file(fibonacci, () => {
+    write_file("long.py", rest + fibonacci + rest)
+    expected = rest + run_command("in.py").stdout + rest
+    expect run_command("long.py").stdout == expected
+    expect run_command("long.py --out out.py").exit_code == 0 and read_file("out.py") == expected
+  })
+}

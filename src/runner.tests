@@ -25,6 +25,22 @@ test "values that Python calls equal are told apart" {
     )
 }
 
+test "the smallest difference between two values or errors shows" {
+  (one, other) = each(
+    ("0.1 + 0.2", "0.3"),
+    ("2 ** 5000", "2 ** 5000 + 1"),
+    ("'a' * 9000 + 'b'", "'a' * 9000 + 'c'"),
+    ("[0] * 100 + [1]", "[0] * 100 + [2]"),
+    ("\{1: 0, 2: 0}", "\{2: 0, 1: 0}"),
+    ("[\{1: (\{1},)}]", "[\{1: (\{True},)}]"),
+    ("\{1}", "frozenset([1])"),
+    ("\{}[1]", "\{}[2]"),
+  )
+
+  [first, second, again] = endings("", [one, other, one])[..] else panic("one for each input")
+  expect first != second and first == again and second is not :unfinished
+}
+
 test "an error is an ending" {
   expect endings("", ["[][0]"]) == [:raised("IndexError: list index out of range")]
 }
