@@ -4,6 +4,7 @@ test "a parameter changes unless every call passes it along" {
   expect changing_parameters(function_in("def f(p, n, k): return f(p, n - 1, k=k)")) == ["n"]
   expect changing_parameters(function_in("def f(a, b): return f(b, a)")) == ["a", "b"]
   expect changing_parameters(function_in("def f(n, k=1): return f(n - 1)")) == ["n", "k"]
+  expect changing_parameters(function_in("def f(n, *, k=1): return f(n - 1, k)")) == ["n", "k"]
 }
 
 test "a parameter that's set again changes, even in a comprehension" {

@@ -76,6 +76,9 @@ test "an iterator that may be kept is refused" {
     .contains("may keep an iterator")
   expect verdict(each("return max(zip(p, p), 0, key=bool)", "return sum([], zip(p, p))"))
     .contains("may keep an iterator")
+  expect verdict(each("a = []; a.append(zip(p, p))", "return p.get(n, enumerate(p))"))
+    .contains("may keep an iterator")
+  expect verdict("return dict(key=lambda x: x)").contains("a lambda that isn't a simple key")
 }
 
 test "recursion that a table wouldn't see is refused" {
@@ -193,15 +196,28 @@ test "whatever may be the argument itself can't be changed" {
     "sum([], p)",
     "sum([], start=p)",
     "sum(*[[], p])",
+    "1 if n else p",
+    "p if n else 1",
+    "p + p if n else p",
   )
 
   change = each("a.pop()", "a[0] = 1", "a += [1]", "a *= 2", "a ^= \{1}", "b = []; b = a; b += [1]")
   expect verdict("a = {alias}; {change}", "def g(x): return x").starts_with("2: `f` ")
 }
 
-test "a list that's made from numbers isn't taken for a number" {
-  list = each("[0] * n", "n * [0]", "[n] + [n]", "sum([[n]], [])", "max([n], [0])", "n and [n]")
-  expect verdict_on("def f(n):| if n < 1: return {list}| a = f(n - 1)| a *= 2| return 0")
+test "a loop's or a key function's variable may hold a part of the argument" {
+  expect verdict(each("for a in p: a.pop()", "a = []| max(p, key=lambda a: a.pop())"))
+    .ends_with("changes `a`, which it didn't make")
+  expect verdict("for a in p: a += [1]").contains("may change a shared value in place")
+}
+
+test "a list or a set that's made from numbers isn't taken for a number" {
+  made = each(samples.listed("""
+    [0] * n;  n * [0];  [n] + [n];  [n] + list(range(n));  \{n} & \{1};  \{n} - set()
+    sum([[n]], []);  max([n], [0]);  n and [n]
+    """))
+
+  expect verdict_on("def f(n):| if n < 1: return {made}| a = f(n - 1)| a *= 2| return 0")
     .contains("may change a shared value in place")
 }
 

@@ -14,6 +14,20 @@ test "each top-level statement lists the names that it sets" {
   expect module.definitions.map(each => each.names.join(" ")) == ["a b", "c", "", "*"]
 }
 
+test "a name that's deleted counts as set" {
+  expect Reader.parse("del a").definitions[0].names == ["a"]
+}
+
+test "a statement that also changes something isn't a constant, nor is a function with ** plain" {
+  source = each("K = L[0] = 1", "K, math.pi = 1, 3", "def K(*a): pass", "def K(**a): pass")
+  expect Reader.parse(source).definitions[0].meaning is :unsupported(_)
+}
+
+test "every name in the file is listed, so that new ones can keep clear of them" {
+  expect Reader.parse("import a, z as b\ndef c(d): e = f").identifiers
+    == ["a", "b", "c", "d", "e", "f", "z"]
+}
+
 test "a number that's too large for an Int is still a number" {
   expect Reader.parse("x = 9223372036854775808").definitions[0].meaning == :constant(:other_number)
 }
