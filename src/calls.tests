@@ -1,6 +1,6 @@
 import ./positions { file_with }
 import ./prover
-import ./samples { function_in, recursion_in }
+import ./samples { function_in, listed, recursion_in }
 
 // The values from -9 to 9 that the last call may ask for, when a cell's `n` has this value.
 fn targets(n: Int, body: Str) -> List<Int> {
@@ -116,6 +116,7 @@ test "two reads of one item are equal, and reads of two items needn't be" {
   expect targets(4, "if p[n] == 1: f(n - p[n], p)") == [3]
   expect targets(4, "for size, price in p:|  if size == 1: f(n - size, p)") == [3]
   expect targets(4, "if p[n] == 1: f(n - p[n - 1], p)").size == 19
+  expect targets(4, "if p[n ** 2] == 1: f(n - p[n ** 3], p)").size == 19
   expect targets(4, "return [f(n - b, p) for a in p for b in p if a == 1]").size == 19
   expect targets(4, "return [f(n - b, p) for a, b in p.items() if a == 1]").size == 19
 }
@@ -167,4 +168,45 @@ test "only a call that can't be reached is left out" {
 
   before = each("if n: return 0", "if n: pass| else: return 0", "for k in p: return 0", "assert n")
   expect function_in("def f(n, p):| {before}| f(n - 1, p)").reachable_calls.size == 1
+}
+
+test "nothing is known of a list that's changed, however that's done" {
+  change = each(listed("""
+    a[0] += 1;  a[:] = [2];  k, a[0] = p;  a *= 2;  a.reverse()
+    for a[0] in p: pass;  [0 for a[0] in p];  max(p, key=lambda k: a.pop())
+    """))
+
+  expect is_refused("a = [1, 3]| {change}| return f(n - a[0], p)")
+}
+
+test "a bool, and what isn't followed, aren't taken for whole numbers" {
+  expect is_refused(each(listed("""
+    f(True, p);  f(~n, p);  f(n - (1, 2, 3)[-1], p);  f(\{0: n}[0], p)
+    [f(k, p) for k in range(*p)];  [f(k, p) for _, k in zip(*p, (1, 2))]
+    """)))
+
+  expect is_refused("a = (1,) if n else (1, 2)| return f(a[0], p)")
+}
+
+test "a target's own call may see what the same statement sets" {
+  expect is_refused("k = 1| a = \{}| k, a[f(n - k, p)] = p")
+}
+
+test "a branch that goes on keeps what it set" {
+  body = each("if n: k = 2| else: return 0", "if not n: return 0| else: k = 2")
+  expect targets(4, "k = 1| {body}| return f(n - k, p)") == [2]
+}
+
+test "a choice between equal values adds nothing to what's known of them" {
+  expect targets(4, "k = n % 3| j = k if n else k| return f(j, p)") == [1]
+}
+
+test "a loop over a dict gives its keys, and a length may be 0" {
+  expect targets(4, "for k in \{j: 7 for j in (1, 2)}: f(k, p)") == [1, 2]
+  expect targets(4, "if len(p) < 2: f(len(p), p)") == [0, 1]
+}
+
+test "nothing is learned about a collection from a number that isn't in it" {
+  expect targets(4, "if n not in range(n, 3): f(0, p)") == [0]
+  expect targets(4, "if n not in [k for k in (4,) if p]: f(0, p)") == [0]
 }

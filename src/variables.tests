@@ -24,6 +24,14 @@ test "an item lies between its column's least and most, which are fixed" {
   expect variables.is_fixed(most) and not variables.is_fixed(item.variables()[0])
 }
 
+test "distrusted data can't be used in a loop's bounds" {
+  var variables = Variables.new(["n"])
+  place = each(price_at(1), Place { root: "K" })
+  _ = variables.number(place)
+  variables.distrust(place.column())
+  expect not variables.is_fixed(each(2..variables.count()))
+}
+
 test "a distrusted column gives no numbers" {
   var variables = Variables.new(["n"])
   _ = variables.number(price_at(1))
