@@ -47,3 +47,19 @@ test "loops that couldn't be run are caught" {
   expect not is_safe(Plan { ..good, loops: [Loop { ..upward, lows: [n] }] })
   expect not is_safe(Plan { ..good, reach: [n] }) and not is_safe(Plan { ..good, loops: [] })
 }
+
+test "an outer loop's bound can't use an inner argument, nor an assumption a temporary" {
+  recursion = recursion_in("def f(n, k): return n < 1 or f(n - 1, k // 2)")
+  (k, quotient) = (linear.variable(1), linear.variable(4))
+  rows = Loop { argument: 0, is_rising: true, lows: [constant(0)], highs: [linear.variable(2)] }
+  cells = Loop { argument: 1, is_rising: true, lows: [n], highs: [linear.variable(3)] }
+  plan = Plan { assumptions: [:at_least(k, n)], loops: [rows, cells], reach: none }
+  expect can_be_run(plan, recursion.variables)
+
+  unrunnable = each(
+    Plan { ..plan, loops: [Loop { ..rows, lows: [k] }, cells] },
+    Plan { ..plan, assumptions: [:at_least(quotient, constant(0))] },
+  )
+
+  expect not can_be_run(unrunnable, recursion.variables)
+}

@@ -63,6 +63,11 @@ test "new names keep clear of the file's" {
   expect file.contains("table_[table] = _f_cell(read_, table, read), None")
 }
 
+test "no builtin that the loops call can be hidden" {
+  name = each("Exception all dict int isinstance len max min range type".words().list())
+  expect converted("def f(n, {name}): return 0 if n < 1 else f(n - 1, {name})") fails Refusal(_)
+}
+
 test "a file that hides a name that the loops need is refused" {
   expect converted("def f(n, max): return max if n < 1 else f(n - 1, max)") fails Refusal {
     line: 1,
@@ -125,6 +130,48 @@ test "data that only the proof takes to be whole numbers is tested too" {
 test "a constant that the proof takes to be a whole number is tested at each call" {
   source = "def f(n): return n < 1 or f(n - 1) + (f(n - 5) if 0 < K < 1 else 0)|K = "
   expect uses_table(source + "1", "f(9)") and not uses_table(source + "0.5", "f(9)")
+}
+
+test "a dict that's written out in the function is tested like any other data" {
+  source = "def f(n): return n < 1 or f(n - 1) + sum(f(n - 5) for x in \{2: 1, $: 1} if 0 < x < 1)"
+  expect uses_table(source.replace("$", "1"), "f(9)")
+  expect not uses_table(source.replace("$", "0.5"), "f(9)")
+}
+
+// True would come back from the table as 1.
+test "a bool is left to the recursion" {
+  source = "def f(n): return n if n < 2 else f(n - 1)"
+  expect uses_table(source, "f(1)") and not uses_table(source, "f(True)")
+}
+
+test "enough rows are kept for whichever call reaches furthest" {
+  source = "def f(n, p): return 1 if n < 1 else f(n - 3, p) + sum(f(n - x, p) for x in p)"
+  expect uses_table(source, "f(9, {each("[]", "[1]", "[2, 7]")})")
+}
+
+// The proof takes an empty column's least and most to be 1.
+test "the least and the most of no numbers are both 1" {
+  file = converted("def f(n, p): return 1 if n < 1 else sum(f(n - x, p) for x in p)")
+  expect file.contains("min(p_numbers, default=1)") and file.contains("max(p_numbers, default=1)")
+}
+
+test "a cell is skipped if it breaks an assumption that's also about the data" {
+  source = """
+    def f(i, j, p):
+      if i + j == len(p): return 1
+      return f(i + 1, j, p) + f(i, j + 1, p)
+    """
+
+  expect uses_table(source, "f(0, 1, [0] * 6)")
+}
+
+test "a call that leaves an argument out reads its default's cell" {
+  source = "def f(n, *, k=2): return k if n < 1 else f(n - 1) + f(n - 1, k=0)"
+  expect uses_table(source, "f(4, k=1)")
+}
+
+test "a parameter that needs its name can follow one with a default" {
+  expect uses_table("def f(n=1, *, p): return p if n < 1 else f(n - 1, p=p)", "f(4, p=2)")
 }
 
 test "a table is used only for whole arguments that meet every assumption" {
