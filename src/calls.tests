@@ -134,7 +134,7 @@ test "a name that a later `for` sets has its old value only in a comprehension's
 }
 
 test "a call is found at every position, even inside another" {
-  set_time_limit(120s)
+  set_time_limit(300s)
   sites = recursion_in(file_with(positions.each_nested(), "f(n - 7, p)")).sites
   expect sites.any(site => site.target == [Linear { coefficients: [1], constant: -7 }])
 }

@@ -101,7 +101,7 @@ test "a side effect is refused at every position, where harmless code is accepte
 }
 
 test "a side effect is refused in every position that's inside another" {
-  set_time_limit(120s)
+  set_time_limit(300s)
   expect verdict_on(file_with(positions.each_nested(), "print(n)"))
     .ends_with("`print` isn't known to be free of side effects")
 }

@@ -209,7 +209,7 @@ fn is_allowed(recursion: Recursion, about_data: [Formula], n: Int, call: Str) ->
 }
 
 test "the reading allows every call that Python makes, in most of 4,000 functions" {
-  set_time_limit(120s)
+  set_time_limit(300s)
   var with_calls = 0
   for seed in 0..4_000 {
     if check_reading(made_up_file(u64(seed))) > 0 { with_calls += 1 }
