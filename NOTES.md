@@ -23,7 +23,8 @@ What's refused:
 - These are refused too: `while`, `try`, `with`, `match`, `:=`, inner functions, decorators, `*args`, `import *`,
   `is` on anything but None, True or False, an iterator that's kept, and a helper that recurses.
 - A function may change a list, set or dict only through a variable that never holds anyone else's.
-- Each name that the function uses must be set just once, at the file's top level.
+- Each name that the function uses must be set just once, at the file's top level. Setting it
+  through `global` in another function counts as a second time.
 - A file or a parameter that hides a builtin that the loops need, such as `max`, is refused.
 - A definition can be nested up to 120 levels deep, and each `elif` or `+` in a chain is a level.
 - The order has to be nested loops, one for each changing argument, each running one way.
@@ -31,6 +32,8 @@ What's refused:
 
 The looping version:
 - Fixed data is taken to be plain: numbers, strings, lists, tuples, sets and dicts.
+- If numbers are unpacked from a dict as if it were a pair, as in `cut, price = item`, the call is
+  worked out by recursion. The "used when" line doesn't mention this.
 - It reads the constants at each call, so the prices can be edited without converting again.
 - It keeps only recent rows if a constant or the data limits how far back a call reaches. Of the
   possible orders, it takes the one that keeps the fewest. The count includes the row being filled.
