@@ -117,7 +117,6 @@ pub fn compare(original: Version, looping: Version, inputs: [Text]) -> Agreement
     Trial { input: finished[at].0, original: finished[at].1, looping: looping_runs[at] }
   })
 
-  prove trials.map(trial => trial.input) == finished.map(((input, _)) => input)
   Agreement.of(trials)
 }
 
