@@ -1,5 +1,5 @@
 #!/bin/sh
-# Goes on where test/random_functions.py stops, and takes about ten minutes. Run `stet build` first.
+# Goes on where test/random_functions.py stops, and takes five minutes or more. Run `stet build` first.
 set -eu
 project="$(cd "$(dirname "$0")/.." && pwd)"
 cd "$project/tmp"
