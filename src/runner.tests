@@ -65,3 +65,24 @@ test "annotations aren't run, and a constant that raises is reported" {
     message: "its definitions raise ZeroDivisionError: integer division or modulo by zero",
   })
 }
+
+// `$` makes a value of that many bytes. None is returned, so their sizes don't show in a result.
+test "a run that needs too much memory is left unfinished, wherever it holds it" {
+  body = each(
+    "return len($ * 2)",
+    "return len([$ for _ in range(2)])",
+    "a = $| b = $| return 0",
+    "return n and len(($, f(n - 1)))",
+
+    // A table's cell stores any Exception, and the loops go on.
+    "try: len($ * 2)| except Exception: pass| return 0",
+  )
+
+  program = "def f(n):| {body}".replace("|", "\n").replace("$", "('a' * (size + n))")
+  expect endings("size = 1_000_000\n{program}", ["f(2)"]) is [:returned(_)]
+  expect endings("size = 600_000_000\n{program}", ["f(2)", "1"]) == [:unfinished, :returned("1")]
+}
+
+test "a constant that needs too much memory is reported" {
+  expect Runner.run(job("K = len('a' * 1_200_000_000)")) is :failed(_)
+}
