@@ -7,6 +7,14 @@ from stet import BadProgram, Ending, Run
 
 # One line can double a value's size, so counting lines alone wouldn't limit time or memory.
 MAX_RESULT_SIZE = 100_000
+MAX_MEMORY = 1 << 30
+
+if sys.platform == "linux":
+    import resource
+
+    soft, hard = resource.getrlimit(resource.RLIMIT_DATA)
+    if soft == resource.RLIM_INFINITY or soft > MAX_MEMORY:
+        resource.setrlimit(resource.RLIMIT_DATA, (MAX_MEMORY, hard))
 
 
 class OverBudget(BaseException):
@@ -38,6 +46,8 @@ class Watch:
             self.frames -= 1
             if size(value) > MAX_RESULT_SIZE:
                 raise OverBudget
+        elif value[0] is MemoryError:
+            raise OverBudget
         elif code.co_name == self.job.watched and frame.f_lineno == code.co_firstlineno + 1:
             self.missed_reads += value[0] is KeyError
 
@@ -75,7 +85,7 @@ def load(job):
         with Watch(job, job.max_lines_in_all):
             exec(code, names)
     except OverBudget:
-        raise BadProgram("its constants take too long to work out")
+        raise BadProgram("its constants take too much time or memory to work out")
     except Exception as error:
         raise BadProgram(f"its definitions raise {type(error).__name__}: {error}")
     return names
