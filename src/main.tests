@@ -169,3 +169,18 @@ test "all of a long file is given out" with scenarios {
     expect run_command("long.py --out out.py").exit_code == 0 and read_file("out.py") == expected
   })
 }
+
+test "small inputs are compared even if the code has many numbers that are too large"
+    with scenarios {
+  source = """
+    CUTS = [1, 2, 3, 20, 22, 24, 26, 28, 30, 32, 34, 36, 38, 40, 42]
+    def f(n, label):
+      if n == 0: return float('nan')
+      best = max([0] + [cut + f(n - cut, label) for cut in CUTS if cut <= n])
+      return [f(0, label)] == [f(0, label)] if n == 4 else best
+    """
+
+  with_file(source, () => {
+    expect run_command("in.py").stderr.contains("the versions disagree: f(4, ")
+  })
+}
