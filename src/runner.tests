@@ -56,7 +56,18 @@ test "too many lines, frames or digits leave a run unfinished" {
     "def f(n): return 3 if n < 1 else f(n - 1) ** 2\ndef g(n): return [0 for _ in range(n)] and 1"
   expect endings(program, ["g(5000)", "f(60)", "f(40)", "f(1)"])
     == [:unfinished, :unfinished, :unfinished, :returned("9")]
-  expect endings(program, ["g(5000)", "g(5000)", "g(5000)", "f(1)"])[3] == :unfinished
+  expect endings(program, List.filled(4, "g(900)")).count(ending => ending is :returned(_)) == 2
+}
+
+type Costs = List<Int> where it.size <= 30
+
+test "a cheap input is finished, whatever the others cost and wherever it stands" (
+  before: Costs,
+  after: Costs,
+) {
+  inputs = (before + [5] + after).map(cost => "g({cost.floor_mod(3_000)})")
+  expect endings("def g(n): return len([0 for _ in range(n)])", inputs)[before.size]
+    == :returned("5")
 }
 
 test "annotations aren't run, and a constant that raises is reported" {
