@@ -105,7 +105,9 @@ def run(job):
     names = load(job)
     runs, lines_left = [], job.max_lines_in_all
     for source in job.inputs:
-        allowed = min(job.max_lines_each, lines_left)
+        inputs_after = len(job.inputs) - len(runs) - 1
+        reserved = inputs_after * (job.max_lines_in_all // (2 * len(job.inputs)))
+        allowed = min(job.max_lines_each, lines_left - reserved)
         watch = Watch(job, allowed)
         runs.append(Run(ending_of(compile(source, "input", "eval"), names, watch), watch.calls, watch.missed_reads))
         lines_left -= allowed - watch.lines_left

@@ -19,7 +19,7 @@ pub data Job {
 
   // Counting lines, and not seconds, gives the same outcome on every machine.
   max_lines_each: Int,
-  max_lines_in_all: Int,
+  max_lines_in_all: Int,  // Half is reserved in equal shares, so that no input is crowded out.
   max_frames: Int,
 }
 
