@@ -184,3 +184,25 @@ test "small inputs are compared even if the code has many numbers that are too l
     expect run_command("in.py").stderr.contains("the versions disagree: f(4, ")
   })
 }
+
+test "each of several given lists is compared, beside a parameter that's guessed" with scenarios {
+  source = """
+    def f(n, p, label):
+      if n <= 0: return [float('nan')]
+      return [f(n - 1, p, label) == f(n - 1, p, label)] if len(p) == 3 else f(n - 1, p, label)
+    """
+
+  with_file(source, () => {
+    expect run_command("in.py --with p=[1] --with p=[1,2] --with p=[1,2,3]").stderr
+      .contains("the versions disagree: f(1, [1, 2, 3], ")
+  })
+}
+
+test "a given value that the original can't finish is named in a warning" with scenarios {
+  with_file(fibonacci, () => {
+    run = run_command("in.py --with n=40 --with n=10")
+    expect run.exit_code == 0
+      and run.stderr.lines()[5..]
+        == ["warning:   n=40 wasn't compared, as every call with it took too much work"]
+  })
+}
