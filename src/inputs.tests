@@ -44,3 +44,23 @@ test "given values replace the guesses" {
   expect inputs.all(each => each.ends_with(", [70])"))
   expect inputs.has("f(333, [70])") and inputs.has("f(141, [70])")
 }
+
+type Count = Int where 0 <= it <= 30
+
+test "every given value is in some input, whichever data works best" (
+  counts: [Count; 5],
+  works: Count,
+) {
+  var given = List<Given>()
+  for at, name in ["n", "k", "p", "q", "r"] {
+    for _ in 0..counts[at] {
+      // These are too large to be tried as numbers in the data.
+      number = 7_000_000 + given.size
+      given.push(Given { name, source: "{number}", value: :whole(number) })
+    }
+  }
+
+  source = "def f(n, k, p, q, r): return f(n - 1, k - 1, p, q, r)"
+  inputs = chosen(source, "{works}, ", given).join(" ")
+  expect given.filter(each => not inputs.contains(each.source)) == []
+}

@@ -206,3 +206,26 @@ test "a given value that the original can't finish is named in a warning" with s
         == ["warning:   n=40 wasn't compared, as every call with it took too much work"]
   })
 }
+
+test "a given value is named if no call with it was compared, whatever stopped it" with scenarios {
+  source = """
+    def f(n, k):
+      if k == 1: return f(n - 1, k) + 1 if n > 0 else 0
+      if k == 2: return 1 << 200_000
+      if k == 3: return len([0 for _ in range(10 ** 6)])
+      return n > 0 and f(n // 2 if n < 30 else 0, k)
+    """
+
+  (options, value) = each(
+    ("k=1 --with n=900", "n=900"),
+    ("k=0 --with k=2", "k=2"),
+    ("k=0 --with k=3", "k=3"),
+    ("k=0 --with n=900_000_000", "n=900000000"),
+  )
+
+  with_file(source, () => {
+    run = run_command("in.py --with {options}")
+    expect run.exit_code == 0 and run.stderr.count("wasn't compared") == 1
+    expect run.stderr.contains("warning:   {value} wasn't compared")
+  })
+}
