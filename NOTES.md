@@ -47,6 +47,8 @@ The comparison:
 - Changing arguments run from -1 to 20, and near the numbers up to 100,000 in the code and the data.
 - An input is left out if the original takes over 50,000 lines or 200 frames, returns a huge value,
   or on Linux needs over 1 GB. If only the loops are too slow for one, it's left out with a warning.
+- Each value from `--with` is tried, though not in every combination. The first values of all the
+  parameters go together, and so on. A value that's in no compared input is named in a warning.
 - Each version also has a limit of lines for all of its inputs, and of two minutes. Half of those
   lines are shared out equally, so a large input can't take a small one's.
 - A function is refused if no input both returns a value and uses the table.

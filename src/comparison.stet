@@ -45,6 +45,10 @@ pub type Agreement { pub readonly trials: List<Trial> }
       and trial.looping.calls > 1
   }
 
+pub fn Agreement.has_compared(self, input: Str) -> Bool {
+  @trials.any(trial => trial.input == input and trial.is_compared())
+}
+
 // No input showed the table at work. The example may show why.
 pub data NothingCompared { example: Trial? }
 

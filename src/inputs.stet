@@ -5,6 +5,9 @@ import ./syntax { Definition, Expr, Function }
 // A value for a parameter, from the command line.
 pub data Given { name: Text, source: Text, value: Expr }
 
+// A call's source, and that of the value that it passes for each parameter.
+pub data Input { source: Text, arguments: List<(Text, Text)> }
+
 // A row has Python source for each parameter. It's "" for a changing one, until that's filled in.
 type Row = List<Text>
 
@@ -31,23 +34,34 @@ pub fn choose<E>(
   used: [Definition],
   given: [Given],
   is_usable: fn([Text]) -> List<Bool> fails E,
-) -> List<Text> {
+) -> List<Input> {
   changing = locals.changing_parameters(function)
   options = List.filled_by(function.parameters.size, at => options_for(function, Size(at), given))
   guesses: List<Row> = combinations(options, max_guesses)
   probes = probe_cells(changing.size) + given_cells(changing, given)
-  usable = is_usable(guesses.flat_map(row => probes.map(cell => call(function, row, cell))))
+  usable = is_usable(guesses.flat_map(row => probes.map(cell => call(function, row, cell).source)))
   scores = usable.chunks(probes.size).map(answers => answers.count(answer => answer))
   ranked = List.filled_by(guesses.size, at => at).sorted_by(at => -scores[at])
 
-  // All the data that was given is used, but only the best few guesses.
+  // The best few may leave out data that was given, so each of those values gets a row too.
   count = max(3, given.count(each => not changing.has(each.name)))
-  rows = ranked.first_items(count).map(at => copy guesses[at])
+  best = ranked.first_items(count).map(at => copy guesses[at])
+  given_or_best = List.filled_by(options.size, at => {
+    is_given = given.any(each => each.name == function.parameters[at].name)
+    if is_given { copy options[at] } else { [copy best[0][at]] }
+  })
+
+  rows = best + in_step(given_or_best)
   cells = given_cells(changing, given)
     + probe_cells(changing.size)
     + landmark_cells(changing.size, landmarks(used, given))
     + combinations(List.filled(changing.size, copy small_numbers[..]), max_small_cells)
   Set.of(cells.flat_map(cell => rows.map(row => call(function, row, cell)))).keys()
+}
+
+// The given values that none of these inputs passes.
+pub fn left_out(given: [Given], inputs: [Input]) -> List<Given> {
+  given.filter(each => not inputs.any(input => input.arguments.has((each.name, each.source))))
 }
 
 fn options_for(function: Function, position: Size, given: [Given]) -> List<Text> {
@@ -85,6 +99,12 @@ fn combinations<T: Copy>(lists: [List<T>], limit: Size) -> List<List<T>> {
   picks.first_items(limit).map(pick => List.filled_by(lists.size, at => copy lists[at][pick[at]]))
 }
 
+// The first item of each list, then the second of each, and so on. A shorter list starts again.
+fn in_step<T: Copy>(lists: [List<T>]) -> List<List<T>> {
+  longest = lists.map(list => list.size).max() else 0
+  List.filled_by(longest, at => lists.map(list => copy list[at % list.size]))
+}
+
 // A few cells, of which one is likely to recurse whichever way the arguments move.
 fn probe_cells(dimensions: Size) -> List<List<Int>> {
   [(0, 0), (1, 1), (2, 2), (3, 3), (5, 5), (0, 3), (1, 5), (3, 1)].map(((even, odd)) => {
@@ -92,13 +112,14 @@ fn probe_cells(dimensions: Size) -> List<List<Int>> {
   })
 }
 
-// Every combination of the values given for changing parameters, with small ones for the others.
+// Combinations of all the values given for changing parameters, with small ones for the others.
 fn given_cells(changing: [Text], given: [Given]) -> List<List<Int>> {
   values = changing.map(
     name => given.filter(each => each.name == name).filter_map(each => each.value.as_whole())
   )
   if values.all(each => each.is_empty()) { return [] }
-  combinations(values.map(each => if each.is_empty() { [0, 2] } else { each }), max_small_cells)
+  options: List<List<Int>> = values.map(each => if each.is_empty() { [0, 2] } else { each })
+  Set.of(combinations(options, max_small_cells) + in_step(options)).keys()
 }
 
 // What's small depends on the code: if the shortest cut is 600, nothing happens below that. So
@@ -143,13 +164,14 @@ fn landmark_cells(dimensions: Size, landmarks: [Int]) -> List<List<Int>> {
   cells
 }
 
-fn call(function: Function, row: Row, cell: [Int]) -> Text {
-  var arguments = List<Text>(), next: Size = 0
+fn call(function: Function, row: Row, cell: [Int]) -> Input {
+  var arguments = List<(Text, Text)>(), passed = List<Text>(), next: Size = 0
   for position, parameter in function.parameters {
     value = if row[position].is_empty() { "{cell[next]}" } else { row[position] }
     if row[position].is_empty() { next += 1 }
-    arguments.push(parameter.passing(value))
+    passed.push(parameter.passing(value))
+    arguments.push((parameter.name, value))
   }
 
-  "{function.name}({arguments.join(", ")})"
+  Input { source: "{function.name}({passed.join(", ")})", arguments }
 }

@@ -6,6 +6,7 @@ fn chosen(source: Str, works: Str = "", given: [Given] = []) -> List<Text> {
   module = samples.parse(source)
   function = definitions.recursive_function(module, none)
   choose(function, module.definitions, given, calls => calls.map(each => each.contains(works)))
+    .map(input => input.source)
 }
 
 test "combinations start near the front, and stop at the limit" {

@@ -49,7 +49,7 @@ claim before give_out(_, text) {
 
 // No input that was chosen is dropped on the way to the comparison.
 claim before comparison.compare(_, _, compared) {
-  any inputs.choose returned chosen { chosen == compared }
+  any inputs.choose returned chosen { chosen.map(input => input.source) == compared }
 }
 
 claim never uses files except [io.read_text, io.is_same_file, give_out]
@@ -106,10 +106,12 @@ fn read_given(text: Str, function: Function) -> Given {
     }
   }
 
-  Given { name, source, value }
+  // A changing argument is spelled from its number, so `-0` has to match `0`.
+  Given { name, source: if value.as_whole() is some(number) { "{number}" } else { source }, value }
 }
 
-// The looping version is read back from the very text that will be given out.
+// The looping version is read back from the very text that will be given out. This also returns
+// the given values on which the versions weren't compared.
 fn compare_versions(
   module: Module,
   function: Function,
@@ -117,7 +119,7 @@ fn compare_versions(
   conversion: Conversion,
   output: Str,
   given: [Given],
-) -> Agreement {
+) -> (Agreement, List<Given>) {
   original = Version { module, names: copy needs, watched: function.name }
   looping = Version {
     module: Reader.parse(SourceFile.new(output).text),
@@ -130,7 +132,9 @@ fn compare_versions(
       .map(run => run.ending is :returned(_) and run.calls > 1)
   })
 
-  comparison.compare(original, looping, chosen)
+  agreement = comparison.compare(original, looping, chosen.map(input => input.source))
+  compared = chosen.filter(input => agreement.has_compared(input.source))
+  (agreement, inputs.left_out(given, compared))
 }
 
 fn give_out(out: Path?, text: Str) { io.save_or_print(out, add => add(text)) }
@@ -150,14 +154,15 @@ fn run(options: Options) {
   safe = planner.plan_for(function)
   conversion = writer.convert(source.text, module, function, safe)
   output = source.in_same_style(conversion.file)
-  agreement = compare_versions(
+  (agreement, left_out) = compare_versions(
     module, function, needs, conversion, output, given,
   ) catch NothingCompared(nothing) {
     fail Refusal { reason: summary.why_nothing_was_compared(safe, nothing.example) }
   }
 
   give_out(options.out?.path(), output)
-  io.print_error((["converted: {function.name}"] + summary.lines(safe, agreement)).join("\n"))
+  lines = summary.lines(safe, agreement, left_out)
+  io.print_error((["converted: {function.name}"] + lines).join("\n"))
 }
 
 fn report(exit_code: u8, file: cli.File, line: Int?, message: Str) -> u8 {

@@ -1,5 +1,6 @@
 // Tells the user, in words, what the looping version does and how it was compared.
 import ./comparison { Agreement, Trial }
+import ./inputs { Given }
 import ./plan { SafePlan }
 import ./spelling { Spelling }
 import ./variables { Place }
@@ -46,7 +47,7 @@ pub fn conditions(safe: SafePlan) -> Text {
   ([are_whole] + safe.plan.assumptions.map(each => words.comparison(each))).join(", ")
 }
 
-pub fn lines(safe: SafePlan, agreement: Agreement) -> List<Text> {
+pub fn lines(safe: SafePlan, agreement: Agreement, left_out: [Given]) -> List<Text> {
   words = spelling_for(safe)
   order = safe.plan.loops.map(each => {
     name = safe.recursion.variables.argument_name(each.argument)
@@ -75,7 +76,9 @@ pub fn lines(safe: SafePlan, agreement: Agreement) -> List<Text> {
     )
   }
 
-  report
+  report + left_out.map(each => {
+    "warning:   {each.name}={each.source} wasn't compared, as every call with it took too much work"
+  })
 }
 
 pub fn why_nothing_was_compared(safe: SafePlan, example: Trial?) -> Text {
