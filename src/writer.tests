@@ -80,6 +80,15 @@ test "a file that hides a name that the loops need is refused" {
   }
 }
 
+test "a builtin that a `case` or a comprehension's `:=` hides is noticed too" {
+  hider =
+    each("match [3, 9]:| case [min, high]: pass", "print([0 for x in '3' if (min := int(x))])")
+  expect converted("def f(n): return 0 if n < 1 else f(n - 1)|{hider}") fails Refusal {
+    line: 2,
+    ..,
+  }
+}
+
 fn run_of(program: Str, input: Str) -> Run {
   job = Job {
     program,
