@@ -1,3 +1,6 @@
+import ./runner { Job, Runner }
+import ./samples { listed, parse }
+
 test "a function arrives with its parameters, its lines and its calls" {
   module =
     Reader.parse("import math\n\ndef f(n: int, *, k=2):\n  'Doc'\n  return f(n - 1) + g(n)\n")
@@ -42,4 +45,37 @@ test "a definition is either read or set aside, however deep it is" {
   levels = each(100, 118, 119, 126, 130, 190)
   meaning = Reader.parse("x = {"abs(".repeat(levels)}1{")".repeat(levels)}").definitions[0].meaning
   expect (meaning is :constant(_)) == (levels <= 118)
+}
+
+// Statements that mention `z`. Some set it in the scope that they stand in, and some don't.
+const mentions = listed("""
+  z = 1;  z: int = 1;  z: int;  z = 0| z += 1;  a, *z = 1, 2;  z = 0| del z;  [0][0:0] = [z] = [1]
+  for z in [1]: pass;  with memoryview(b'') as z: pass;  try: 1 // 0| except Exception as z: pass
+  import math as z;  from math import pi as z;  def z(): pass;  async def z(): pass;  class z: pass
+  match 1:|  case z: pass;  match 1:|  case int() as z: pass;  match []:|  case [*z]: pass
+  match \{}:|  case \{**z}: pass;  match 1:|  case _ if (z := 1): pass;  match 1:|  case _: pass
+  (z := 1);  [z := 1 for a in [1]];  [0 for a in [1] if (z := 1)];  [0 for z in [1]]
+  lambda a=(z := 1): 0;  lambda z: 0;  lambda: (z := 1);  dict(z=1);  def g(z): z = 1
+  def g(a=(z := 1)): pass;  def g(*, a=(z := 1)): pass;  @(z := id)| def g(): pass
+  class C(z := int): pass;  class C(metaclass=(z := type)): pass;  class C: z = 1
+  """)
+
+test "a name counts as set just when running the file changes it" {
+  scope =
+    each("if True:| $", "def h():| global z| $|h()", "class H:| global z| $", "def h():| $|h()")
+  source = scope.replace("$", each(mentions))
+  job = Job {
+    program: "z = 'old'|{source}".replace("|", "\n"),
+    inputs: ["globals().get('z') != 'old'"],
+    watched: "",
+    max_lines_each: 100,
+    max_lines_in_all: 100_000,
+    max_frames: 100,
+  }
+
+  // Python won't annotate a name that's declared global.
+  if source.contains("global z| z:") { return }
+  :ok([run]) = Runner.run(job) else panic("the program loads")
+  is_set = parse(source).definitions.any(each => each.names.has("z"))
+  expect run.ending == :returned(if is_set { "True" } else { "False" })
 }
