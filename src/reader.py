@@ -56,30 +56,30 @@ def identifiers(tree):
 
 
 def definitions(node, source):
-    def definition(names, meaning, statement=node):
-        return Definition(names, meaning, node.lineno, ast.unparse(statement))
+    def definition(meaning, statement=node):
+        return Definition(names_set_by(statement), meaning, node.lineno, ast.unparse(statement))
 
     match node:
         case _ if depth(node) > MAX_DEPTH:
-            yield definition(names_set_by(node), Meaning.unsupported(f"is nested more than {MAX_DEPTH} levels deep"))
+            yield definition(Meaning.unsupported(f"is nested more than {MAX_DEPTH} levels deep"))
         case ast.FunctionDef(decorator_list=[_, *_]):
-            yield definition([node.name], Meaning.unsupported("has a decorator"))
+            yield definition(Meaning.unsupported("has a decorator"))
         case ast.FunctionDef() if node.args.vararg or node.args.kwarg:
-            yield definition([node.name], Meaning.unsupported("takes `*` or `**` arguments"))
+            yield definition(Meaning.unsupported("takes `*` or `**` arguments"))
         case ast.FunctionDef():
-            yield definition([node.name], Meaning.function(function(node, source)))
+            yield definition(Meaning.function(function(node, source)))
         case ast.Assign() | ast.AnnAssign(value=ast.expr()) if sets_only_names(node):
-            yield definition(names_set_by(node), Meaning.constant(expression(node.value)))
+            yield definition(Meaning.constant(expression(node.value)))
         case ast.Import():
             for alias in node.names:
-                yield definition(names_set_by(alias), Meaning.imported(alias.name), ast.Import([alias]))
+                yield definition(Meaning.imported(alias.name), ast.Import([alias]))
         case ast.ImportFrom():
             for alias in node.names:
                 path = f"{'.' * node.level}{node.module or ''}.{alias.name}"
                 statement = ast.ImportFrom(node.module, [alias], node.level)
-                yield definition(names_set_by(alias), Meaning.imported(path), statement)
+                yield definition(Meaning.imported(path), statement)
         case _:
-            yield definition(names_set_by(node), Meaning.unsupported("isn't a plain function or constant"))
+            yield definition(Meaning.unsupported("isn't a plain function or constant"))
 
 
 def set_as_globals(tree):
@@ -104,16 +104,26 @@ def sets_only_names(assignment):
 
 
 def names_set_by(node):
+    """The names that it sets in the scope where it stands."""
+    names, parts = [], ast.iter_child_nodes(node)
     match node:
         case ast.FunctionDef() | ast.AsyncFunctionDef() | ast.ClassDef():
-            return [node.name]
+            names, parts = [node.name], [part for part in parts if not isinstance(part, ast.stmt)]
         case ast.alias():
-            return [node.asname or node.name.split(".")[0]]
+            names = [node.asname or node.name.split(".")[0]]
         case ast.Name(ctx=ast.Store() | ast.Del()):
-            return [node.id]
-        case ast.comprehension() | ast.Lambda() | ast.AnnAssign(value=None):
-            return []
-    return [name for child in ast.iter_child_nodes(node) for name in names_set_by(child)]
+            names = [node.id]
+        case ast.ExceptHandler(name=str(name)) | ast.MatchAs(name=str(name)) | ast.MatchStar(name=str(name)):
+            names = [name]
+        case ast.MatchMapping(rest=str(name)):
+            names = [name]
+        case ast.comprehension():
+            parts = node.ifs
+        case ast.Lambda():
+            parts = [node.args]
+        case ast.AnnAssign(value=None):
+            parts = [node.annotation]
+    return names + [name for part in parts for name in names_set_by(part)]
 
 
 def function(node, source):

@@ -73,8 +73,13 @@ test "a name counts as set just when running the file changes it" {
     max_frames: 100,
   }
 
-  // Python won't annotate a name that's declared global.
-  if source.contains("global z| z:") { return }
+  // Python allows no annotation of a global, and no `:=` in a class's comprehension.
+  if source.contains("global z| z:")
+      or (source.starts_with("class H:| global z| [") and source.contains(":=")) {
+    expect parse(source) fails Unreadable(_)
+    return
+  }
+
   :ok([run]) = Runner.run(job) else panic("the program loads")
   is_set = parse(source).definitions.any(each => each.names.has("z"))
   expect run.ending == :returned(if is_set { "True" } else { "False" })
