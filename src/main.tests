@@ -229,3 +229,23 @@ test "a given value is named if no call with it was compared, whatever stopped i
     expect run.stderr.contains("warning:   {value} wasn't compared")
   })
 }
+
+// The looping version spells '\xa3' as '£', which Python would read from this file as 'Â£'.
+test "no text is taken or given out that Python would read in another encoding" with scenarios {
+  (encoding, sign, exit_code) = each(
+    ("latin-1", `\xa3`, 2),
+    ("ascii", `\xa3`, 2),
+    ("cp1252", "£", 2),
+    ("utf-7", "+AKM-", 2),
+    ("hex", "$", 2),
+    ("latin-1", "$", 0),
+    ("utf-8", "£", 0),
+  )
+
+  function = "def f(n, sign='{sign}'): return n and sign * len(str(f(n - 1, sign)))"
+  with_file("# coding: {encoding}\n{function}\n", () => {
+    run = run_command("in.py")
+    expect run.exit_code == exit_code
+    if exit_code == 2 { expect run.stdout == "" and run.stderr.contains(encoding) }
+  })
+}
