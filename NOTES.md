@@ -39,7 +39,9 @@ The looping version:
   possible orders, it takes the one that keeps the fewest. The count includes the row being filled.
 - An error in a cell is raised only if the recursion would have reached that cell. It keeps its
   type and message, but not its traceback.
-- The file must be UTF-8. A byte-order mark is kept, and if any line ends in CR LF, all of them will.
+- The file must be UTF-8. A `coding:` comment may only name another encoding if that makes no
+  difference to the file or the result.
+- A byte-order mark is kept, and if any line ends in CR LF, all of them will.
 
 The comparison:
 - Only the function, and the constants, helpers and imports that it uses, are run. A constant has

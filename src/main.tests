@@ -246,6 +246,8 @@ test "no text is taken or given out that Python would read in another encoding" 
   with_file("# coding: {encoding}\n{function}\n", () => {
     run = run_command("in.py")
     expect run.exit_code == exit_code
-    if exit_code == 2 { expect run.stdout == "" and run.stderr.contains(encoding) }
+    if exit_code == 2 {
+      expect run.stdout == "" and run.stderr.contains("has to be UTF-8")
+    }
   })
 }

@@ -1,5 +1,8 @@
 """The Python side of reader.stet: copies ast's tree into the types of syntax.stet."""
 import ast
+import contextlib
+import io
+import tokenize
 import warnings
 
 from stet import (
@@ -36,6 +39,7 @@ MAX_DEPTH = 120
 
 def parse(source):
     try:
+        check_encoding(source)
         with warnings.catch_warnings():
             warnings.simplefilter("ignore")
             tree = ast.parse(source)
@@ -48,6 +52,16 @@ def parse(source):
         raise Unreadable(None, str(error))
     except (RecursionError, MemoryError):
         raise Unreadable(None, "the code is nested too deeply")
+
+
+def check_encoding(source):
+    """Python obeys a `coding:` comment in a file, but ast ignores one in text."""
+    saved = source.encode()
+    encoding, _ = tokenize.detect_encoding(io.BytesIO(saved).readline)
+    with contextlib.suppress(UnicodeError, LookupError):
+        if saved.decode(encoding) == source:
+            return
+    raise Unreadable(None, f"its `coding:` comment says {encoding}, but it has to be UTF-8")
 
 
 def identifiers(tree):
