@@ -1,5 +1,6 @@
 import ./runner { Job, Runner }
 import ./samples { listed, parse }
+import ./syntax { Meaning }
 
 test "a function arrives with its parameters, its lines and its calls" {
   module =
@@ -83,4 +84,15 @@ test "a name counts as set just when running the file changes it" {
   :ok([run]) = Runner.run(job) else panic("the program loads")
   is_set = parse(source).definitions.any(each => each.names.has("z"))
   expect run.ending == :returned(if is_set { "True" } else { "False" })
+}
+
+fn first_meaning(source: Str) -> Meaning? {
+  module = parse(source) catch Unreadable(_) { return none }
+  module.definitions[0].meaning
+}
+
+// Both are new in Python 3.12, and unreadable before it. The writer would drop type parameters.
+test "a type alias can be read, and a function with type parameters is set aside" {
+  expected = first_meaning("type T = int").map(_ => Meaning.unsupported("has type parameters"))
+  expect first_meaning("def f[T](n: int, items: list[T]): pass") == expected
 }
