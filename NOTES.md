@@ -20,8 +20,9 @@
 ## Other rules
 What's refused:
 - Anything that isn't known to be harmless counts as a side effect. src/purity.stet has the lists.
-- These are refused too: `while`, `try`, `with`, `match`, `:=`, inner functions, decorators, `*args`, `import *`,
-  `is` on anything but None, True or False, an iterator that's kept, and a helper that recurses.
+- These are refused too: `while`, `try`, `with`, `match`, `:=`, inner functions, decorators, `*args`,
+  `import *`, type parameters as in `def f[T]`, `is` on anything but None, True or False, an iterator
+  that's kept, and a helper that recurses.
 - A function may change a list, set or dict only through a variable that never holds anyone else's.
 - Each name that the function uses must be set just once, at the file's top level. Setting it
   through `global` in another function counts as a second time.

@@ -66,7 +66,7 @@ def check_encoding(source):
 
 def identifiers(tree):
     names = (getattr(node, field, None) for node in ast.walk(tree) for field in ("id", "arg", "name", "asname"))
-    return sorted({name for name in names if name})
+    return sorted({name for name in names if isinstance(name, str)})
 
 
 def definitions(node, source):
@@ -80,6 +80,8 @@ def definitions(node, source):
             yield definition(Meaning.unsupported("has a decorator"))
         case ast.FunctionDef() if node.args.vararg or node.args.kwarg:
             yield definition(Meaning.unsupported("takes `*` or `**` arguments"))
+        case ast.FunctionDef(type_params=[_, *_]):
+            yield definition(Meaning.unsupported("has type parameters"))
         case ast.FunctionDef():
             yield definition(Meaning.function(function(node, source)))
         case ast.Assign() | ast.AnnAssign(value=ast.expr()) if sets_only_names(node):
