@@ -3,10 +3,24 @@
 ## Open questions
 - **What should the looping version do with a call that its table isn't proved for,** such as a
   float length, or a price list with a cut of 0? It takes one step of the original recursion and
-  tries again, so the answer is the same, but may be as slow as before. It could raise an error
-  instead.
+  tries again, so it may be as slow as before. Each step takes two frames, so it can only go half as
+  deep: a sum from 700.0 down to 0 raises RecursionError, where the original returned. It could
+  raise an error at once instead, or the file could keep a second copy of the body.
 - **Is a cache a side effect?** A function that fills a `memo` dict or has `@cache` is refused.
   Take the cache out first.
+- **Should a recursion that skips most cells be refused?** A power that's worked out by `n // 2` is
+  converted with no warning. For n = 10 ** 9 the original answers at once, and the loops try to fill
+  and keep a billion cells.
+- **May the parts of a result be shared?** `[blank(n - 1) for _ in range(2)]` makes two lists in the
+  original, and the same list twice from a table. They're equal, so it's converted, but a caller that
+  changes one changes both. The table could copy each list that it gives out, which is slower.
+- **Should data that isn't plain go by recursion?** If steps are looked up in a `defaultdict` or a
+  mapping that isn't a dict, the rows are counted wrongly, and the call can raise KeyError. Testing
+  for exact types would stop that, but make an `OrderedDict` or a `Counter` as slow as before.
+- **Should the comparison run the lines that add to a constant,** such as `PRICES[30] = 1.2`? It
+  doesn't, so those prices aren't compared, and a file that starts from `PRICES = {}` is refused.
+- **Is `trail += [n]` a side effect, if every recursive call passes a number for `trail`?** It's
+  accepted, and only ever run on numbers. A caller's list is changed just as the original changes it.
 
 ## Rules that must always hold
 1. No table cell is read before it's filled.
