@@ -14,17 +14,14 @@
 - **May the parts of a result be shared?** `[blank(n - 1) for _ in range(2)]` makes two lists in the
   original, and the same list twice from a table. They're equal, so it's converted, but a caller that
   changes one changes both. The table could copy each list that it gives out, which is slower.
-- **Should data that isn't plain go by recursion?** If steps are looked up in a `defaultdict` or a
-  mapping that isn't a dict, the rows are counted wrongly, and the call can raise KeyError. Testing
-  for exact types would stop that, but make an `OrderedDict` or a `Counter` as slow as before.
 - **Should the comparison run the lines that add to a constant,** such as `PRICES[30] = 1.2`? It
   doesn't, so those prices aren't compared, and a file that starts from `PRICES = {}` is refused.
 - **Is `trail += [n]` a side effect, if every recursive call passes a number for `trail`?** It's
   accepted, and only ever run on numbers. A caller's list is changed just as the original changes it.
 
 ## Rules that must always hold
-1. No table cell is read before it's filled.
-2. No table cell is read after it's discarded.
+1. No table cell is read before it's filled, whatever kind of data the steps come from.
+2. No table cell is read after it's discarded, whatever kind of data the steps come from.
 3. I'm only given a looping version that returned exactly what my function did on the comparison
    inputs.
 4. A function with side effects is refused with a reason, and is never run.
@@ -46,9 +43,13 @@ What's refused:
 - A bool isn't a whole number here, so pass a changing flag as 0 or 1.
 
 The looping version:
-- Fixed data is taken to be plain: numbers, strings, lists, tuples, sets and dicts.
+- A step also comes from data whose length sets or limits it, as in `for k in range(len(p))`. A length
+  or a single number that only says where the recursion ends, as in `i == len(a)`, can be in any data.
+- Data has to be plain too if the plan needs all of its numbers or lengths, or unpacks one from it.
+- A subclass of `tuple` is plain unless it has its own way to be looped over, indexed, searched or
+  measured. No other subclass is.
 - If numbers are unpacked from a dict as if it were a pair, as in `cut, price = item`, the call is
-  worked out by recursion. The "used when" line doesn't mention this.
+  worked out by recursion. The "used when" line doesn't mention this, or that data has to be plain.
 - It reads the constants at each call, so the prices can be edited without converting again.
 - It keeps only recent rows if a constant or the data limits how far back a call reaches. Of the
   possible orders, it takes the one that keeps the fewest. The count includes the row being filled.

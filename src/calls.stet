@@ -14,6 +14,23 @@ pub data Site { line: Int, column: Int, source: Text, condition: Formula, target
 
 pub data Recursion { variables: Variables, sites: List<Site> }
 
+// The columns that the steps come from: those in a call's target, and those that limit something
+// in it, as `len(p)` limits `k` in `for k in range(len(p))`. One that only limits the cell isn't.
+pub fn Recursion.step_data(self) -> List<Place> {
+  @sites.flat_map(site => {
+    var linked = Set.of(site.target.flat_map(sum => sum.variables()))
+    linked.retain(at => at >= @variables.dimensions)
+    links = site.condition.comparisons()
+      .map(each => Set.of(each.variables().filter(at => at >= @variables.dimensions)))
+    while links.first_where(link => linked.has_any(link) and not linked.has_all(link))
+        is some(link) {
+      linked.add_all(link)
+    }
+
+    linked.keys().filter_map(at => @variables.role(at).column())
+  })
+}
+
 // Whether each call of itself that the function can reach is among the sites.
 pub spec fn has_every_call(recursion: Recursion, function: Function) -> Bool {
   every start in function.reachable_calls {

@@ -73,6 +73,14 @@ pub fn Formula.variables(self) -> List<Size> {
   }
 }
 
+// The comparisons that it's made of.
+pub fn Formula.comparisons(self) -> List<Formula> {
+  match self {
+    :at_least(_, _) | :above(_, _) => [self]
+    :all(parts) | :any(parts) => parts.flat_map(part => part.comparisons())
+  }
+}
+
 // For a comparison, a sum that's at least 0 just when the comparison holds.
 pub fn Formula.as_fact(self) -> Linear? {
   claim if result is some(fact) {

@@ -71,7 +71,7 @@ spec fn is_looping_program(program: Str, function: Function, needs: [Text]) -> B
   }
 }
 
-fn looping_names(needs: [Text], conversion: Conversion) -> List<Text> { needs + [conversion.cell] }
+fn looping_names(needs: [Text], conversion: Conversion) -> List<Text> { needs + conversion.added }
 
 // Turns a recursive Python function into loops that fill a table.
 data Options {

@@ -19,6 +19,11 @@ pub fn Place.then(self, step: Step) -> Place { Place { root: @root, steps: @step
 // Whether it's a different value in different calls.
 pub fn Place.varies(self) -> Bool { @steps.any(step => step is :indexed(_) | :each(_)) }
 
+// The values that are read on the way to it, outermost first.
+pub fn Place.containers(self) -> List<Place> {
+  List.filled_by(@steps.size, count => Place { root: @root, steps: copy @steps[..count] })
+}
+
 fn Place.is_inside(self, outer: Place) -> Bool {
   @root == outer.root
     and @steps.size > outer.steps.size

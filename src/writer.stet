@@ -11,8 +11,8 @@ import ./variables { Place }
 
 pub data Conversion {
   file: Text,
-  cell: Text,    // the name of the new top-level function, which has the original's body
-  reader: Text,  // the name of the inner function that reads the table
+  added: List<Text>,  // the names of the new top-level functions
+  reader: Text,       // the name of the inner function that reads the table
 }
 
 // Returns the whole file, with the function replaced. Its lines have to end in LF.
@@ -20,6 +20,7 @@ pub fn convert(source: Str, module: Module, function: Function, safe: SafePlan) 
   check_builtins(module, function)
   var writer = Writer.new(module, function, safe)
   lines = source.split('\n').list()
+  if not writer.containers.is_empty() { writer.plain_data_functions() }
   writer.cell_function(lines[function.first_line - 1..function.last_line].join("\n"))
   writer.looping_function()
 
@@ -27,7 +28,7 @@ pub fn convert(source: Str, module: Module, function: Function, safe: SafePlan) 
   after = lines[function.last_line..].map(line => copy line)
   Conversion {
     file: (before + writer.lines + after).join("\n"),
-    cell: writer.cell,
+    added: writer.added,
     reader: writer.reader,
   }
 }
@@ -50,9 +51,13 @@ fn check_builtins(module: Module, function: Function) {
 type Writer {
   function: read Function,
   safe: read SafePlan,
+  containers: List<Place>,
   names: Names,
   spelling: Spelling = Spelling {},
   lines: List<Text> = [],
+  added: List<Text> = [],
+  plain_types: Text,
+  are_plain: Text,
   cell: Text,
   reader: Text,
   table: Text,
@@ -61,10 +66,14 @@ type Writer {
 
 fn Writer.new(module: Module, function: Function, safe: SafePlan) -> Writer {
   var names = Names.new(module.identifiers)
+  prefix = "_{function.name.trim_chars("_")}"
   Writer {
     function,
     safe,
-    cell: names.fresh("_{function.name.trim_chars("_")}_cell"),
+    containers: containers_to_test(safe),
+    plain_types: names.fresh("{prefix}_plain_types"),
+    are_plain: names.fresh("{prefix}_are_plain"),
+    cell: names.fresh("{prefix}_cell"),
     reader: names.fresh("read"),
     table: names.fresh("table"),
     error: names.fresh("error"),
@@ -74,7 +83,35 @@ fn Writer.new(module: Module, function: Function, safe: SafePlan) -> Writer {
 
 fn Writer.line(edit self, depth: Int, text: Str) { @lines.push("    ".repeat(depth) + text) }
 
+// These import the builtins that `check_builtins` lets the file hide.
+fn Writer.plain_data_functions(edit self) {
+  @added.append([@plain_types, @are_plain])
+  @lines.push("""
+    # The types of data that only give what a loop over them finds, and don't change when they're read.
+    def {@plain_types}():
+        from builtins import bytearray, bytes, frozenset, list, set, str, tuple
+        from collections import OrderedDict, deque
+
+        views = \{type(view) for each in [\{}, OrderedDict()] for view in [each.keys(), each.values(), each.items()]}
+        return views | \{list, tuple, set, frozenset, range, deque, dict, OrderedDict, str, bytes, bytearray}
+
+
+    # Whether each is of one of those types, or is read just as a tuple is, like a named tuple.
+    def {@are_plain}(containers, plain_types={@plain_types}()):
+        for kind in \{type(each) for each in containers} - plain_types:
+            from builtins import callable, filter, getattr, tuple
+
+            names = ["__iter__", "__getitem__", "__contains__", "__len__", "__reversed__", "keys", "values", "items"]
+            methods = [*filter(callable, [getattr(kind, name, None) for name in names])]
+            if methods != [tuple.__iter__, tuple.__getitem__, tuple.__contains__, tuple.__len__]:
+                return False
+        return True
+    """)
+  @lines.append(["", ""])
+}
+
 fn Writer.cell_function(edit self, original: Str) {
+  @added.push(@cell)
   (_, some(rest)) = original.cut('(') else panic("a def has parentheses")
   @line(0, "# Works out one cell. The first parameter answers the recursive calls.")
   @line(0, "def {@cell}({@function.name},{if rest.starts_with("\n") { "" } else { " " }}{rest}")
@@ -112,6 +149,16 @@ fn data_to_test(safe: SafePlan) -> List<Place> {
   places
 }
 
+// The data that has to be plain: whatever the steps come from, and whatever the entry test lists or
+// takes for a pair. Each comes after those that it's inside, so nothing is read before it has
+// passed.
+fn containers_to_test(safe: SafePlan) -> List<Place> {
+  listed = data_to_test(safe).filter(place => place.varies())
+  unpacked = safe.recursion.variables.sequences().map(place => place.then(:at("0")))
+  Set.of((safe.recursion.step_data() + listed + unpacked).flat_map(place => place.containers()))
+    .keys()
+}
+
 // The proof is about whole numbers that meet the plan's assumptions, so this tests for those.
 fn Writer.entry_test(edit self) {
   variables = @safe.recursion.variables
@@ -134,11 +181,20 @@ fn Writer.entry_test(edit self) {
   assumptions = @safe.plan.assumptions.map(each => @spelling.comparison(each))
   test = ([are_whole] + sequences + assumptions).join(" and ")
   fits = @names.fresh("fits_table")
-  if places.is_empty() and sequences.is_empty() {
+  if places.is_empty() and @containers.is_empty() {
     @line(1, "{fits} = {test}")
   } else {
     @line(1, "try:")
-    for each in setup + ["{fits} = {test}"] { @line(2, each) }
+    if not @containers.is_empty() {
+      are_plain = @containers.map(place => "{@are_plain}([{spelling.place(place, item)}])")
+      @line(2, "{fits} = {are_plain.join(" and ")}")
+      @line(2, "if {fits}:")
+    }
+
+    for each in setup + ["{fits} = {test}"] {
+      @line(if @containers.is_empty() { 2 } else { 3 }, each)
+    }
+
     @line(1, "except Exception:")
     @line(2, "{fits} = False")
   }
