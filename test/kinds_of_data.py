@@ -99,6 +99,7 @@ STEPS = [
     ("c, _ in p", [(2, 5), (3, 1)]), ("row in p for c in row", [[2, 3], [3, 4]]), ("c in [p[n % 2][1]]", [[2, 3], [3, 4]]),
     ("c in p[n % 2]", {0: [2, 3], 1: [3, 4]}), ("c in [x['n'] for x in p]", [{"n": 2}, {"n": 3}]),
     ("c in [p[n % 2][n % 3]]", {0: {0: 1, 1: 2, 2: 3}, 1: {0: 1, 1: 2, 2: 3}}),
+    ("c in [{2: 1, 3: 4}[k] for k in p]", [2, 3]), ("c in [{1: 2, 4: 3}[{0: 1, 1: 4}[k % 2]] for k in p]", [2, 3]),
     ("c in [len(p)] if p[n % 2] != 9", [2, 3]), ("c in range(1, len(p) + 1) if p[n % 2] != 9", {0: 2, 1: 3}),
     ("c in range(1, len(p) + 1) if n < 5 or p[n] != 9", {0: 2}), ("c in [len(x) for x in p]", [[2, 3], [3, 4]]),
 ]
