@@ -43,8 +43,9 @@ What's refused:
 - A bool isn't a whole number here, so pass a changing flag as 0 or 1.
 
 The looping version:
-- A step also comes from data whose length sets or limits it, as in `for k in range(len(p))`. A length
-  or a single number that only says where the recursion ends, as in `i == len(a)`, can be in any data.
+- A step also comes from the keys that it's looked up by, and from a length that limits it, as in
+  `for k in range(len(p))`. A length or a single number that only says where the recursion ends, as in
+  `i == len(a)`, can be in any data, and so can a number that the plan doesn't need.
 - Data has to be plain too if the plan needs all of its numbers or lengths, or unpacks one from it.
 - A subclass of `tuple` is plain unless it has its own way to be looped over, indexed, searched or
   measured. No other subclass is.

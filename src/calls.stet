@@ -17,7 +17,7 @@ pub data Recursion { variables: Variables, sites: List<Site> }
 // The columns that the steps come from: those in a call's target, and those that limit something
 // in it, as `len(p)` limits `k` in `for k in range(len(p))`. One that only limits the cell isn't.
 pub fn Recursion.step_data(self) -> List<Place> {
-  @sites.flat_map(site => {
+  columns = @sites.flat_map(site => {
     var linked = Set.of(site.target.flat_map(sum => sum.variables()))
     linked.retain(at => at >= @variables.dimensions)
     links = site.condition.comparisons()
@@ -29,6 +29,8 @@ pub fn Recursion.step_data(self) -> List<Place> {
 
     linked.keys().filter_map(at => @variables.role(at).column())
   })
+
+  @variables.with_keys(columns)
 }
 
 // Whether each call of itself that the function can reach is among the sites.

@@ -179,6 +179,25 @@ pub fn Variables.sequences(self) -> List<Place> {
   }))
 }
 
+// These columns, and those that any subscript into them is worked out from, trusted or not.
+pub fn Variables.with_keys(self, columns: [Place]) -> List<Place> {
+  var found = Set.of(columns).keys(), done: Size = 0
+  while done < found.size {
+    for each in @all {
+      :read(place) = each.role else continue
+      if place.column() != found[done] { continue }
+      keys = place.steps.flat_map(step => if step is :indexed(key) { key.variables() } else { [] })
+      for at in keys + Formula.all(@definitions(keys)).variables() {
+        if @role(at).column() is some(column) { found.push_unique(column) }
+      }
+    }
+
+    done += 1
+  }
+
+  found
+}
+
 // The definitions of these variables, and of those that the definitions mention.
 pub fn Variables.definitions(self, positions: [Size]) -> List<Formula> {
   var needed = Set.of(positions).keys(), found = List<Formula>()
