@@ -153,6 +153,28 @@ test "a bool is left to the recursion" {
   expect uses_table(source, "f(1)") and not uses_table(source, "f(True)")
 }
 
+test "a call outside the table uses it for each of its own calls that can" {
+  source = "def f(n, k): return k if n < 2 else f(n - 1, 0) + f(n - 2, k)"
+  expect uses_table(source, "f(9, 0.5)")
+  expect run_of(converted(source), "f(90, True)").ending is :returned(_)
+}
+
+test "a body means the same outside the table, however it's laid out" {
+  source = each(
+    "def f(n): return n > 0 and 1 + f(n - 1)",
+    "def f(n): 'Doc'; k = 1; return (n > 0 and|1 + f(n - k))",
+    "def f(|  n,  # é: a note|) -> 'é': 'é'; return n > 0 and 1 + f(n - 1)",
+    "def f(n): \\|return n > 0 and 1 + f(n - 1)",
+    "def f(n):|\t'''Doc|two'''; k = 1|\treturn n > 0 and 1 + f(n - k)  # End",
+    "def f(n):|  'Doc'|# A note|  if n > 0:|      return f(n - 1) + '''a|  b|c'''|  return ''",
+    "def f(n):|  ('Doc'|  'two')|  (k) = 1|  return n > 0 and 1 + f(n - k);",
+    "def f(n):| if n > 0: return [f(n - 1)]",
+    "def f(n):| pass| max = range = type = all = 1| return n > 0 and max + f(n - 1)",
+  )
+
+  expect uses_table(source, "f(3)") and not uses_table(source, "f(3.0)")
+}
+
 test "enough rows are kept for whichever call reaches furthest" {
   source = "def f(n, p): return 1 if n < 1 else f(n - 3, p) + sum(f(n - x, p) for x in p)"
   expect uses_table(source, "f(9, {each("[]", "[1]", "[2, 7]")})")
