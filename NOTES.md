@@ -1,11 +1,6 @@
 # Notes
 
 ## Open questions
-- **What should the looping version do with a call that its table isn't proved for,** such as a
-  float length, or a price list with a cut of 0? It takes one step of the original recursion and
-  tries again, so it may be as slow as before. Each step takes two frames, so it can only go half as
-  deep: a sum from 700.0 down to 0 raises RecursionError, where the original returned. It could
-  raise an error at once instead, or the file could keep a second copy of the body.
 - **Is a cache a side effect?** A function that fills a `memo` dict or has `@cache` is refused.
   Take the cache out first.
 - **Should a recursion that skips most cells be refused?** A power that's worked out by `n // 2` is
@@ -27,6 +22,7 @@
 4. A function with side effects is refused with a reason, and is never run.
 5. A function with no provable filling order is refused with a reason.
 6. My own file is never changed, and a refusal writes nothing.
+7. A call that can't use the table gives the original's answer.
 
 ## Other rules
 What's refused:
@@ -43,6 +39,9 @@ What's refused:
 - A bool isn't a whole number here, so pass a changing flag as 0 or 1.
 
 The looping version:
+- A call that can't use the table takes one step of the recursion, and prints nothing. Each call that
+  it makes tries the table again.
+- It still calls itself, so converting another function in the result takes `--function`.
 - A step also comes from the keys that it's looked up by, and from a length that limits it, as in
   `for k in range(len(p))`. A length or a single number that only says where the recursion ends, as in
   `i == len(a)`, can be in any data, and so can a number that the plan doesn't need.

@@ -107,7 +107,7 @@ pub fn compare(original: Version, looping: Version, inputs: [Text]) -> Agreement
 
   finished = finished_runs(inputs, run_original(original, inputs))
 
-  // A table has cells that the recursion skips, and more frames for each step outside it.
+  // A table has cells that the recursion skips, and a few frames of its own.
   looping_runs = run(Job {
     program: looping.program(),
     inputs: finished.map(((input, _)) => input),

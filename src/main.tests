@@ -10,7 +10,8 @@ const fibonacci = "def fib(n):\n  return n if n < 2 else fib(n - 1) + fib(n - 2)
 test "the converted file is printed, and the summary goes to standard error" with scenarios {
   with_file(fibonacci, () => {
     run = run_command("in.py")
-    expect run.exit_code == 0 and run.stdout.ends_with("    return read(start_n)\n")
+    expect run.exit_code == 0 and run.stdout.contains("    return True, read(start_n)\n")
+    expect run.stdout.ends_with("\n  return n if n < 2 else fib(n - 1) + fib(n - 2)\n")
     expect run.stderr == """
       converted: fib
       order:     n from min(start_n, 0) up to start_n

@@ -157,7 +157,10 @@ def function(node, source):
     docstring = None if ast.get_docstring(node) is None else ast.get_source_segment(source, node.body[0])
     calls = [each for each in reachable(node.body) if isinstance(each, ast.Call)]
     starts = [(call.lineno, call.col_offset) for call in calls if getattr(call.func, "id", None) == node.name]
-    return Function(node.name, parameters, block(node.body), header, docstring, node.lineno, node.end_lineno, starts)
+    body_starts = [(each.lineno, each.col_offset) for each in node.body]
+    return Function(
+        node.name, parameters, block(node.body), header, docstring, node.lineno, node.end_lineno, body_starts, starts,
+    )
 
 
 def reachable(nodes):

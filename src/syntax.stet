@@ -69,6 +69,8 @@ pub data Function {
   docstring: Text?,  // as it's written, with its quotes
   first_line: Int,
   last_line: Int,
+  // the line and byte where each statement starts, docstring and all
+  body_starts: List<(Int, Int)>,
 
   // The line and column of each call of itself, but for those after a `return` or the like. Python
   // finds these without the types here, so they're a check on the code that walks `body`.

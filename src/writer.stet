@@ -1,6 +1,7 @@
 // Writes the looping version. The original body is kept word for word, as a function that works
 // out one cell. It's given a first parameter with the original's name, so its recursive calls go
-// to whatever is passed there: a function that reads the table.
+// to whatever is passed there: a function that reads the table. The original function tries the
+// table first, and still has its own body for when that can't be used.
 import ./formula { Formula }
 import ./plan { SafePlan }
 import ./prover
@@ -23,6 +24,7 @@ pub fn convert(source: Str, module: Module, function: Function, safe: SafePlan) 
   if not writer.containers.is_empty() { writer.plain_data_functions() }
   writer.cell_function(lines[function.first_line - 1..function.last_line].join("\n"))
   writer.looping_function()
+  writer.outer_function(lines[..function.last_line])
 
   before = lines[..function.first_line - 1].map(line => copy line)
   after = lines[function.last_line..].map(line => copy line)
@@ -59,6 +61,7 @@ type Writer {
   plain_types: Text,
   are_plain: Text,
   cell: Text,
+  looping: Text,
   reader: Text,
   table: Text,
   error: Text,
@@ -74,6 +77,7 @@ fn Writer.new(module: Module, function: Function, safe: SafePlan) -> Writer {
     plain_types: names.fresh("{prefix}_plain_types"),
     are_plain: names.fresh("{prefix}_are_plain"),
     cell: names.fresh("{prefix}_cell"),
+    looping: names.fresh("{prefix}_by_table"),
     reader: names.fresh("read"),
     table: names.fresh("table"),
     error: names.fresh("error"),
@@ -118,14 +122,40 @@ fn Writer.cell_function(edit self, original: Str) {
   @lines.append(["", ""])
 }
 
-fn Writer.cell_call(self, answerer: Str) -> Text {
+fn Writer.cell_call(self) -> Text {
   arguments = @function.parameters.map(each => each.passing(each.name))
-  "{@cell}({answerer}, {arguments.join(", ")})"
+  "{@cell}({@reader}, {arguments.join(", ")})"
+}
+
+fn Writer.looping_call(self) -> Text {
+  "{@looping}({@function.parameters.map(each => each.name).join(", ")})"
+}
+
+// The body has to be in this very function, or each level of a recursion would take two frames.
+// `lines` are the file's, as far as the function's end.
+fn Writer.outer_function(edit self, lines: [Str]) {
+  // The body keeps its own indentation, unless it's on the line of the `def`.
+  (first_line, first_column) = @function.body_starts[0]
+  margin = lines[first_line - 1][..first_column]
+  indent = if margin.is_blank() and not margin.is_empty() { margin } else { "    " }
+  (line, column) = @function.body_starts[if @function.docstring is none { 0 } else { 1 }]
+
+  is_answered = @names.fresh("is_answered")
+  answer = @names.fresh("answer")
+  @line(0, @function.header)
+  if @function.docstring is some(docstring) { @line(0, indent + docstring) }
+  @line(0, "{indent}{is_answered}, {answer} = {@looping_call()}")
+  @line(0, "{indent}if {is_answered}:")
+  @line(0, "{indent}{indent}return {answer}")
+  @lines.push("")
+  @line(0, "{indent}# Otherwise take one step of the recursion. Keep this the same as {@cell}.")
+  @line(0, indent + lines[line - 1..].join("\n")[column..])
 }
 
 fn Writer.looping_function(edit self) {
-  @line(0, @function.header)
-  if @function.docstring is some(docstring) { @line(1, docstring) }
+  @added.push(@looping)
+  @line(0, "# Returns whether the table is proved for this call, and if so, the answer.")
+  @line(0, "def {@looping_call()}:")
   @entry_test()
   @lines.push("")
   @line(1, "{@table} = \{}")
@@ -133,6 +163,7 @@ fn Writer.looping_function(edit self) {
   @reader_function()
   @lines.push("")
   @loops()
+  @lines.append(["", ""])
 }
 
 // The data that the proof takes to be whole numbers, and any other that the plan is worked out
@@ -199,11 +230,8 @@ fn Writer.entry_test(edit self) {
     @line(2, "{fits} = False")
   }
 
-  @line(
-    1,
-    "if not {fits}:  # The table isn't proved for this call, so take one step of the recursion.",
-  )
-  @line(2, "return {@cell_call(@function.name)}")
+  @line(1, "if not {fits}:")
+  @line(2, "return False, None")
 }
 
 // Gives a spelling to the plan's variables that come from this data, with any lines that set them
@@ -297,7 +325,7 @@ fn Writer.loops(edit self) {
 
   @fill(plan.loops.size + 1)
   arguments = @function.parameters.map(each => each.passing(answer[each.name]))
-  @line(1, "return {@reader}({arguments.join(", ")})")
+  @line(1, "return True, {@reader}({arguments.join(", ")})")
 }
 
 fn Writer.fill(edit self, depth: Int) {
@@ -312,7 +340,7 @@ fn Writer.fill(edit self, depth: Int) {
   }
 
   @line(depth, "try:")
-  @line(depth + 1, "{@current_cell()} = {@cell_call(@reader)}, None")
+  @line(depth + 1, "{@current_cell()} = {@cell_call()}, None")
   @line(depth, "except Exception as {@error}:  # It only matters if this cell is ever read.")
   @line(depth + 1, "{@current_cell()} = None, {@error}.with_traceback(None)")
 }

@@ -20,10 +20,11 @@ test "the body and the rest of the file are kept word for word" {
     \treturn c(n-1, k-1) + c(n-1, k)
 
 
-    def c(n, k):
+    # Returns whether the table is proved for this call, and if so, the answer.
+    def _c_by_table(n, k):
         fits_table = all(type(item) is int for item in [n, k]) and n >= k and k >= 0
-        if not fits_table:  # The table isn't proved for this call, so take one step of the recursion.
-            return _c_cell(c, n, k)
+        if not fits_table:
+            return False, None
 
         table = \{}
 
@@ -46,7 +47,17 @@ test "the body and the rest of the file are kept word for word" {
                     table[n][k] = _c_cell(read, n, k), None
                 except Exception as error:  # It only matters if this cell is ever read.
                     table[n][k] = None, error.with_traceback(None)
-        return read(start_n, start_k)
+        return True, read(start_n, start_k)
+
+
+    def c(n, k):
+    \tis_answered, answer = _c_by_table(n, k)
+    \tif is_answered:
+    \t\treturn answer
+
+    \t# Otherwise take one step of the recursion. Keep this the same as _c_cell.
+    \tif k in (0, n): return 1  # Edge
+    \treturn c(n-1, k-1) + c(n-1, k)
     x = 1
 
     """

@@ -59,7 +59,7 @@ class Audited:
                 audit.most_rows = max(audit.most_rows, len(self))
 
         tree = ast.parse(source)
-        [looping] = [node for node in tree.body if getattr(node, "name", None) == name]
+        [looping] = [node for node in tree.body if getattr(node, "name", None) == f"_{name}_by_table"]
         for node in ast.walk(looping):
             if isinstance(node, ast.Assign) and ast.unparse(node.value) == "{}":
                 kind = "Table" if isinstance(node.targets[0], ast.Name) else "Row"
