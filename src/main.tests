@@ -252,3 +252,25 @@ test "no text is taken or given out that Python would read in another encoding" 
     }
   })
 }
+
+const power = """
+  def power(n):
+      if n <= 0:
+          return 1
+      half = power(n // 2)
+      return half * half * (3 if n % 2 else 1) % 1000003
+
+  """
+
+const skips_cells =
+  "warning:   this recursion skips cells, so the loops may be far slower than the original"
+
+test "a recursion that divides its argument is converted, with a warning" with scenarios {
+  gcd = "def gcd(a, b):\n    if b <= 0 or a < 0:\n        return a\n    return gcd(b, a % b)\n"
+  with_file(each(power, gcd), () => {
+    run = run_command("in.py --out fast.py")
+    expect run.exit_code == 0 and read_file("fast.py") is not none
+    expect run.stderr.lines()[4].starts_with("compared:")
+      and run.stderr.lines()[5..] == [skips_cells]
+  })
+}
