@@ -1,0 +1,55 @@
+import ./planner
+import ./runner { Run }
+import ./samples { function_in, listed }
+
+const answered = Run { ending: :returned("1"), calls: 2, missed_reads: 0 }
+const agreed = Trial { input: "f(1)", original: answered, looping: answered }
+
+// How many times the summary says that cells are skipped. `«x»` is a call that asks for x,
+// kept within bounds so that any whole number has a plan.
+fn skip_warnings(body: Str) -> Int {
+  calls = body.replace("«", "f(max(0, min(n - 1, ").replace("»", ")), p)")
+  safe = planner.plan_for(function_in("def f(n, p):| if n < 1: return 1| {calls}"))
+  lines(safe, Agreement.of([agreed]), []).count(line => line.contains("skips cells"))
+}
+
+const divisions = listed("""
+  n // 2;  n % 3;  n >> 1;  n // K;  n % K;  n >> K;  n // -2;  (n - p[0]) // 2;  n * n % 7
+  abs(n) // 2;  (n if p else 4) // 2;  n // 2 // K;  9 // (n // 2)
+  """)
+
+// Ways for the number `$` to become an argument.
+const routes = listed("""
+  «$»;  «n - 2 * ($) + 1»;  «-($) * n»;  «int(abs($))»;  «$ if p else 0»
+  «(0, $)[n % 2]»;  «$» + «1 + ($)»;  «0» + «$»;  f(p=p, n=max(0, min(n - 1, $)))
+  a = $| b = a| «b»;  a, b = 0, $| «b»;  a = 1| a += $| «a»;  a = 0| if p: a = $| «a»
+  for a in (0, $): «a»;  [«a» for a in [k + ($) for k in range(3)]]
+  """)
+
+// Ways for it to be used without becoming one.
+const detours = listed("""
+  if $: «n»;  if ($) != 1: return 0| «n»;  «1 if $ else 2»;  ($) + «n»;  «n - p[$]»
+  for k in range(1, ($) + 1): «n - k»;  a = $| [«k» for k in range(a, n, 2)]
+  [«k» for k in range(n) if k == ($)];  [«k» for k, _ in enumerate(p[:$])]
+  a = $| a = n - 2| «a»;  return «n»| «$»
+  """)
+
+test "an argument that's got by dividing one is warned of once, however it gets there" {
+  expect skip_warnings(each(routes).replace("$", each(divisions))) == 1
+}
+
+test "so is one that's divided in place, or that's got from another argument" {
+  expect skip_warnings(each("m = n| m //= 2| «m»", "m = n - 1| «m % 4»")) == 1
+  expect skip_warnings("p = p % 2| f(n - 1, p)") == 1
+  expect skip_warnings("f(n - 1, n % 2)") == 1
+}
+
+test "dividing only in a test, a loop's bounds, a subscript or the answer isn't warned of" {
+  expect skip_warnings(each(detours).replace("$", each("n // 2", "n % K", "n >> 1"))) == 0
+}
+
+test "nor is dividing something other than a changing argument" {
+  expect skip_warnings(
+    each(routes).replace("$", each("K // 2", "p[n] % 3", "len(p) >> 1", "9 % n"))
+  ) == 0
+}
