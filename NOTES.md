@@ -3,9 +3,6 @@
 ## Open questions
 - **Is a cache a side effect?** A function that fills a `memo` dict or has `@cache` is refused.
   Take the cache out first.
-- **Should a recursion that skips most cells be refused?** A power that's worked out by `n // 2` is
-  converted with no warning. For n = 10 ** 9 the original answers at once, and the loops try to fill
-  and keep a billion cells.
 - **May the parts of a result be shared?** `[blank(n - 1) for _ in range(2)]` makes two lists in the
   original, and the same list twice from a table. They're equal, so it's converted, but a caller that
   changes one changes both. The table could copy each list that it gives out, which is slower.
@@ -58,6 +55,11 @@ The looping version:
 - The file must be UTF-8. A `coding:` comment may only name another encoding if that makes no
   difference to the file or the result.
 - A byte-order mark is kept, and if any line ends in CR LF, all of them will.
+
+The warning that a recursion skips cells:
+- It's given once, straight after the "compared" line, and the function is still converted.
+- The division can be in the call, or reach it through variables. There's no warning for one that's
+  only in a test, a loop's bounds or a subscript, or that divides something else, as `n - K // 2` does.
 
 The comparison:
 - Only the function, and the constants, helpers and imports that it uses, are run. A constant has

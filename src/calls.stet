@@ -33,6 +33,11 @@ pub fn Recursion.step_data(self) -> List<Place> {
   @variables.with_keys(columns)
 }
 
+// Whether a call passes a number that's got by dividing a changing argument.
+pub fn Recursion.divides_argument(self) -> Bool {
+  @sites.any(site => @variables.origin(site.target) is :divided_argument)
+}
+
 // Whether each call of itself that the function can reach is among the sites.
 pub spec fn has_every_call(recursion: Recursion, function: Function) -> Bool {
   every start in function.reachable_calls {
@@ -189,7 +194,7 @@ fn Walker.joined(edit self, values: [Value], edit cases: [List<Formula>]) -> Val
   }
 
   numbers = @numbers(values) else return :unknown
-  chosen = @variables.any_number()
+  chosen = @variables.any_number(@variables.origin(numbers))
   for at, number in numbers { cases[at].push(formula.equal(chosen, number)) }
   :number(chosen)
 }

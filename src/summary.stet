@@ -70,6 +70,12 @@ pub fn lines(safe: SafePlan, agreement: Agreement, left_out: [Given]) -> List<Te
     "compared:  the same on all {compared} inputs, of which {telling} put the table to work",
   ]
 
+  if safe.recursion.divides_argument() {
+    report.push(
+      "warning:   this recursion skips cells, so the loops may be far slower than the original"
+    )
+  }
+
   if agreement.trials.first_where(trial => not trial.is_compared()) is some(slow) {
     report.push(
       "warning:   the loops were too slow to compare on {slow.input}, which the recursion finishes"

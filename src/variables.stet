@@ -58,9 +58,13 @@ pub fn Role.column(self) -> Place? {
   }
 }
 
+// What a number is worked out from, which is the first of these that applies. A test, a subscript
+// or a loop's bounds only choose a number, and don't count.
+pub type Origin = divided_argument | argument | elsewhere
+
 // A definition never rules out values of the variables that it's defined from, so it can be
 // assumed even on a path that doesn't work the variable out.
-type Variable { role: Role, definition: Formula = formula.anything }
+type Variable { role: Role, definition: Formula = formula.anything, origin: Origin = :elsewhere }
 
 pub type Variables {
   pub readonly dimensions: Size,
@@ -70,7 +74,7 @@ pub type Variables {
 }
 
 pub fn Variables.new(changing: [Text]) -> Variables {
-  cells = changing.map(name => Variable { role: :cell(name) })
+  cells = changing.map(name => Variable { role: :cell(name), origin: :argument })
   starts = changing.map(name => Variable { role: :start(name) })
   Variables { dimensions: changing.size, all: cells + starts }
 }
@@ -95,14 +99,30 @@ pub fn Variables.is_fixed(self, position: Size) -> Bool {
   }
 }
 
+// The origin of a number that's worked out from these.
+pub fn Variables.origin(self, sums: [Linear]) -> Origin {
+  origins = sums.flat_map(sum => sum.variables()).map(at => @all[at].origin)
+  Origin.all.first_where(origin => origins.has(origin)) else :elsewhere
+}
+
+pub fn Variables.origin_of_division(self, dividend: Linear, divisor: Linear) -> Origin {
+  if @origin([dividend]) is :elsewhere { @origin([divisor]) } else { :divided_argument }
+}
+
 // A new variable, of which `define` says what's known.
-pub fn Variables.temporary(edit self, define: fn(Linear) -> Formula) -> Linear {
+pub fn Variables.temporary(
+  edit self,
+  define: fn(Linear) -> Formula,
+  origin: Origin = :elsewhere,
+) -> Linear {
   sum = linear.variable(@all.size)
-  @all.push(Variable { role: :temporary, definition: define(sum) })
+  @all.push(Variable { role: :temporary, definition: define(sum), origin })
   sum
 }
 
-pub fn Variables.any_number(edit self) -> Linear { @temporary(_ => formula.anything) }
+pub fn Variables.any_number(edit self, origin: Origin = :elsewhere) -> Linear {
+  @temporary(_ => formula.anything, origin)
+}
 
 pub fn Variables.define(edit self, position: Size, definition: Formula) {
   @all[position].definition = definition
@@ -117,6 +137,7 @@ fn Variables.position_of(edit self, role: Role) -> Size {
 // A product isn't a sum, so all that's known is that it's at least each factor, where that's so.
 pub fn Variables.product(edit self, a: Linear, b: Linear) -> Linear {
   position = @position_of(:product(a, b))
+  @all[position].origin = @origin([a, b])
   product = linear.variable(position)
   (zero, one) = (linear.constant(0), linear.constant(1))
   @define(position, :any([

@@ -101,13 +101,19 @@ fn Walker.arithmetic(edit self, operator: Operator, left: Linear, right: Linear)
     :other => return :unknown
   }
 
+  origin = if operator is :floor_divide | :shift_right | :modulo {
+    @variables.origin_of_division(left, right)
+  } else {
+    @variables.origin([left, right])
+  }
+
   // Even when nothing more can be said, the answer is a whole number.
-  :number(sum else @variables.any_number())
+  :number(sum else @variables.any_number(origin))
 }
 
 fn Walker.quotient(edit self, dividend: Linear, divisor: Int) -> Linear? {
   if divisor < 1 { return none }
-  quotient = @variables.any_number()
+  quotient = @variables.any_number(@variables.origin_of_division(dividend, constant(divisor)))
   rest = try linear.combine(dividend, 1, quotient, -divisor)
   definition: Formula = :all([:at_least(rest, constant(0)), :above(constant(divisor), rest)])
   for position in quotient.variables() { @variables.define(position, definition) }
@@ -119,10 +125,14 @@ fn Walker.remainder(edit self, dividend: Linear, divisor: Linear) -> Linear? {
     return linear.combine(dividend, 1, try @quotient(dividend, known), -known)
   }
 
-  @variables.temporary(rest => :any([
-    :at_least(constant(0), divisor),
-    :all([:at_least(rest, constant(0)), :above(divisor, rest)]),
-  ]))
+  origin = @variables.origin_of_division(dividend, divisor)
+  @variables.temporary(
+    rest => :any([
+      :at_least(constant(0), divisor),
+      :all([:at_least(rest, constant(0)), :above(divisor, rest)]),
+    ]),
+    origin,
+  )
 }
 
 fn Walker.subscript(edit self, container: Value, position: Expr, path: Trail) -> Value {
@@ -180,15 +190,18 @@ fn Walker.size(edit self, container: Value) -> Linear {
 }
 
 fn Walker.extreme(edit self, numbers: [Linear], is_most: Bool) -> Value {
-  :number(@variables.temporary(chosen => {
-    beyond = numbers.map(each => if is_most {
-      Formula.at_least(chosen, each)
-    } else {
-      :at_least(each, chosen)
-    })
+  origin = @variables.origin(numbers)
+  :number(
+    @variables.temporary(chosen => {
+      beyond = numbers.map(each => if is_most {
+        Formula.at_least(chosen, each)
+      } else {
+        :at_least(each, chosen)
+      })
 
-    :all(beyond + [:any(numbers.map(each => formula.equal(chosen, each)))])
-  }))
+      :all(beyond + [:any(numbers.map(each => formula.equal(chosen, each)))])
+    }, origin)
+  )
 }
 
 // What's known when a test passes, and when it fails. One or the other always holds.
