@@ -274,3 +274,27 @@ test "a recursion that divides its argument is converted, with a warning" with s
       and run.stderr.lines()[5..] == [skips_cells]
   })
 }
+
+// For n = 60000, the table has 60,001 cells, and a cut of 400.0 takes 150 frames of recursion.
+test "an input is compared if the loops can reasonably finish it" with scenarios {
+  source =
+    "def count(n, cut):\n    if n < cut:\n        return 0\n    return 1 + count(n - cut, cut)\n"
+  with_file(source, () => {
+    run = run_command("in.py --with cut=400 --with cut=400.0 --with n=60000 --out fast.py")
+    expect run.exit_code == 0 and run.stderr.contains("the same on all 50 inputs,")
+    expect not run.stderr.contains("warning")
+  })
+}
+
+test "an input that only the loops can't finish is named, and isn't counted" with scenarios {
+  with_file(power, () => {
+    run = run_command("in.py --with n=900000000 --out fast.py")
+    expect run.exit_code == 0
+      and run.stderr.lines()[4..] == [
+        "compared:  the same on all 20 inputs, of which 18 put the table to work",
+        skips_cells,
+        "warning:   the loops were too slow to compare on power(900000000), which the recursion finishes",
+        "warning:   n=900000000 wasn't compared, as every call with it took too much work",
+      ]
+  })
+}
