@@ -53,3 +53,31 @@ test "nor is dividing something other than a changing argument" {
     each(routes).replace("$", each("K // 2", "p[n] % 3", "len(p) >> 1", "9 % n"))
   ) == 0
 }
+
+type Looping = agrees | agrees_without_table | raises_alike | never_ends
+
+test "the summary counts just the inputs that both finished, and names the first that wasn't" (
+  outcomes: List<Looping>,
+) {
+  raised = Run { ..answered, ending: :raised("ValueError") }
+  trials = List.filled_by(outcomes.size, at => {
+    trial = Trial { ..agreed, input: "g({at})" }
+    match outcomes[at] {
+      :agrees => trial
+      :agrees_without_table => Trial { ..trial, looping: Run { ..answered, calls: 0 } }
+      :raises_alike => Trial { ..trial, original: raised, looping: raised }
+      :never_ends => Trial { ..trial, looping: Run { ..answered, ending: :unfinished } }
+    }
+  })
+
+  safe = planner.plan_for(function_in("def f(n): return n < 1 or f(n - 1)"))
+  report = lines(safe, Agreement.of(trials + [agreed]), [])
+  finished = 1 + outcomes.count(outcome => outcome is not :never_ends)
+  telling = 1 + outcomes.count(outcome => outcome is :agrees)
+  expect report[3].ends_with("all {finished} inputs, of which {telling} put the table to work")
+  if outcomes.find(:never_ends) is some(at) {
+    expect report[4..] is [warning] and warning.contains("too slow to compare on g({at}),")
+  } else {
+    expect report.size == 4
+  }
+}
