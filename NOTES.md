@@ -1,15 +1,9 @@
 # Notes
 
 ## Open questions
-- **Is a cache a side effect?** A function that fills a `memo` dict or has `@cache` is refused.
-  Take the cache out first.
-- **May the parts of a result be shared?** `[blank(n - 1) for _ in range(2)]` makes two lists in the
-  original, and the same list twice from a table. They're equal, so it's converted, but a caller that
-  changes one changes both. The table could copy each list that it gives out, which is slower.
-- **Should the comparison run the lines that add to a constant,** such as `PRICES[30] = 1.2`? It
-  doesn't, so those prices aren't compared, and a file that starts from `PRICES = {}` is refused.
-- **Is `trail += [n]` a side effect, if every recursive call passes a number for `trail`?** It's
-  accepted, and only ever run on numbers. A caller's list is changed just as the original changes it.
+- **If the loops are too slow for several inputs, should the summary name them all?** It names the
+  first, and any value from `--with` that was never compared, and counts none of them. A function with
+  two changing arguments and a few large numbers in it can have over a hundred.
 
 ## Rules that must always hold
 1. No table cell is read before it's filled, whatever kind of data the steps come from.
@@ -20,6 +14,7 @@
 5. A function with no provable filling order is refused with a reason.
 6. My own file is never changed, and a refusal writes nothing.
 7. A call that can't use the table gives the original's answer.
+8. The summary never counts an input as compared when it wasn't.
 
 ## Other rules
 What's refused:
@@ -27,7 +22,9 @@ What's refused:
 - These are refused too: `while`, `try`, `with`, `match`, `:=`, inner functions, decorators, `*args`,
   `import *`, type parameters as in `def f[T]`, `is` on anything but None, True or False, an iterator
   that's kept, and a helper that recurses.
+- A cache or a memo dict is refused, so take it out first.
 - A function may change a list, set or dict only through a variable that never holds anyone else's.
+  But `trail += [n]` on a changing argument is accepted, and only ever run on numbers.
 - Each name that the function uses must be set just once, at the file's top level. Setting it
   through `global` in another function counts as a second time.
 - A file or a parameter that hides a builtin that the loops need, such as `max`, is refused.
@@ -47,6 +44,7 @@ The looping version:
   measured. No other subclass is.
 - If numbers are unpacked from a dict as if it were a pair, as in `cut, price = item`, the call is
   worked out by recursion. The "used when" line doesn't mention this, or that data has to be plain.
+- The parts of a result may be shared.
 - It reads the constants at each call, so the prices can be edited without converting again.
 - It keeps only recent rows if a constant or the data limits how far back a call reaches. Of the
   possible orders, it takes the one that keeps the fewest. The count includes the row being filled.
@@ -63,10 +61,12 @@ The warning that a recursion skips cells:
 
 The comparison:
 - Only the function, and the constants, helpers and imports that it uses, are run. A constant has
-  the value that it's first given, even if other code in the file adds to it.
+  the value that it's first given, since lines that add to it, such as `PRICES[30] = 1.2`, aren't run.
+  So a file that starts from `PRICES = {}` is refused.
 - Changing arguments run from -1 to 20, and near the numbers up to 100,000 in the code and the data.
 - An input is left out if the original takes over 50,000 lines or 200 frames, returns a huge value,
-  or on Linux needs over 1 GB. If only the loops are too slow for one, it's left out with a warning.
+  or on Linux needs over 1 GB. Any other is compared if the loops finish it in 3,000,000 lines and
+  600 frames. If they don't, it's left out, and a warning names the first such input.
 - Each value from `--with` is tried, though not in every combination. The first values of all the
   parameters go together, and so on. A value that's in no compared input is named in a warning.
 - Each version also has a limit of lines for all of its inputs, and of two minutes. Half of those
