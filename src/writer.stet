@@ -217,8 +217,10 @@ fn Writer.entry_test(edit self) {
   } else {
     @line(1, "try:")
     if not @containers.is_empty() {
+      // The arguments go first, so that a recursion on floats doesn't read the data at each step.
+      quick_tests = numbers[..variables.dimensions].map(name => "type({name}) is int")
       are_plain = @containers.map(place => "{@are_plain}([{spelling.place(place, item)}])")
-      @line(2, "{fits} = {are_plain.join(" and ")}")
+      @line(2, "{fits} = {(quick_tests + are_plain).join(" and ")}")
       @line(2, "if {fits}:")
     }
 
