@@ -1,13 +1,14 @@
 # Notes
 
 ## Open questions
-- **If the loops are too slow for several inputs, should the summary name them all?** It names the
-  first, and any value from `--with` that was never compared, and counts none of them. A function with
-  two changing arguments and a few large numbers in it can have over a hundred.
+- **Should more of a decimal's, a fraction's or a row's methods be allowed?** Only `quantize` was asked
+  for, so `.sqrt()`, `.numerator` and `._replace()` are still refused, though they're harmless.
+- **What if a parameter has the name of loaded data that's needed too,** as in `def f(n, CUTS=CUTS)`?
+  The parameter wins, so that data can't be given a stand-in, and the refusal says to rename one.
 
 ## Rules that must always hold
-1. No table cell is read before it's filled, whatever kind of data the steps come from.
-2. No table cell is read after it's discarded, whatever kind of data the steps come from.
+1. No table cell is read before it's filled, whatever the real data turns out to be.
+2. No table cell is read after it's discarded, whatever the real data turns out to be.
 3. I'm only given a looping version that returned exactly what my function did on the comparison
    inputs.
 4. A function with side effects is refused with a reason, and is never run.
@@ -15,22 +16,50 @@
 6. My own file is never changed, and a refusal writes nothing.
 7. A call that can't use the table gives the original's answer.
 8. The summary never counts an input as compared when it wasn't.
+9. The converted file is the same whatever stand-ins I give.
+10. The lines that a stand-in stands in for are never run.
 
 ## Other rules
 What's refused:
-- Anything that isn't known to be harmless counts as a side effect. src/purity.stet has the lists.
+- Anything that isn't known to be harmless counts as a side effect. src/purity.stet and
+  src/library.stet have the lists. Getting or setting the decimal context counts, and so does setting
+  a field. The flags that decimal arithmetic raises don't.
 - These are refused too: `while`, `try`, `with`, `match`, `:=`, inner functions, decorators, `*args`,
   `import *`, type parameters as in `def f[T]`, `is` on anything but None, True or False, an iterator
   that's kept, and a helper that recurses.
 - A cache or a memo dict is refused, so take it out first.
 - A function may change a list, set or dict only through a variable that never holds anyone else's.
   But `trail += [n]` on a changing argument is accepted, and only ever run on numbers.
-- Each name that the function uses must be set just once, at the file's top level. Setting it
-  through `global` in another function counts as a second time.
+- Each name that the function uses must be set just once, at the file's top level, unless it has a
+  stand-in. Setting it through `global` in another function counts as a second time.
 - A file or a parameter that hides a builtin that the loops need, such as `max`, is refused.
 - A definition can be nested up to 120 levels deep, and each `elif` or `+` in a chain is a level.
 - The order has to be nested loops, one for each changing argument, each running one way.
-- A bool isn't a whole number here, so pass a changing flag as 0 or 1.
+- A bool isn't a whole number here, so pass a changing flag as 0 or 1. Nor is a decimal or a
+  fraction, whatever its value.
+
+Stand-ins:
+- A parameter of the same name wins. Changing or calling the data is refused, as for any constant.
+- It exits with 2 for a second stand-in for one name, for a name that isn't needed, and for a function,
+  a class or a module. A name that's only used to work out another stand-in's data isn't needed.
+- Data that the file never sets by name, as with `globals().update(...)`, can have one too.
+- If one line sets two names that are needed, as `A, B = 1, 2` does, both need a stand-in or neither.
+- The summary names them in the order given, straight after "used when".
+- A refusal for the way that data is set ends with `give a stand-in by --with NAME=VALUE`. If one
+  constant is worked out from another that's loaded, it names the loaded one.
+- A `--with` value that can't be made, such as `Decimal('x')` or a row with a field missing, exits with
+  2. So does one with a class that isn't a row type, or with `Decimal` or `Fraction` if the function
+  uses that name for something else.
+
+Row types:
+- One is a `NamedTuple` class, a `@dataclass`, or a call of `namedtuple` or `NamedTuple` whose fields
+  are written out. It has only fields, harmless defaults and a docstring, and any other class that's
+  needed is refused with its name. A default may be a `field` with a `default_factory`.
+- `ClassVar`, `InitVar`, `KW_ONLY`, a field whose name starts with `__`, and turning off a data class's
+  `init`, `repr` or `eq`, all count as something else.
+- A field can't be called. So if one has a method's name, such as `get`, and the code keeps a function
+  in a value, calling that method is refused.
+- A field of a row that the function makes for itself can't be a step.
 
 The looping version:
 - A call that can't use the table takes one step of the recursion, and prints nothing. Each call that
@@ -40,6 +69,9 @@ The looping version:
   `for k in range(len(p))`. A length or a single number that only says where the recursion ends, as in
   `i == len(a)`, can be in any data, and so can a number that the plan doesn't need.
 - Data has to be plain too if the plan needs all of its numbers or lengths, or unpacks one from it.
+- An object has computed fields if its class has any property or the like, or its own `__getattr__` or
+  `__getattribute__`. A call goes by recursion if its steps come from one, or if the plan needs any
+  number from one.
 - A subclass of `tuple` is plain unless it has its own way to be looped over, indexed, searched or
   measured. No other subclass is.
 - If numbers are unpacked from a dict as if it were a pair, as in `cut, price = item`, the call is
@@ -60,13 +92,16 @@ The warning that a recursion skips cells:
   only in a test, a loop's bounds or a subscript, or that divides something else, as `n - K // 2` does.
 
 The comparison:
-- Only the function, and the constants, helpers and imports that it uses, are run. A constant has
-  the value that it's first given, since lines that add to it, such as `PRICES[30] = 1.2`, aren't run.
-  So a file that starts from `PRICES = {}` is refused.
+- Only the function, and the constants, helpers, row types and imports that it uses, are run. Without
+  a stand-in, a constant has the value that it's first given, since lines that add to it, such as
+  `PRICES[30] = 1.2`, aren't run. So a file that starts from `PRICES = {}` needs one.
+- It uses the default decimal context, whatever the file's other lines set.
+- The decimals 1.2 and 1.20 are different results, and so are rows of different types.
 - Changing arguments run from -1 to 20, and near the numbers up to 100,000 in the code and the data.
 - An input is left out if the original takes over 50,000 lines or 200 frames, returns a huge value,
   or on Linux needs over 1 GB. Any other is compared if the loops finish it in 3,000,000 lines and
-  600 frames. If they don't, it's left out, and a warning names the first such input.
+  600 frames. If they don't, it's left out, and a warning names just the first such input.
+  The lines that Python runs for fractions and rows count too.
 - Each value from `--with` is tried, though not in every combination. The first values of all the
   parameters go together, and so on. A value that's in no compared input is named in a warning.
 - Each version also has a limit of lines for all of its inputs, and of two minutes. Half of those
