@@ -90,7 +90,7 @@ pub fn is_own(function: Function, name: Str) -> Bool {
   values = bindings(function).filter(binding => binding.name == name)
   not function.parameters.any(parameter => parameter.name == name)
     and not values.is_empty()
-    and values.all(binding => binding.value is some(value) and is_new(value))
+    and values.all(binding => binding.value is some(value) and is_new(value, function))
 }
 
 pub fn is_changing_method(name: Str) -> Bool {
@@ -127,20 +127,21 @@ fn changes(expression: Expr, name: Str) -> Bool {
   is_change or expression.children().any(part => changes(part, name))
 }
 
-fn is_new(value: Expr) -> Bool {
+fn is_new(value: Expr, function: Function) -> Bool {
   match value {
     :whole(_) | :other_number | :other_constant(_) | :formatted(_) | :negative(_) => true
     :binary(_, _, _) | :slice(_, _, _, _) | :display(_, _, _) | :comprehension(_, _, _) => true
-    :choice(_, if_true, if_false) => is_new(if_true) and is_new(if_false)
-    :call(Call { callee: :variable(name), .. }) => name is "list" | "set" | "dict" | "sorted"
-    :call(Call { callee: :attribute(_, "copy"), .. }) => true
+    :choice(_, if_true, if_false) => is_new(if_true, function) and is_new(if_false, function)
+    :call(Call { callee: :attribute(_, "copy" | "quantize"), .. }) => true
+    :call(call) => call.callee.as_name() is some(name)
+      and (name is "list" | "set" | "dict" | "sorted" or function.exact_numbers().has(name))
     else => false
   }
 }
 
 // The variables that only ever hold numbers, given parameters that do. It has the function's own
-// name too if that only returns numbers. It starts from all of them, and drops any that's set to
-// something else, until none is.
+// name too if that only returns numbers, and its names for `math`, `sys` and the exact numbers. It
+// starts from all of them, and drops any that's set to something else, until none is.
 pub fn numbers(function: Function, whole_parameters: [Text]) -> Set<Text> {
   var settings = bindings(function)
   for statement in syntax.flattened(function.body) {
@@ -154,7 +155,8 @@ pub fn numbers(function: Function, whole_parameters: [Text]) -> Set<Text> {
     settings.push(Binding { name: parameter.name, value })
   }
 
-  var names = Set.of(settings.map(binding => binding.name))
+  modules = function.imports.filter(((_, path)) => path is "math" | "sys").map(((name, _)) => name)
+  var names = Set.of(settings.map(binding => binding.name) + modules + function.exact_numbers())
   while settings.first_where(binding => {
     names.has(binding.name) and not (binding.value is some(value) and is_number(value, names))
   }) is some(other) {
@@ -175,14 +177,15 @@ pub fn is_number(value: Expr, numbers: Set<Text>) -> Bool {
       value.children().all(part => is_number(part, numbers))
     :binary(_, left, _) => is_number(left, numbers)
     :choice(_, if_true, if_false) => is_number(if_true, numbers) and is_number(if_false, numbers)
-    :attribute(_, _) => true  // Only the constants of math and sys can be read.
+    :attribute(:variable(owner), _) => numbers.has(owner)
     :call(call) => gives_number(call, numbers)
     else => false
   }
 }
 
 fn gives_number(call: Call, numbers: Set<Text>) -> Bool {
-  :variable(name) = call.callee else return false
+  if call.callee is :attribute(_, "quantize") { return true }
+  name = call.callee.as_name() else return false
   if name is "len" | "int" | "float" | "abs" | "round" | "ord" | "any" | "all" { return true }
 
   // A sum of nothing is its starting value, which a `*` could pass too.

@@ -298,3 +298,35 @@ test "an input that only the loops can't finish is named, and isn't counted" wit
       ]
   })
 }
+
+test "a function of fractions is converted" with scenarios {
+  source = """
+    from fractions import Fraction
+
+
+    def rolls(n):
+        if n <= 0:
+            return Fraction(0)
+        return 1 + sum(rolls(n - face) for face in range(1, 7)) / 6
+
+    """
+
+  with_file(source, () => {
+    run = run_command("in.py --out fast.py")
+    expect run.exit_code == 0 and run.stdout == "" and run.stderr.contains("converted: rolls")
+  })
+}
+
+test "versions that differ only in a decimal's places disagree" with scenarios {
+  source = """
+    from decimal import Decimal
+    def f(n):
+      if n <= 0: return [float('nan')]
+      return Decimal('1.2') if f(0) == f(0) else Decimal('1.20')
+    """
+
+  with_file(source, () => {
+    expect run_command("in.py").stderr
+      .ends_with("f(1) returns Decimal('1.20'), but with loops it returns Decimal('1.2')\n")
+  })
+}

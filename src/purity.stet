@@ -1,6 +1,7 @@
 // Refuses a function unless it, and all that it uses, is known to have no side effects. Whatever
 // isn't listed here is refused, since a table makes each call once and shares the result.
 import ./definitions
+import ./library
 import ./locals
 import ./refusal { Refusal }
 import ./syntax { Call, Expr, Function, Module, Statement }
@@ -20,7 +21,7 @@ const iterator_reading_methods = set_of("extend fsum join prod update")
 
 const reading_methods = set_of("""
   bit_count bit_length copy count difference endswith find get index intersection isalpha isdigit
-  items join keys lower replace split startswith strip union upper values
+  items join keys lower quantize replace split startswith strip union upper values
   """)
 
 fn is_builtin(name: Str) -> Bool {
@@ -84,8 +85,7 @@ fn Checker.global(edit self, name: Str, line: Int) {
   match definition.meaning {
     :function(function) => @function(function)
     :constant(value) => @expression(value, scope)
-    :imported(path) => if not (path is "math" | "sys" | "sys.maxsize"
-        or path.starts_with("math.")) {
+    :imported(path) => if not library.is_harmless(path) {
       fail Refusal { line, reason: "`{path}` isn't known to be free of side effects" }
     }
     :unsupported(what) => fail Refusal { line: definition.line, reason: "`{name}` {what}" }
@@ -170,9 +170,10 @@ fn Checker.expression(edit self, expression: Expr, scope: Scope) {
     :variable(name) => if not scope.locals.has(name) { @global(name, scope.line) }
     :attribute(owner, name) => {
       @expression(owner, scope)
-      path = @module_named(owner, scope)
-      if not ((path == "math" and not name.starts_with("_"))
-          or (path == "sys" and name == "maxsize")) {
+      if not (@module_named(owner, scope) is some(path)
+          and library.is_module(path)
+          and library.is_harmless("{path}.{name}")
+          and not name.starts_with("_")) {
         fail scope.refuse("uses `.{name}`, which isn't known to be free of side effects")
       }
     }

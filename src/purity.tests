@@ -152,7 +152,7 @@ test "the builtins that reach outside or keep state are refused" {
     == "2: `{name}` isn't known to be free of side effects"
 }
 
-test "only math and sys.maxsize can be imported" {
+test "only what's known to be harmless can be imported" {
   (file, path) = each(
     ("import os as m", "os"),
     ("import mathematics as m", "mathematics"),
@@ -255,4 +255,42 @@ test "a name that another function replaces is refused" {
     == "6: `g` is set more than once in the file"
   expect verdict("abs(n)", "def loud():| global abs| abs = print").contains("hides Python's own")
   expect verdict("g(n)", "def g(x): return x|def h():| global g| return g(1)") == "needs g f"
+}
+
+const exact = "import decimal as d|import fractions|from decimal import Decimal, ROUND_UP as UP|"
+  + "from fractions import Fraction as F"
+
+test "decimals and fractions can be made, rounded and added up, however they're imported" {
+  made = each(samples.listed("""
+    Decimal('1.20');  d.Decimal(n);  F(1, 3);  fractions.Fraction(n);  p.quantize(Decimal(1), UP)
+    p.quantize(p, rounding=d.ROUND_HALF_EVEN);  F(0) if n else Decimal(1)
+    """))
+
+  expect verdict("a = {made}; a += p; a *= p", exact).starts_with("needs")
+  expect verdict("a = max({made}, 0); a += p", exact).starts_with("needs")
+  expect verdict("K, g(n, p)", "{exact}|n = p = 1|K = {made}|def g(n, p): return {made}")
+    .starts_with("needs")
+}
+
+test "the decimal context is out of reach, in the function, a helper or a constant" {
+  names = "BasicContext Context DefaultContext ExtendedContext getcontext localcontext setcontext"
+  name = each(names.words().list())
+  use = each("{name}", "{name}()", "d.{name}()", "Decimal(1).quantize(1, context=d.{name})")
+  code = each("{use}", "g()", "K")
+  file = "{exact}|from decimal import {name}|def g(): return {use}|K = {use}"
+  expect verdict(code, file).contains("{name}` isn't known to be free of side effects")
+    or verdict(code, file).contains("`.{name}`, which isn't known to be free of side effects")
+  expect verdict("d.getcontext().prec = 3", exact).ends_with("it sets an attribute")
+}
+
+test "a way of rounding isn't taken for a number, and nor is what's only named like a decimal" {
+  expect verdict(
+    each("p += d.ROUND_UP", "p += UP", "a = Fraction(p); a += [1]"),
+    "{exact}|def Fraction(x): return x",
+  ).contains("may change a shared value in place")
+}
+
+test "the constants of math and sys are numbers" {
+  expect verdict("a = m.inf; a += p; b = sys.maxsize; b *= 2", "import math as m, sys")
+    == "needs m sys f"
 }

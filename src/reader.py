@@ -44,7 +44,8 @@ def parse(source):
             warnings.simplefilter("ignore")
             tree = ast.parse(source)
             compile(source, "source", "exec", dont_inherit=True)  # Finds errors that parsing doesn't.
-        found = [each for node in tree.body for each in definitions(node, source)]
+        imports = {name: path for node in tree.body for name, path, _ in imported(node)}
+        found = [each for node in tree.body for each in definitions(node, source, imports)]
         return Module(found + list(set_as_globals(tree)), identifiers(tree))
     except SyntaxError as error:
         raise Unreadable(error.lineno, error.msg)
@@ -69,7 +70,7 @@ def identifiers(tree):
     return sorted({name for name in names if isinstance(name, str)})
 
 
-def definitions(node, source):
+def definitions(node, source, imports):
     def definition(meaning, statement=node):
         return Definition(names_set_by(statement), meaning, node.lineno, ast.unparse(statement))
 
@@ -83,19 +84,26 @@ def definitions(node, source):
         case ast.FunctionDef(type_params=[_, *_]):
             yield definition(Meaning.unsupported("has type parameters"))
         case ast.FunctionDef():
-            yield definition(Meaning.function(function(node, source)))
+            yield definition(Meaning.function(function(node, source, imports)))
         case ast.Assign() | ast.AnnAssign(value=ast.expr()) if sets_only_names(node):
             yield definition(Meaning.constant(expression(node.value)))
-        case ast.Import():
-            for alias in node.names:
-                yield definition(Meaning.imported(alias.name), ast.Import([alias]))
-        case ast.ImportFrom():
-            for alias in node.names:
-                path = f"{'.' * node.level}{node.module or ''}.{alias.name}"
-                statement = ast.ImportFrom(node.module, [alias], node.level)
+        case ast.Import() | ast.ImportFrom():
+            for _, path, statement in imported(node):
                 yield definition(Meaning.imported(path), statement)
         case _:
             yield definition(Meaning.unsupported("isn't a plain function or constant"))
+
+
+def imported(node):
+    """Each name that it imports, with its path and a statement that imports nothing else."""
+    match node:
+        case ast.Import():
+            for alias in node.names:
+                yield *names_set_by(alias), alias.name, ast.Import([alias])
+        case ast.ImportFrom():
+            for alias in node.names:
+                path = f"{'.' * node.level}{node.module or ''}.{alias.name}"
+                yield *names_set_by(alias), path, ast.ImportFrom(node.module, [alias], node.level)
 
 
 def set_as_globals(tree):
@@ -142,7 +150,7 @@ def names_set_by(node):
     return names + [name for part in parts for name in names_set_by(part)]
 
 
-def function(node, source):
+def function(node, source, imports):
     def parameter(arg, default, is_keyword_only):
         return Parameter(arg.arg, is_keyword_only, optional(default), default and ast.unparse(default))
 
@@ -158,8 +166,10 @@ def function(node, source):
     calls = [each for each in reachable(node.body) if isinstance(each, ast.Call)]
     starts = [(call.lineno, call.col_offset) for call in calls if getattr(call.func, "id", None) == node.name]
     body_starts = [(each.lineno, each.col_offset) for each in node.body]
+    hidden = [arg.arg for arg in positional + args.kwonlyargs]
     return Function(
         node.name, parameters, block(node.body), header, docstring, node.lineno, node.end_lineno, body_starts, starts,
+        [(name, path) for name, path in imports.items() if name not in hidden],
     )
 
 

@@ -2,12 +2,15 @@
 import __future__
 import sys
 import warnings
+from fractions import Fraction
 
 from stet import BadProgram, Ending, Run
 
 # One line can double a value's size, so counting lines alone wouldn't limit time or memory.
 MAX_RESULT_SIZE = 100_000
 MAX_MEMORY = 1 << 30
+
+SIMPLE = {int, bool, float, complex, str, bytes, type(None)}
 
 if sys.platform == "linux":
     import resource
@@ -41,7 +44,7 @@ class Watch:
             self.lines_left -= 1
         elif event == "call":
             self.frames += 1
-            self.calls += code.co_name == self.job.watched
+            self.calls += code.co_name == self.job.watched and code.co_filename == "program"
         elif event == "return":
             self.frames -= 1
             if size(value) > MAX_RESULT_SIZE:
@@ -59,6 +62,8 @@ class Watch:
 def size(value):
     if isinstance(value, int):
         return value.bit_length()
+    if type(value) is Fraction:
+        return size(value.as_integer_ratio())
     if isinstance(value, tuple) and len(value) < 10:
         return max((size(part) for part in value if not isinstance(part, tuple)), default=0)
     return len(value) if isinstance(value, (str, bytes, tuple, list, set, dict)) else 0
@@ -72,7 +77,13 @@ def describe(value):
         return "{" + ", ".join(f"{describe(key)}: {describe(item)}" for key, item in value.items()) + "}"
     if isinstance(value, (list, tuple)):
         return ("[{}]" if isinstance(value, list) else "({})").format(", ".join(map(describe, value)))
-    return hex(value) if type(value) is int and value.bit_length() > 1000 else repr(value)
+    return (describe_other if type(value) not in SIMPLE else hex if type(value) is int and value.bit_length() > 1000 else repr)(value)
+
+
+def describe_other(value):
+    if type(value) is Fraction:
+        return "Fraction" + describe(value.as_integer_ratio())
+    return repr(value)
 
 
 def load(job):

@@ -25,6 +25,8 @@ test "values that Python calls equal are told apart" {
     )
 }
 
+const exact = "from decimal import Decimal\nfrom fractions import Fraction\n"
+
 test "the smallest difference between two values or errors shows" {
   (one, other) = each(
     ("0.1 + 0.2", "0.3"),
@@ -35,10 +37,17 @@ test "the smallest difference between two values or errors shows" {
     ("[\{1: (\{1},)}]", "[\{1: (\{True},)}]"),
     ("\{1}", "frozenset([1])"),
     ("\{}[1]", "\{}[2]"),
+    ("Decimal('1.2')", "Decimal('1.20')"),
+    ("[\{Decimal('1.2'): 0}]", "[\{Decimal('1.20'): 0}]"),
+    ("Decimal(3)", "3"),
+    ("Fraction(3)", "3"),
+    ("Fraction(1, 3)", "(1, 3)"),
+    ("Fraction(1, 3 ** 10000)", "Fraction(2, 3 ** 10000)"),
   )
 
-  [first, second, again] = endings("", [one, other, one])[..] else panic("one for each input")
+  [first, second, again] = endings(exact, [one, other, one])[..] else panic("one for each input")
   expect first != second and first == again and second is not :unfinished
+  expect (second is :raised(_)) == (other == "\{}[2]")
 }
 
 test "an error is an ending" {
@@ -57,6 +66,16 @@ test "too many lines, frames or digits leave a run unfinished" {
   expect endings(program, ["g(5000)", "f(60)", "f(40)", "f(1)"])
     == [:unfinished, :unfinished, :unfinished, :returned("9")]
   expect endings(program, List.filled(4, "g(900)")).count(ending => ending is :returned(_)) == 2
+}
+
+test "a fraction with too many digits leaves a run unfinished" {
+  program = "{exact}def f(n): return Fraction(1, 3) if n < 1 else f(n - 1) ** 2"
+  expect endings(program, ["f(30)", "f(1)"]) == [:unfinished, :returned("Fraction(1, 9)")]
+}
+
+test "a function in Python's own library isn't taken for the watched one" {
+  adding = Job { ..job(exact, ["Fraction(1, 2) + 1"]), watched: "forward" }
+  expect Runner.run(adding) is :ok([Run { ending: :returned(_), calls: 0, .. }])
 }
 
 type Costs = List<Int> where it.size <= 30

@@ -1,5 +1,6 @@
 // The part of Python's syntax tree that this program understands. Anything else arrives as
 // `unsupported`, with a few words that describe it.
+import ./library
 
 pub type Operator = add | subtract | multiply | floor_divide | modulo | shift_right | other
 pub type Relation = equal | unequal | less | at_most | greater | at_least | member | not_member
@@ -75,6 +76,16 @@ pub data Function {
   // The line and column of each call of itself, but for those after a `return` or the like. Python
   // finds these without the types here, so they're a check on the code that walks `body`.
   reachable_calls: List<(Int, Int)>,
+
+  // The name and path of each of the file's imports that a parameter doesn't hide.
+  imports: List<(Text, Text)>,
+}
+
+// Its ways to write `Decimal` and `Fraction`, such as `decimal.Decimal`.
+pub fn Function.exact_numbers(self) -> List<Text> {
+  @imports.flat_map(((name, path)) => library.exact_numbers.filter_map(wanted => {
+    if wanted == path or wanted.starts_with("{path}.") { name + wanted[path.size..] } else { none }
+  }))
 }
 
 pub type Meaning =
@@ -112,10 +123,23 @@ pub fn Expr.as_whole(self) -> Int? {
   }
 }
 
-pub fn Expr.is_literal(self) -> Bool {
+// Its source, if it's a name such as `Decimal` or `decimal.Decimal`.
+pub fn Expr.as_name(self) -> Text? {
+  match self {
+    :variable(name) => name
+    :attribute(:variable(owner), name) => "{owner}.{name}"
+    else => none
+  }
+}
+
+// Whether it's written out, with nothing to run but calls of these types.
+pub fn Expr.is_literal(self, types: [Text] = []) -> Bool {
   match self {
     :whole(_) | :other_number | :other_constant(_) => true
-    :negative(_) | :display(_, _, _) => @children().all(part => part.is_literal())
+    :negative(_) | :display(_, _, _) => @children().all(part => part.is_literal(types))
+    :call(call) => call.callee.as_name() is some(name)
+      and types.has(name)
+      and @children()[1..].all(part => part.is_literal(types))
     else => false
   }
 }

@@ -247,3 +247,21 @@ test "a dict that's unpacked like a pair is left to the recursion" {
   expect uses_table(source, "f(9, {data.replace("$", each("(3, 0)", "[3, 0]"))})")
   expect not uses_table(source, "f(9, {data.replace("$", "\{3: 1, 0: 2}")})")
 }
+
+const exact = "from decimal import Decimal|from fractions import Fraction|"
+
+test "exact prices use the table, but a step that's a decimal or a fraction doesn't" {
+  source =
+    exact + "def f(n, p): return max([0] + [b + f(n - a, p) for a, b in p if 0 < a <= n and b > 0])"
+  number = each("Decimal(3)", "Decimal('3.0')", "Fraction(3)", "Fraction(5, 2)")
+  expect uses_table(source, "f(9, [(2, 1), (3, {number})])")
+  expect not uses_table(source, each("f(9, [(2, 1), ({number}, 4)])", "f({number}, [(2, 1)])"))
+}
+
+test "a dict of exact prices can be written out in the function" {
+  prices = "\{2: Decimal('1.20'), $: Decimal(2)}"
+  source =
+    exact + "def f(n): return max([0] + [b + f(n - a) for a, b in {prices}.items() if a <= n])"
+  expect uses_table(source.replace("$", "3"), "f(9)")
+  expect not uses_table(source.replace("$", "Decimal(3)"), "f(9)")
+}

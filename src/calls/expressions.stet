@@ -46,7 +46,8 @@ fn Walker.value(edit self, expression: Expr, path: Trail) -> Value {
     :display(:tuple | :list, parts, _) if not parts.any(part => part is :starred(_)) => {
       :items(@values(parts, path))
     }
-    :display(:dict | :set, _, source) if expression.is_literal() => :fixed(Place { root: source })
+    :display(:dict | :set, _, source) if expression.is_literal(@function.exact_numbers()) =>
+      :fixed(Place { root: source })
     :comprehension(_, _, _) => {
       _ = @item(expression, path)
       :unknown

@@ -1,0 +1,22 @@
+// What's known about Python's standard library. A path is a name as it's imported, such as `math`
+// or `math.inf`.
+
+pub const exact_numbers = ["decimal.Decimal", "fractions.Fraction"]
+
+const roundings = ["05UP", "CEILING", "DOWN", "FLOOR", "HALF_DOWN", "HALF_EVEN", "HALF_UP", "UP"]
+
+// Whether it's one of the modules that code may take something from.
+pub fn is_module(path: Str) -> Bool { path is "math" | "sys" | "decimal" | "fractions" }
+
+// The decimal context isn't among these, since reading it or changing it would tie cells together.
+pub fn is_harmless(path: Str) -> Bool {
+  is_module(path)
+    or path.starts_with("math.")
+    or path == "sys.maxsize"
+    or exact_numbers.has(path)
+    or is_rounding(path)
+}
+
+fn is_rounding(path: Str) -> Bool {
+  path.strip_prefix("decimal.ROUND_") is some(way) and roundings.has(way)
+}
