@@ -21,7 +21,7 @@ pub fn recursive_function(module: Module, name: Str?) -> Function {
   problem: Text = match definition.meaning {
     :function(function) if not function.recursive_calls().is_empty() => return function
     :function(_) => "doesn't call itself"
-    :constant(_) | :imported(_) => "isn't a function that this file defines"
+    :class(_) | :constant(_) | :imported(_) => "isn't a function that this file defines"
     :unsupported(what) => what
   }
 

@@ -127,6 +127,7 @@ fn given_cells(changing: [Text], given: [Given]) -> List<List<Int>> {
 fn landmarks(used: [Definition], given: [Given]) -> List<Int> {
   expressions = given.map(each => each.value) + used.flat_map(each => match each.meaning {
     :function(function) => function.expressions() + function.parameters.filter_map(it => it.default)
+    :class(class) => class.defaults.map(((_, value)) => value)
     :constant(value) => [value]
     :imported(_) | :unsupported(_) => []
   })

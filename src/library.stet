@@ -17,6 +17,15 @@ pub fn is_harmless(path: Str) -> Bool {
     or is_rounding(path)
 }
 
+// Whether it's surely a module, a class or a function. What comes from elsewhere may be data.
+pub fn is_code(path: Str) -> Bool {
+  (module, name) = path.cut('.')
+  is_module(path)
+    or (module == "math" and name is not some("e" | "inf" | "nan" | "pi" | "tau"))
+    or (module is "collections" | "dataclasses" | "decimal" | "fractions" | "typing"
+      and not is_rounding(path))
+}
+
 fn is_rounding(path: Str) -> Bool {
   path.strip_prefix("decimal.ROUND_") is some(way) and roundings.has(way)
 }

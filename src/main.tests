@@ -1,5 +1,6 @@
 // These tests run the real main, and the real Python, on a simulated machine.
 import server/scenarios { CommandResult, read_file, run_command, write_file }
+import ./samples
 
 fn with_file(source: Str, scene: fn()) {
   scenarios.run(main, autostart: false, files: [("in.py", source)], scene)
@@ -328,5 +329,41 @@ test "versions that differ only in a decimal's places disagree" with scenarios {
   with_file(source, () => {
     expect run_command("in.py").stderr
       .ends_with("f(1) returns Decimal('1.20'), but with loops it returns Decimal('1.2')\n")
+  })
+}
+
+test "a function may make rows and return them" with scenarios {
+  function = "def f(n): return Cut(0, 0) if n < 1 else Cut(n, f(n - 1).price + f(n - 2).length)"
+  with_file("{each(samples.row_types)}|{function}".replace("|", "\n"), () => {
+    expect run_command("in.py").exit_code == 0
+  })
+}
+
+test "a class with a method is refused with its name" with scenarios {
+  source = """
+    from dataclasses import dataclass
+
+
+    @dataclass
+    class Offcut:
+        length: int
+        price: int
+
+        def __post_init__(self):
+            print("made", self.length)
+
+
+    CUTS = [Offcut(3, 4), Offcut(5, 7)]
+
+
+    def best(n):
+        return max([0] + [cut.price + best(n - cut.length) for cut in CUTS if cut.length <= n])
+
+    """
+
+  with_file(source, () => {
+    run = run_command("in.py --out fast.py")
+    expect run.exit_code == 1 and run.stdout == "" and read_file("fast.py") is none
+    expect run.stderr.starts_with("tabulate: in.py:5: refused: `Offcut` has `__post_init__`, ")
   })
 }

@@ -4,7 +4,7 @@ import ./definitions
 import ./library
 import ./locals
 import ./refusal { Refusal }
-import ./syntax { Call, Expr, Function, Module, Statement }
+import ./syntax { Call, Class, Expr, Function, Module, Statement }
 
 fn set_of(words: Str) -> Set<Text> { Set.of(words.words().map(word => copy word)) }
 
@@ -24,6 +24,11 @@ const reading_methods = set_of("""
   items join keys lower quantize replace split startswith strip union upper values
   """)
 
+const other_changing_methods = set_of("""
+  appendleft difference_update extendleft intersection_update move_to_end popitem popleft rotate
+  symmetric_difference_update
+  """)
+
 fn is_builtin(name: Str) -> Bool {
   plain_builtins.has(name)
     or errors.has(name)
@@ -31,15 +36,29 @@ fn is_builtin(name: Str) -> Bool {
     or iterator_readers.has(name)
 }
 
-// Returns the names of the top-level definitions that the function needs, including its own.
+// Whether it's anything but a builtin, or one of the file's functions, classes or modules.
+fn is_data(module: Module, name: Str) -> Bool {
+  not is_builtin(name) and definitions.named(module, [name]).all(each => match each.meaning {
+    :function(_) | :class(_) => false
+    :imported(path) => not library.is_code(path)
+    :constant(_) | :unsupported(_) => true
+  })
+}
+
+// Returns the names of the top-level definitions that the function needs, including its own. Each
+// comes after those that it uses.
 pub fn check(module: Module, function: Function) -> List<Text> {
   if module.definitions.first_where(each => each.names.has("*")) is some(star) {
     fail Refusal { line: star.line, reason: "`import *` hides where names come from" }
   }
 
   var checker = Checker { module, target: function.name }
-  checker.global(function.name, function.first_line)
-  checker.checked
+  checker.global(function.name, function.first_line) catch Refusal(refusal) {
+    fail checker.explained(refusal)
+  }
+
+  checker.require_no_field_is_called()
+  checker.needed
 }
 
 type Checker {
@@ -47,6 +66,38 @@ type Checker {
   target: Text,
   checking: List<Text> = [],  // Each of these definitions uses the next.
   checked: List<Text> = [],
+  needed: List<Text> = [],  // These include what makes a row type, which no other code may use.
+
+  held: List<Text> = [],                // what's used as a value, and may be a function or a module
+  methods: List<(Text, Refusal)> = [],  // those that are called, and what to say if one's a field
+}
+
+fn Checker.class_named(self, name: Str) -> Class? {
+  :class(class) =
+    (try @module.definitions.first_where(each => each.names.has(name))).meaning else return none
+  class
+}
+
+// Adds to a refusal from what was being checked at the time.
+fn Checker.explained(self, take refusal: Refusal) -> Refusal {
+  if @checking.last_where(name => @class_named(name) is some(class) and class.problem is none)
+      is some(name) {
+    refusal.reason = "in the class `{name}`, {refusal.reason}"
+  }
+
+  refusal
+}
+
+// A method is known by its name alone, so `row.get(1)` could call a function that's in a field.
+fn Checker.require_no_field_is_called(self) {
+  fields = @needed.filter_map(name => @class_named(name)).flat_map(class => class.members)
+  for (name, refusal) in @methods {
+    if fields.has(name) and @held.any(other => other != name) { fail refusal }
+  }
+
+  if @held.has("sys") and not fields.is_empty() {
+    fail Refusal { reason: "`sys` is held in a value, so reading a field could have side effects" }
+  }
 }
 
 // Where an expression stands. Outside a function, there's no `function`.
@@ -84,6 +135,7 @@ fn Checker.global(edit self, name: Str, line: Int) {
   @checking.push(name)
   match definition.meaning {
     :function(function) => @function(function)
+    :class(class) => @class(name, class, scope)
     :constant(value) => @expression(value, scope)
     :imported(path) => if not library.is_harmless(path) {
       fail Refusal { line, reason: "`{path}` isn't known to be free of side effects" }
@@ -93,6 +145,52 @@ fn Checker.global(edit self, name: Str, line: Int) {
 
   _ = @checking.pop()
   @checked.push(name)
+  @needed.push_unique(name)
+}
+
+fn Checker.class(edit self, name: Str, class: Class, take scope: Scope) {
+  if class.problem is some(problem) {
+    fail Refusal {
+      line: scope.line,
+      reason: "`{name}` {problem}, and only a row type with nothing but fields is known to be free of side effects",
+    }
+  }
+
+  for maker in class.makers {
+    _ = definitions.find(@module, maker)  // It's only what it seems if it's set just once.
+    @needed.push_unique(maker)
+  }
+
+  for (field, value) in class.defaults {
+    @expression(value, scope)
+    scope.locals.push(field)
+  }
+}
+
+// Any field of any row type can be read. If no class that has it is a row type, the first is named.
+fn Checker.field(edit self, name: Str, scope: Scope) {
+  classes = @module.definitions
+    .filter(each => each.meaning is :class(class) and class.members.has(name))
+    .map(each => copy each.names[0])
+  first = classes.first() else fail unknown_attribute(name, scope)
+
+  // On anything but a row, such a name gives a method.
+  if name == "get" or locals.is_changing_method(name) or other_changing_methods.has(name) {
+    @held.push(name)
+  }
+
+  if classes.any(each => @checked.has(each) or @checking.has(each)) { return }
+  @global(classes.first_where(each => @would_pass(each)) else first, scope.line)
+}
+
+fn Checker.would_pass(self, name: Str) -> Bool {
+  var trial = copy self
+  trial.global(name, 0) catch _ { return false }
+  true
+}
+
+fn unknown_attribute(name: Str, scope: Scope) -> Refusal {
+  scope.refuse("uses `.{name}`, which isn't known to be free of side effects")
 }
 
 fn Checker.function(edit self, function: Function) {
@@ -167,15 +265,16 @@ fn Checker.module_named(self, expression: Expr, scope: Scope) -> Text? {
 fn Checker.expression(edit self, expression: Expr, scope: Scope) {
   match expression {
     :unsupported(what) => fail scope.refuse("uses {what}")
-    :variable(name) => if not scope.locals.has(name) { @global(name, scope.line) }
-    :attribute(owner, name) => {
+    :variable(name) => if not scope.locals.has(name) {
+      @global(name, scope.line)
+      if not is_data(@module, name) { @held.push(@module_named(expression, scope) else name) }
+    }
+    :attribute(owner, name) => if @module_named(owner, scope) is none {
       @expression(owner, scope)
-      if not (@module_named(owner, scope) is some(path)
-          and library.is_module(path)
-          and library.is_harmless("{path}.{name}")
-          and not name.starts_with("_")) {
-        fail scope.refuse("uses `.{name}`, which isn't known to be free of side effects")
-      }
+      @field(name, scope)
+    } else {
+      path = @module_member(owner, name, scope)
+      if library.is_code(path) { @held.push(path) }
     }
     :call(Call { callee: :variable(name), .. }) if iterator_makers.has(name) =>
       fail stored_iterator(scope)
@@ -185,6 +284,21 @@ fn Checker.expression(edit self, expression: Expr, scope: Scope) {
     :starred(items) => @iterable(items, scope)
     else => for child in expression.children() { @expression(child, scope) }
   }
+}
+
+// Checks something such as `math.inf`, and returns its path.
+fn Checker.module_member(edit self, owner: Expr, name: Str, scope: Scope) -> Text {
+  (:variable(module), some(path)) =
+    (owner, @module_named(owner, scope)) else panic("the caller has found a module")
+
+  @global(module, scope.line)
+  if not library.is_module(path)
+      or not library.is_harmless("{path}.{name}")
+      or name.starts_with("_") {
+    fail unknown_attribute(name, scope)
+  }
+
+  "{path}.{name}"
 }
 
 fn stored_iterator(scope: Scope) -> Refusal {
@@ -241,9 +355,18 @@ fn Checker.callee(edit self, callee: Expr, scope: Scope) {
     if locals.is_changing_method(name) {
       require_own(owner, scope)
     } else if not reading_methods.has(name) {
-      fail scope.refuse("uses `.{name}`, which isn't known to be free of side effects")
+      if @module.definitions.any(
+        each => each.meaning is :class(class) and class.members.has(name)
+      ) {
+        @field(name, scope)  // This names a class that has such a method.
+      }
+
+      fail unknown_attribute(name, scope)
     }
 
+    @methods.push(
+      (name, scope.refuse("may call the field `.{name}`, which could have side effects"))
+    )
     return @expression(owner, scope)
   }
 
@@ -255,16 +378,19 @@ fn Checker.callee(edit self, callee: Expr, scope: Scope) {
 
 // Checks an expression whose value will be called.
 fn Checker.function_named(edit self, callee: Expr, scope: Scope) {
-  is_known = match callee {
-    :variable(name) => not scope.locals.has(name)
-      and definitions.find(@module, name)?.meaning is not some(:constant(_))
-    :attribute(_, _) => true
-    else => false
+  match callee {
+    :variable(name)
+        if not scope.locals.has(name)
+          and definitions.find(@module, name)?.meaning is not some(:constant(_)) => {
+      @global(name, scope.line)
+      if name == "type" { @held.push(name) }
+    }
+    :attribute(owner, name) if @module_named(owner, scope) is not none => {
+      _ = @module_member(owner, name, scope)
+    }
+    else => {
+      if callee is :attribute(_, _) { @expression(callee, scope) }
+      fail scope.refuse("calls a function that's held in a value, and could have side effects")
+    }
   }
-
-  if not is_known {
-    fail scope.refuse("calls a function that's held in a value, and could have side effects")
-  }
-
-  @expression(callee, scope)
 }

@@ -294,3 +294,88 @@ test "the constants of math and sys are numbers" {
   expect verdict("a = m.inf; a += p; b = sys.maxsize; b *= 2", "import math as m, sys")
     == "needs m sys f"
 }
+
+test "a row can be made, read and returned, however its type is declared" {
+  file = each(samples.row_types)
+  expect verdict("return Cut(p.length, price=Cut(1, 2).price)", file).ends_with(" Cut f")
+  expect verdict("p.length", file).ends_with(" Cut f")
+  expect verdict("p.width", file).contains("uses `.width`")
+  expect verdict(each("p.length = 1", "p.price += 1", "a = Cut(1, 2); a.length = 3"), file)
+    == "2: `f` has a side effect: it sets an attribute"
+}
+
+const makers = "from dataclasses import dataclass, field, InitVar as Extra|import typing|"
+  + "from collections import namedtuple|from typing import ClassVar, NamedTuple|"
+
+test "a class with anything but fields is refused with its name, wherever it's met" {
+  extra = each(samples.listed("""
+    def size(self): return 1;  @property| def size(self): return 1;  size = 1;  print(1)
+    def __post_init__(self): pass;  __post_init__: int = abs;  __slots__ = ();  class Size: pass
+    size: ClassVar[int] = 1;  size: typing.ClassVar = 1;  size: 'ClassVar[int]' = 1;  size: Extra[int]
+    (size): int = 1;  if 1: size: int = 1;  size: int = input();  size: int = property(abs)
+    size: int = field(default=input());  size: int = field(default_factory=input)
+    size: int = field(default_factory=lambda: input());  size: int = field(default_factory=zip)
+    size: int = field(init=False);  size: int = field(metadata=input());  size: int = field(input())
+    """))
+
+  header = each("@dataclass|class Cut:", "class Cut(NamedTuple):")
+  reason =
+    verdict(each("Cut(1)", "p.length", "K"), "{makers}{header}| length: int| {extra}|K = Cut(1)")
+  expect reason.contains("`Cut`")
+}
+
+test "so is one that's made in any other way" {
+  class = each(samples.listed("""
+    class Cut: $;  class Cut(tuple): $;  class Cut(NamedTuple, Base): $;  @dataclass|class Cut(Base): $
+    class Cut(NamedTuple, metaclass=Base): $;  @dataclass|class Cut(NamedTuple): $;  @Base|class Cut: $
+    @Base|@dataclass|class Cut: $;  @dataclass(eq=False)|class Cut: $;  @dataclass(frozen=input())|class Cut: $
+    @dataclass(**Base)|class Cut: $;  class Cut(namedtuple('Cut', 'length')): pass
+    dataclass = Base|@dataclass|class Cut: $;  NamedTuple = Base|class Cut(NamedTuple): $
+    Cut = namedtuple('Cut', input());  Cut = namedtuple(input(), 'length');  Cut = namedtuple('Cut', ['a', input()])
+    Cut = namedtuple('Cut', 'length', defaults=[input()]);  Cut = namedtuple('Cut', 'length', module=input())
+    Cut = namedtuple('Cut', 'length', input());  Cut = namedtuple('Cut', 'length', **Base)
+    Cut = NamedTuple('Cut', [(input(), int)]);  Cut = namedtuple(input(), 'length', typename='Cut')
+    """))
+
+  expect verdict("Cut(1)", makers + class.replace("$", "length: int")).contains("`Cut`")
+}
+
+test "a method or a property that's used is refused with its class's name" {
+  file = "class Cut:| def __init__(self): self.length = 1| def size(self): return 1"
+  expect verdict(each("p.length", "p.size", "p.size()"), file).starts_with("4: `Cut` ")
+}
+
+test "a default may use constants, helpers and earlier defaults, and another class may be anything" {
+  file = """
+    class Other(NamedTuple): length: int = input()
+    K = 1
+    def g(): return []
+    @dataclass
+    class Cut: length: int = K; twice: int = 2 * length; tags: list = field(default_factory=g)
+    """
+
+  expect verdict("p.length", makers + file) == "needs dataclass field K g Cut f"
+}
+
+test "what makes a row type can't be used for anything else" {
+  file = makers + "Cut = namedtuple('Cut', 'length')|class Row(typing.NamedTuple): cast: int"
+  expect verdict("Cut(1); Row(1); {each("namedtuple('A', 'b')", "typing.cast")}", file)
+    .ends_with("isn't known to be free of side effects")
+}
+
+test "what's in a field can't be changed or called" {
+  file = makers + "Row = namedtuple('Row', 'tags get pop copy stdin')|def g(x): return x|import sys"
+  change = each(samples.listed("""
+    p.tags.append(1);  p.tags[0] = 1;  a = p.tags| a += [1];  a = p.tags| a *= 2;  p += p.tags
+    math = p| a = math.tags| a += [1];  p.tags(1);  max(p, key=p.tags);  max(p, key=p.pop)
+    Row(1, p.pop, 1, 1, 1).get();  a = Row(1, 1, 1, g, 1).copy(p)| a.append(1);  a = sys| list(a.stdin)
+    """))
+
+  reason = verdict(change, "{file}|import math")
+  expect reason.contains("side effect") or reason.contains("may change a shared value")
+}
+
+test "a field may have the name of a method that's also used" {
+  file = makers + "Row = namedtuple('Row', 'count items')"
+  expect verdict("Row(p.count(1), p.items()).count + p.items", file) == "needs namedtuple Row f"
+}

@@ -4,12 +4,17 @@ import sys
 import warnings
 from fractions import Fraction
 
+# If a program were the first to import these, that would be traced, and go over its limits.
+import dataclasses
+import typing
+
 from stet import BadProgram, Ending, Run
 
 # One line can double a value's size, so counting lines alone wouldn't limit time or memory.
 MAX_RESULT_SIZE = 100_000
 MAX_MEMORY = 1 << 30
 
+BRACKETS = {list: "[{}]", tuple: "({})"}
 SIMPLE = {int, bool, float, complex, str, bytes, type(None)}
 
 if sys.platform == "linux":
@@ -62,8 +67,8 @@ class Watch:
 def size(value):
     if isinstance(value, int):
         return value.bit_length()
-    if type(value) is Fraction:
-        return size(value.as_integer_ratio())
+    if type(value) not in SIMPLE:
+        value = parts(value) or value
     if isinstance(value, tuple) and len(value) < 10:
         return max((size(part) for part in value if not isinstance(part, tuple)), default=0)
     return len(value) if isinstance(value, (str, bytes, tuple, list, set, dict)) else 0
@@ -76,14 +81,20 @@ def describe(value):
     if isinstance(value, dict):
         return "{" + ", ".join(f"{describe(key)}: {describe(item)}" for key, item in value.items()) + "}"
     if isinstance(value, (list, tuple)):
-        return ("[{}]" if isinstance(value, list) else "({})").format(", ".join(map(describe, value)))
+        return BRACKETS.get(type(value), type(value).__name__ + "({})").format(", ".join(map(describe, value)))
     return (describe_other if type(value) not in SIMPLE else hex if type(value) is int and value.bit_length() > 1000 else repr)(value)
 
 
 def describe_other(value):
+    found = parts(value)
+    return type(value).__name__ + describe(found) if found else repr(value)
+
+
+def parts(value):
+    """What a fraction or a data class's row is made of."""
     if type(value) is Fraction:
-        return "Fraction" + describe(value.as_integer_ratio())
-    return repr(value)
+        return value.as_integer_ratio()
+    return tuple(getattr(value, name) for name in getattr(type(value), "__dataclass_fields__", ()))
 
 
 def load(job):

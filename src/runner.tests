@@ -1,3 +1,5 @@
+import ./samples
+
 fn job(program: Str, inputs: List<Text> = []) -> Job {
   Job {
     program,
@@ -48,6 +50,28 @@ test "the smallest difference between two values or errors shows" {
   [first, second, again] = endings(exact, [one, other, one])[..] else panic("one for each input")
   expect first != second and first == again and second is not :unfinished
   expect (second is :raised(_)) == (other == "\{}[2]")
+}
+
+test "rows differ if their types or any of their fields do" {
+  rows = "{each(samples.row_types)}|import collections as c|Other = c.namedtuple('Other', 'a b')"
+  :ok(done) = Runner.run(Job {
+    ..job(exact + rows.replace("|", "\n")),
+    inputs: [
+      "Cut(1, Decimal('1.2'))",
+      "Cut(1, Decimal('1.20'))",
+      "Cut(1, 2)",
+      "Other(1, 2)",
+      "(1, 2)",
+      "Cut(1, 3 ** 10000)",
+    ],
+    max_lines_in_all: 100_000,
+  }) else panic("the program loads")
+
+  expect Set.of(done.filter_map(run => if run.ending is :returned(text) {
+    text
+  } else {
+    none
+  })).size == 6
 }
 
 test "an error is an ending" {

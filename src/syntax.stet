@@ -88,8 +88,17 @@ pub fn Function.exact_numbers(self) -> List<Text> {
   }))
 }
 
+// It's a row type if it has no problem, and its defaults are harmless.
+pub data Class {
+  members: List<Text>,           // Those of a row type are its fields.
+  defaults: List<(Text, Expr)>,  // in order, each with any name that the later ones know it by
+  makers: List<Text>,            // the imports that make it, such as `dataclass`
+  problem: Text?,                // such as "has the base `Cut`"
+}
+
 pub type Meaning =
   | function(Function)
+  | class(Class)
   | constant(Expr)
   | imported(Text)  // such as `math` or `math.inf`
   | unsupported(Text)
