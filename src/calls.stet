@@ -3,6 +3,7 @@
 part calls/expressions, calls/loops
 
 import ./formula { Formula, anything }
+import ./library
 import ./linear { Linear, constant }
 import ./locals
 import ./refusal { Refusal }
@@ -62,6 +63,10 @@ pub fn analyze(function: Function, take variables: Variables) -> Recursion {
 fn follow(function: Function, take variables: Variables) -> Recursion {
   var path = Trail {}, dimension: Size = 0
   for name in locals.set_by(function.body) { path.values[name] = :unknown }
+  for (name, imported) in function.imports {
+    if library.is_module(imported) { path.values[name] = :unknown }  // `math.inf` isn't a field.
+  }
+
   changing = locals.changing_parameters(function)
   for name in changing {
     path.values[name] = :number(linear.variable(dimension))

@@ -367,3 +367,40 @@ test "a class with a method is refused with its name" with scenarios {
     expect run.stderr.starts_with("tabulate: in.py:5: refused: `Offcut` has `__post_init__`, ")
   })
 }
+
+test "a field of a constant's rows is a step" with scenarios {
+  source = """
+    from dataclasses import dataclass
+    from decimal import ROUND_HALF_UP, Decimal
+
+
+    @dataclass(frozen=True)
+    class Cut:
+        \"\"\"A length that the yard sells.\"\"\"
+
+        length: int
+        price: Decimal
+        tax: Decimal = Decimal("0.20")
+
+
+    CUTS = [Cut(30, Decimal("1.20")), Cut(45, Decimal("1.95")), Cut(60, price=Decimal("2.72"))]
+
+
+    def with_tax(cut):
+        return (cut.price * (1 + cut.tax)).quantize(Decimal("0.01"), rounding=ROUND_HALF_UP)
+
+
+    def best(n):
+        return max([Decimal(0)] + [with_tax(cut) + best(n - cut.length) for cut in CUTS if cut.length <= n])
+
+    """
+
+  with_file(source, () => {
+    run = run_command("in.py --out fast.py")
+    expect run.exit_code == 0 and run.stdout == ""
+    expect run.stderr.lines()[2..4] == [
+      "rows kept: max(CUTS[*].length) + 1",
+      "used when: n and all of CUTS[*].length are ints, min(CUTS[*].length) >= 1",
+    ]
+  })
+}

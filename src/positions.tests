@@ -1,7 +1,7 @@
 // Every position in a convertible function that can hold code, marked by `$`. Whatever walks the
 // syntax tree has to reach them all, so add a line here when reader.py learns a new form.
 //
-// The code may use the parameters `n` and `p`, its own list `a`, a helper `g` and `math`.
+// The code may use the parameters `n` and `p`, its own list `a`, a helper `g`, `math` and `Row`.
 import ./samples { listed }
 
 const in_expressions = listed("""
@@ -13,6 +13,7 @@ const in_expressions = listed("""
   $.count(1);  p.count($);  p.join($);  a.append($);  a.sort(key=lambda x: $)
   max(p, key=lambda x: $);  max($, key=lambda x: x);  max(1, 2, key=lambda x: $)
   max(p, key=lambda x: x, default=$);  max(p, default=0, key=lambda x: $);  max($, key=g)
+  $.size;  Row($);  Row(size=$)
   $[0];  p[$];  (1, 2)[$];  n[$];  $[1:];  p[$:];  p[:$];  p[::$]
   (1, $);  [$];  [*p, $];  \{$};  \{$: 1};  \{1: $};  \{**$}
   [$ for x in p];  \{$ for x in p};  \{$: 1 for x in p};  \{1: $ for x in p};  sum($ for x in p)
@@ -48,4 +49,5 @@ pub fn each_nested() -> Text { each(all).replace("$", "({each(in_expressions)})"
 // A file whose function `f` has this code at that position, on its third line or soon after.
 pub fn file_with(position: Str, code: Str) -> Text {
   "def f(n, p):| a = []| {position.replace("$", code)}| return f(n - 1, p)|import math|def g(x): return x"
+    + "|from collections import namedtuple|Row = namedtuple('Row', 'size')"
 }

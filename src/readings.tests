@@ -30,6 +30,7 @@ const number_forms = """
   min(<number>, <number>);  max(<number>, <number>, 1);  (<number> if <test> else <number>)
   p[<number> % len(p)];  d[<number>];  q[<number> % 2][1];  (1, 4, <number>)[<number> % 3]
   (<number>, 5)[1];  (<number>, 5)[-1];  \{0: 4, 1: 2}[<number> % 2];  len([1, <number>]);  len(p[<number>:])
+  r[0].a;  r[<number> % 2].b;  len(r[1].c);  r[<number> % 2].c[0]
   len([1, *p]);  len(\{1, <number>});  max(<items>);  max(1, <number>, key=lambda k: -k)
   """
 
@@ -43,6 +44,7 @@ const test_forms = """
 const items_forms = """
   p;  d;  (1, <number>);  range(<number>);  range(<number>, <number>);  range(<number>, <number>, -1)
   range(<number>, <number>, <number>);  range(<number>, 6, 2);  d.keys();  d.values();  p[<number>:]
+  r[<number> % 2].c;  [x.a for x in r if x.b < <number>]
   sorted(<items>);  [<number>, *p];  [<number> for <clause> if <test>];  \{<number>: 7 for <clause>}
   """
 
@@ -66,9 +68,9 @@ const step_forms = """
 
 // The last has what a plan's assumptions would rule out, since a reading has to hold without them.
 const data_sets = [
-  "K = 2|p = [2, 1, 3]|d = \{1: 2, 3: 5, 2: 1}|q = [(1, 5), (3, 2)]",
-  "K = 3|p = [4]|d = \{2: 2.5, 1: 1}|q = [(2, 0.5), (2, 7)]",
-  "K = -1|p = [0, -2, 5, 0]|d = \{0: -1, -1: 3}|q = [(0, 1), (-3, 0)]",
+  "K = 2|p = [2, 1, 3]|d = \{1: 2, 3: 5, 2: 1}|q = [(1, 5), (3, 2)]|r = [R(2, 1, [3]), R(1, 4, [1, 2])]",
+  "K = 3|p = [4]|d = \{2: 2.5, 1: 1}|q = [(2, 0.5), (2, 7)]|r = [R(3, 0.5, [2.5]), R(1, 2, [1])]",
+  "K = -1|p = [0, -2, 5, 0]|d = \{0: -1, -1: 3}|q = [(0, 1), (-3, 0)]|r = [R(0, -1, []), R(-2, 3, [0, -4])]",
 ]
 
 type Maker { rng: random.Rng, calls: Int = 0 }
@@ -104,7 +106,7 @@ fn made_up_file(seed: u64) -> Text {
 
   // Setting `n` makes it a changing argument, even if every call passes it along.
   body = maker.filled("|n, j, k = n, 1, 2|<step>|<call>", 2).replace("|", "|  ")
-  "{data_sets[Int(seed % 3)]}|def f(n, tag):{body}"
+  "from collections import namedtuple|R = namedtuple('R', 'a b c')|{data_sets[Int(seed % 3)]}|def f(n, tag):{body}"
 }
 
 // `asked(n)` runs one cell, and gives `tag:n` for each call that it made, up to any error.

@@ -90,6 +90,10 @@ pub fn place(place: Place, item: Str) -> Text {
         value = "{value}[{position}]"
         continue
       }
+      :field(name) => {
+        value = "{value}.{name}"
+        continue
+      }
       :size => {
         value = "len({value})"
         continue

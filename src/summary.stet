@@ -11,6 +11,7 @@ fn label(place: Place) -> Text {
   for at, step in place.steps {
     text = match step {
       :at(position) => "{text}[{position}]"
+      :field(name) => "{text}.{name}"
       :size => "len({text})"
       :each(_) if at == 0 and place.steps.size == 1 => text
       :each(_) | :indexed(_) => "{text}[*]"

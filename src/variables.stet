@@ -12,16 +12,25 @@ pub type Step =
   | at(source: Text)  // a subscript that's a literal
   | indexed(Linear)   // any other subscript
   | each(Linear)      // an item that a loop gives. The sum only tells one loop from another.
-  | size              // `len`
+  | field(name: Text)
+  | size  // `len`
 
 pub fn Place.then(self, step: Step) -> Place { Place { root: @root, steps: @steps + [step] } }
 
 // Whether it's a different value in different calls.
 pub fn Place.varies(self) -> Bool { @steps.any(step => step is :indexed(_) | :each(_)) }
 
+pub fn Place.has_field(self) -> Bool { @steps.any(step => step is :field(_)) }
+
+// A value that another is read from, by a field if it's a row.
+pub data Container { place: Place, is_row: Bool }
+
 // The values that are read on the way to it, outermost first.
-pub fn Place.containers(self) -> List<Place> {
-  List.filled_by(@steps.size, count => Place { root: @root, steps: copy @steps[..count] })
+pub fn Place.containers(self) -> List<Container> {
+  List.filled_by(@steps.size, count => Container {
+    place: Place { root: @root, steps: copy @steps[..count] },
+    is_row: @steps[count] is :field(_),
+  })
 }
 
 fn Place.is_inside(self, outer: Place) -> Bool {
@@ -35,7 +44,7 @@ pub fn Place.column(self) -> Place {
   steps = @steps.map(step => match step {
     :indexed(_) => Step.indexed(Linear {})
     :each(_) => Step.each(Linear {})
-    :at(_) | :size => step
+    :at(_) | :field(_) | :size => step
   })
 
   Place { root: @root, steps }

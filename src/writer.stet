@@ -8,7 +8,7 @@ import ./prover
 import ./refusal { Refusal }
 import ./spelling { Names, Spelling }
 import ./syntax { Function, Module }
-import ./variables { Place }
+import ./variables { Container, Place }
 
 pub data Conversion {
   file: Text,
@@ -21,7 +21,8 @@ pub fn convert(source: Str, module: Module, function: Function, safe: SafePlan) 
   check_builtins(module, function)
   var writer = Writer.new(module, function, safe)
   lines = source.split('\n').list()
-  if not writer.containers.is_empty() { writer.plain_data_functions() }
+  if writer.containers.any(each => not each.is_row) { writer.plain_data_functions() }
+  if writer.containers.any(each => each.is_row) { writer.plain_rows_functions() }
   writer.cell_function(lines[function.first_line - 1..function.last_line].join("\n"))
   writer.looping_function()
   writer.outer_function(lines[..function.last_line])
@@ -53,13 +54,15 @@ fn check_builtins(module: Module, function: Function) {
 type Writer {
   function: read Function,
   safe: read SafePlan,
-  containers: List<Place>,
+  containers: List<Container>,
   names: Names,
   spelling: Spelling = Spelling {},
   lines: List<Text> = [],
   added: List<Text> = [],
   plain_types: Text,
   are_plain: Text,
+  stored_types: Text,
+  are_rows: Text,
   cell: Text,
   looping: Text,
   reader: Text,
@@ -76,6 +79,8 @@ fn Writer.new(module: Module, function: Function, safe: SafePlan) -> Writer {
     containers: containers_to_test(safe),
     plain_types: names.fresh("{prefix}_plain_types"),
     are_plain: names.fresh("{prefix}_are_plain"),
+    stored_types: names.fresh("{prefix}_stored_types"),
+    are_rows: names.fresh("{prefix}_are_rows"),
     cell: names.fresh("{prefix}_cell"),
     looping: names.fresh("{prefix}_by_table"),
     reader: names.fresh("read"),
@@ -109,6 +114,37 @@ fn Writer.plain_data_functions(edit self) {
             methods = [*filter(callable, [getattr(kind, name, None) for name in names])]
             if methods != [tuple.__iter__, tuple.__getitem__, tuple.__contains__, tuple.__len__]:
                 return False
+        return True
+    """)
+  @lines.append(["", ""])
+}
+
+// It looks only at their classes, since reading a computed field could change something.
+fn Writer.plain_rows_functions(edit self) {
+  @added.append([@stored_types, @are_rows])
+  @lines.push("""
+    # The types of a class's members that don't work anything out when they're read.
+    def {@stored_types}():
+        from collections import namedtuple
+        from types import FunctionType, MemberDescriptorType
+
+        return \{FunctionType, MemberDescriptorType, type(namedtuple("Row", "field").field)}
+
+
+    # Whether each is a row that stores its fields, and has no property or the like to compute one.
+    def {@are_rows}(rows, stored_types={@stored_types}()):
+        from builtins import classmethod, hasattr, object, staticmethod, tuple, vars
+        from types import SimpleNamespace
+
+        bases = \{base for kind in \{type(each) for each in rows} for base in kind.__mro__}
+        for base in bases - \{object, tuple, SimpleNamespace}:
+            for name, member in vars(base).items():
+                if name in ("__getattr__", "__getattribute__"):
+                    return False
+                if not name.startswith("__"):
+                    kind = type(member.__func__ if type(member) in (classmethod, staticmethod) else member)
+                    if hasattr(kind, "__get__") and kind not in stored_types:
+                        return False
         return True
     """)
   @lines.append(["", ""])
@@ -180,11 +216,11 @@ fn data_to_test(safe: SafePlan) -> List<Place> {
   places
 }
 
-// The data that has to be plain: whatever the steps come from, and whatever the entry test lists or
-// takes for a pair. Each comes after those that it's inside, so nothing is read before it has
-// passed.
-fn containers_to_test(safe: SafePlan) -> List<Place> {
-  listed = data_to_test(safe).filter(place => place.varies())
+// The data that has to be plain: whatever the steps come from, and whatever the entry test lists,
+// reads a field of or takes for a pair. Each comes after those that it's inside, so nothing is read
+// before it has passed.
+fn containers_to_test(safe: SafePlan) -> List<Container> {
+  listed = data_to_test(safe).filter(place => place.varies() or place.has_field())
   unpacked = safe.recursion.variables.sequences().map(place => place.then(:at("0")))
   Set.of((safe.recursion.step_data() + listed + unpacked).flat_map(place => place.containers()))
     .keys()
@@ -219,7 +255,10 @@ fn Writer.entry_test(edit self) {
     if not @containers.is_empty() {
       // The arguments go first, so that a recursion on floats doesn't read the data at each step.
       quick_tests = numbers[..variables.dimensions].map(name => "type({name}) is int")
-      are_plain = @containers.map(place => "{@are_plain}([{spelling.place(place, item)}])")
+      are_plain = @containers.map(each => {
+        "{if each.is_row { @are_rows } else { @are_plain }}([{spelling.place(each.place, item)}])"
+      })
+
       @line(2, "{fits} = {(quick_tests + are_plain).join(" and ")}")
       @line(2, "if {fits}:")
     }

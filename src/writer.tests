@@ -265,3 +265,46 @@ test "a dict of exact prices can be written out in the function" {
   expect uses_table(source.replace("$", "3"), "f(9)")
   expect not uses_table(source.replace("$", "Decimal(3)"), "f(9)")
 }
+
+test "a field is a step wherever a part of a pair can be, and as few rows are kept" {
+  (clause, data) = each(
+    ("x in [c$ for c in p]", "[Cut(2, 0.5), #]"),
+    ("x in [p$]", "#"),
+    ("x in [p[int(n) % 2]$]", "[Cut(2, 0.5), #]"),
+    ("x in [p[k]$ for k in p]", "\{'a': Cut(2, 0.5), 'b': #}"),
+    ("x in [c$ + K$ for c in p.values()]", "\{'a': #}"),
+    ("c in p for x in c$", "[Cut([2, #$], 0)]"),
+    ("x in [c$$ for c in p]", "[Cut(#, 0)]"),
+  )
+
+  function = "def f(n, p): return n < 1 or sum(f(n - x, p) for {clause})"
+  with_fields = "{each(samples.row_types)}|K = Cut(1, 0)|{function.replace("$", ".length")}"
+  call = "f(9, {data.replace("$", ".length")})"
+  expect uses_table(with_fields, call.replace("#", "Cut(3, 'any price')"))
+  expect not uses_table(with_fields, call.replace("#", "Cut(2.5, 1)"))
+
+  with_pairs = function.replace("$", "[0]")
+  reach = planner.plan_for(samples.function_in(with_fields)).plan.reach
+  expect reach is not none and reach == planner.plan_for(samples.function_in(with_pairs)).plan.reach
+}
+
+test "a number that only says where the recursion ends can't be a computed field either" {
+  source = """
+    class Saw:
+      def __init__(self): self.least = 2
+    class Worn:
+      reads = 0
+      @property
+      def least(self): self.reads += 1; return 2 if self.reads < 9 else -5
+    def f(n, saw): return 1 if n < saw.least else f(n - 1, saw) + 1
+    """
+
+  expect uses_table(source, "f(20, Saw())")
+  expect run_of(converted(source), "f(20, Worn())")
+    is Run { ending: :returned(_), calls: 0, missed_reads: 0 }
+}
+
+test "what's in math or sys isn't taken for a field" {
+  file = converted("import sys|def f(n): return 0 if n < 1 or n > sys.maxsize else f(n - 1)")
+  expect file.contains("fits_table = type(n) is int\n")
+}

@@ -42,6 +42,10 @@ fn Walker.value(edit self, expression: Expr, path: Trail) -> Value {
       @one_of(values, [[outcomes.if_true], [outcomes.if_false]])
     }
     :call(call) => @call(call, path)
+    :attribute(owner, name) => {
+      :fixed(place) = @value(owner, path) else return :unknown
+      :fixed(place.then(:field(name)))
+    }
     :index(container, position) => @subscript(@value(container, path), position, path)
     :display(:tuple | :list, parts, _) if not parts.any(part => part is :starred(_)) => {
       :items(@values(parts, path))
