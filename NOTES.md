@@ -48,7 +48,7 @@ Stand-ins:
 - A refusal for the way that data is set ends with `give a stand-in by --with NAME=VALUE`. If one
   constant is worked out from another that's loaded, it names the loaded one.
 - A `--with` value that can't be made, such as `Decimal('x')` or a row with a field missing, exits with
-  2. So does one with a class that isn't a row type, or with `Decimal` or `Fraction` if the function
+  2. So does one with a class that has more than fields, or with `Decimal` or `Fraction` if the function
   uses that name for something else.
 
 Row types:

@@ -36,7 +36,11 @@ pub fn choose<E>(
   is_usable: fn([Text]) -> List<Bool> fails E,
 ) -> List<Input> {
   changing = locals.changing_parameters(function)
-  options = List.filled_by(function.parameters.size, at => options_for(function, Size(at), given))
+  rows_of_fields = used.flat_map(each => row_shapes(each))
+  options = List.filled_by(
+    function.parameters.size,
+    at => options_for(function, Size(at), given, rows_of_fields),
+  )
   guesses: List<Row> = combinations(options, max_guesses)
   probes = probe_cells(changing.size) + given_cells(changing, given)
   usable = is_usable(guesses.flat_map(row => probes.map(cell => call(function, row, cell).source)))
@@ -64,7 +68,12 @@ pub fn left_out(given: [Given], inputs: [Input]) -> List<Given> {
   given.filter(each => not inputs.any(input => input.arguments.has((each.name, each.source))))
 }
 
-fn options_for(function: Function, position: Size, given: [Given]) -> List<Text> {
+fn options_for(
+  function: Function,
+  position: Size,
+  given: [Given],
+  rows_of_fields: [Text],
+) -> List<Text> {
   parameter = function.parameters[position]
   if locals.changing_parameters(function).has(parameter.name) { return [""] }
   values = given.filter(each => each.name == parameter.name).map(each => each.source)
@@ -72,8 +81,20 @@ fn options_for(function: Function, position: Size, given: [Given]) -> List<Text>
 
   is_number = function.expressions().any(each => is_operand(each, parameter.name))
   shapes = Shape.all.sorted_by(shape => not (is_number and shape is :number))
-  guesses = shapes.map(shape => copy if position % 2 == 0 { shape.first } else { shape.second })
+  plain = shapes.map(shape => copy if position % 2 == 0 { shape.first } else { shape.second })
+  guesses = if is_number { plain + rows_of_fields } else { rows_of_fields + plain }
   if parameter.default_source is some(default) { [default] + guesses } else { guesses }
+}
+
+// For a row type, a list of its rows and a single one, with a small number in each field.
+fn row_shapes(definition: Definition) -> List<Text> {
+  :class(class) = definition.meaning else return []
+  rows = [2, 3, 5].map(number => {
+    fields = List.filled_by(class.members.size, at => "{class.members[at]}={number + at}")
+    "{definition.names[0]}({fields.join(", ")})"
+  })
+
+  ["[{rows.join(", ")}]", rows[0]]
 }
 
 fn is_operand(expression: Expr, name: Str) -> Bool {

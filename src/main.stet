@@ -6,7 +6,6 @@ import ./calls
 import ./comparison { Agreement, NothingCompared, Version }
 import ./definitions
 import ./inputs { Given }
-import ./locals
 import ./planner
 import ./purity
 import ./reader { Reader, Unreadable }
@@ -15,12 +14,13 @@ import ./runner { Runner }
 import ./source_file { SourceFile }
 import ./summary
 import ./syntax { Function, Module }
+import ./values { BadOption }
 import ./writer { Conversion }
 
 // The only definitions that are run are those that passed the check for side effects, and the
 // looping version of the function that passed it.
 claim before Runner.run(job) {
-  any purity.check(module, function) returned needs {
+  any purity.check(module, function, _) returned needs {
     job.program == definitions.program(definitions.named(module, needs))
       or is_looping_program(job.program, function, needs)
   }
@@ -88,28 +88,6 @@ Options is cli.Cli {
   out as "-o --out FILE"
 }
 
-data BadOption { message: Text }
-
-fn read_given(text: Str, function: Function) -> Given {
-  bad = BadOption {
-    message: "--with {text}: expected a parameter's name, `=` and a Python literal",
-  }
-
-  module = Reader.parse(text) catch _ { fail bad }
-  [definition] = module.definitions[..] else fail bad
-  ([name], :constant(value)) = (definition.names[..], definition.meaning) else fail bad
-  source = definition.source.strip_prefix("{name} = ") else fail bad
-  if not value.is_literal() or not function.parameters.any(each => each.name == name) { fail bad }
-  if locals.changing_parameters(function).has(name) and value.as_whole() is none {
-    fail BadOption {
-      message: "--with {text}: `{name}` changes between calls, so it takes a whole number",
-    }
-  }
-
-  // A changing argument is spelled from its number, so `-0` has to match `0`.
-  Given { name, source: if value.as_whole() is some(number) { "{number}" } else { source }, value }
-}
-
 // The looping version is read back from the very text that will be given out. This also returns
 // the given values on which the versions weren't compared.
 fn compare_versions(
@@ -121,6 +99,7 @@ fn compare_versions(
   given: [Given],
 ) -> (Agreement, List<Given>) {
   original = Version { module, names: copy needs, watched: function.name }
+  values.try_out(given, original)
   looping = Version {
     module: Reader.parse(SourceFile.new(output).text),
     names: looping_names(needs, conversion),
@@ -149,8 +128,8 @@ fn run(options: Options) {
 
   module = Reader.parse(source.text)
   function = definitions.recursive_function(module, options.function)
-  given = options.values.map(text => read_given(text, function))
-  needs = purity.check(module, function)
+  given = options.values.map(text => values.read(text, module, function))
+  needs = purity.check(module, function, values.rows_in(given, module))
   safe = planner.plan_for(function)
   conversion = writer.convert(source.text, module, function, safe)
   output = source.in_same_style(conversion.file)

@@ -404,3 +404,61 @@ test "a field of a constant's rows is a step" with scenarios {
     ]
   })
 }
+
+const by_rows =
+  "def f(n, p): return max([0] + [x.price + f(n - x.length, p) for x in p if x.length <= n])"
+
+test "a parameter's rows are guessed, or can be given, with exact numbers and no import"
+    with scenarios {
+  with_file("{each(samples.row_types)}|{by_rows}".replace("|", "\n"), () => {
+    for options in [
+      "",
+      "--with \"p=[Cut(3, price=Decimal('1.20')), Cut(5, -Decimal(2))]\"",
+      "--with 'p=(Cut(3, Fraction(Decimal(1))),)'",
+    ] {
+      run = run_command("in.py {options}")
+      expect run.exit_code == 0 and run.stderr.contains("rows kept: max(p[*].length) + 1\n")
+    }
+  })
+}
+
+test "a --with that holds anything else, or can't be made, exits with 2" with scenarios {
+  source = """
+    import decimal
+    from typing import NamedTuple
+    class Cut(NamedTuple): length: int; price: int
+    class Loud(NamedTuple):
+      length: int
+      def show(self): print(self)
+    K = 1
+    def g(x): return x
+    """
+
+  value = each(samples.listed("""
+    Cut(3, K);  Cut(3, g(1));  Cut(3, price=print(1));  Cut(*[3, 4]);  Cut(**\{'length': 3});  Cut
+    Cut(3, 4).price;  Cut(3, 1 + 1);  Loud(3);  decimal.Decimal(1);  Decimal(1).sqrt();  Decimal(1)(2)
+    Decimal(open('prices.csv').read());  Decimal('x');  Fraction(1, 0);  Cut(3);  Cut(3, 4, width=5)
+    """))
+
+  with_file("{source}\n{by_rows}", () => {
+    run = run_command("in.py --with \"p=[{value}]\"")
+    expect run.exit_code == 2 and run.stdout == ""
+    expect run.stderr.starts_with("tabulate: --with p=[{value}]: ")
+  })
+}
+
+test "a decimal or a fraction isn't a whole number for a changing argument" with scenarios {
+  with_file(fibonacci, () => {
+    expect run_command("in.py --with 'n={each("Decimal(3)", "Fraction(3)")}'").exit_code == 2
+  })
+}
+
+test "a given Fraction is never the file's function of that name" with scenarios {
+  (answer, exit_code) = each(("p.copy()", 0), ("Fraction(p)", 2))
+  with_file(
+    "def Fraction(x): return x\ndef f(n, p): return f(n - 1, p) if n > 0 else {answer}",
+    () => {
+      expect run_command("in.py --with 'p=[Fraction(1, 3)]'").exit_code == exit_code
+    },
+  )
+}

@@ -46,15 +46,17 @@ fn is_data(module: Module, name: Str) -> Bool {
 }
 
 // Returns the names of the top-level definitions that the function needs, including its own. Each
-// comes after those that it uses.
-pub fn check(module: Module, function: Function) -> List<Text> {
+// comes after those that it uses. `rows` are the row types that its arguments need.
+pub fn check(module: Module, function: Function, rows: [Text] = []) -> List<Text> {
   if module.definitions.first_where(each => each.names.has("*")) is some(star) {
     fail Refusal { line: star.line, reason: "`import *` hides where names come from" }
   }
 
   var checker = Checker { module, target: function.name }
-  checker.global(function.name, function.first_line) catch Refusal(refusal) {
-    fail checker.explained(refusal)
+  for name in rows + [function.name] {
+    checker.global(name, function.first_line) catch Refusal(refusal) {
+      fail checker.explained(refusal)
+    }
   }
 
   checker.require_no_field_is_called()
@@ -72,16 +74,11 @@ type Checker {
   methods: List<(Text, Refusal)> = [],  // those that are called, and what to say if one's a field
 }
 
-fn Checker.class_named(self, name: Str) -> Class? {
-  :class(class) =
-    (try @module.definitions.first_where(each => each.names.has(name))).meaning else return none
-  class
-}
-
 // Adds to a refusal from what was being checked at the time.
 fn Checker.explained(self, take refusal: Refusal) -> Refusal {
-  if @checking.last_where(name => @class_named(name) is some(class) and class.problem is none)
-      is some(name) {
+  if @checking.last_where(
+    name => @module.class_named(name) is some(class) and class.problem is none
+  ) is some(name) {
     refusal.reason = "in the class `{name}`, {refusal.reason}"
   }
 
@@ -90,7 +87,7 @@ fn Checker.explained(self, take refusal: Refusal) -> Refusal {
 
 // A method is known by its name alone, so `row.get(1)` could call a function that's in a field.
 fn Checker.require_no_field_is_called(self) {
-  fields = @needed.filter_map(name => @class_named(name)).flat_map(class => class.members)
+  fields = @needed.filter_map(name => @module.class_named(name)).flat_map(class => class.members)
   for (name, refusal) in @methods {
     if fields.has(name) and @held.any(other => other != name) { fail refusal }
   }

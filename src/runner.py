@@ -2,6 +2,7 @@
 import __future__
 import sys
 import warnings
+from decimal import Decimal
 from fractions import Fraction
 
 # If a program were the first to import these, that would be traced, and go over its limits.
@@ -98,7 +99,7 @@ def parts(value):
 
 
 def load(job):
-    names = {}
+    names = {"Decimal": Decimal, "Fraction": Fraction}  # A value from `--with` needs no import.
     try:
         with warnings.catch_warnings():
             warnings.simplefilter("ignore")

@@ -108,6 +108,12 @@ pub data Definition { names: List<Text>, meaning: Meaning, line: Int, source: Te
 
 pub data Module { definitions: List<Definition>, identifiers: List<Text> }
 
+pub fn Module.class_named(self, name: Str) -> Class? {
+  :class(class) =
+    (try @definitions.first_where(each => each.names.has(name))).meaning else return none
+  class
+}
+
 pub fn Expr.children(self) -> List<Expr> {
   match self {
     :whole(_) | :other_number | :other_constant(_) | :variable(_) | :unsupported(_) => []
