@@ -147,7 +147,7 @@ pub fn run_original(original: Version, inputs: [Text]) -> List<Run> {
 fn run(job: Job) -> List<Run> {
   problem = match Runner.run(job) {
     :ok(runs) => return runs
-    :failed(bad) => bad.message
+    :failed(bad) => fail bad
     :timed_out | :canceled => "running it took too long"
     :malformed => "Python stopped while running it"
   }

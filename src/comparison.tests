@@ -22,6 +22,7 @@ fn verdict(answer: Str, inputs: [Text]) -> Text {
   agreement = compare(plain, looped, inputs) catch e {
     return match e {
       Refusal(refusal) => refusal.reason
+      runner.BadProgram(bad) => bad.message
       NothingCompared(_) => "nothing compared"
     }
   }

@@ -21,7 +21,8 @@ pub fn recursive_function(module: Module, name: Str?) -> Function {
   problem: Text = match definition.meaning {
     :function(function) if not function.recursive_calls().is_empty() => return function
     :function(_) => "doesn't call itself"
-    :class(_) | :constant(_) | :imported(_) => "isn't a function that this file defines"
+    :class(_) | :constant(_) | :imported(_) | :stand_in(_) =>
+      "isn't a function that this file defines"
     :unsupported(what) => what
   }
 
@@ -47,8 +48,49 @@ fn only_recursive_name(module: Module) -> Text {
   }
 }
 
+// They're in the file's order. But a stand-in has no place there, so the names as far as the last
+// stand-in come first, in their own order, in which each has to follow those that it uses.
 pub fn named(module: Module, names: [Text]) -> List<Definition> {
-  module.definitions.filter(each => each.names.any(name => names.has(name)))
+  found = module.definitions.filter(each => each.names.any(name => names.has(name)))
+  stand_ins = found.filter(each => each.meaning is :stand_in(_)).flat_map(each => each.names)
+  last = names.find_last_where(name => stand_ins.has(name)) else return found
+  found.sorted_by(
+    each => names[..last + 1].find_where(name => each.names.has(name)) else names.size
+  )
+}
+
+// The file as the comparison sees it. A statement that sets a stand-in's name has no source left to
+// run, so any other name that it sets needs a stand-in too.
+pub fn with_stand_ins(module: Module, stand_ins: [Definition]) -> Module {
+  replaced = stand_ins.flat_map(each => each.names)
+  rest = module.definitions.map(each => {
+    name = each.names.first_where(own => replaced.has(own)) else return each
+    Definition {
+      ..each,
+      names: each.names.filter(other => not replaced.has(other)),
+      meaning: :unsupported("is set along with `{name}`, by a statement that isn't run"),
+      source: "",
+    }
+  })
+
+  Module { ..module, definitions: stand_ins + rest }
+}
+
+// These names, those that their definitions mention, and so on. It has all that they need, and
+// can be found even for code that will be refused.
+pub fn mentioned(module: Module, names: [Text]) -> List<Text> {
+  var found = copy names, done: Size = 0
+  while done < found.size {
+    for each in module.definitions {
+      has_field = each.meaning is :class(class) and class.members.has(found[done])
+      if not (has_field or each.names.has(found[done])) { continue }
+      for name in each.mentions { found.push_unique(name) }
+    }
+
+    done += 1
+  }
+
+  found
 }
 
 // A program that has only these definitions, and none of the file's other code.

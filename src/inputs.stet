@@ -2,7 +2,7 @@
 import ./locals
 import ./syntax { Definition, Expr, Function }
 
-// A value for a parameter, from the command line.
+// A value from the command line.
 pub data Given { name: Text, source: Text, value: Expr }
 
 // A call's source, and that of the value that it passes for each parameter.
@@ -149,7 +149,7 @@ fn landmarks(used: [Definition], given: [Given]) -> List<Int> {
   expressions = given.map(each => each.value) + used.flat_map(each => match each.meaning {
     :function(function) => function.expressions() + function.parameters.filter_map(it => it.default)
     :class(class) => class.defaults.map(((_, value)) => value)
-    :constant(value) => [value]
+    :constant(value) | :stand_in(value) => [value]
     :imported(_) | :unsupported(_) => []
   })
 

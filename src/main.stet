@@ -10,10 +10,10 @@ import ./planner
 import ./purity
 import ./reader { Reader, Unreadable }
 import ./refusal { Refusal }
-import ./runner { Runner }
+import ./runner { BadProgram, Runner }
 import ./source_file { SourceFile }
 import ./summary
-import ./syntax { Function, Module }
+import ./syntax { Definition, Function, Module }
 import ./values { BadOption }
 import ./writer { Conversion }
 
@@ -76,9 +76,10 @@ fn looping_names(needs: [Text], conversion: Conversion) -> List<Text> { needs + 
 // Turns a recursive Python function into loops that fill a table.
 data Options {
   file: cli.File,
-  function: Text?,     // the function to convert, if several call themselves
-  values: List<Text>,  // a parameter's value to compare the versions on, such as 'cuts=[3, 5]'
-  out: cli.File?,      // where to save the converted file, in place of printing it
+  function: Text?,  // the function to convert, if several call themselves
+  // a parameter's value to compare on, or a stand-in for the file's data, such as 'cuts=[3, 5]'
+  values: List<Text>,
+  out: cli.File?,  // where to save the converted file, in place of printing it
 }
 
 Options is cli.Cli {
@@ -91,18 +92,16 @@ Options is cli.Cli {
 // The looping version is read back from the very text that will be given out. This also returns
 // the given values on which the versions weren't compared.
 fn compare_versions(
-  module: Module,
+  original: Version,
   function: Function,
-  needs: [Text],
   conversion: Conversion,
   output: Str,
+  stand_ins: [Definition],
   given: [Given],
 ) -> (Agreement, List<Given>) {
-  original = Version { module, names: copy needs, watched: function.name }
-  values.try_out(given, original)
   looping = Version {
-    module: Reader.parse(SourceFile.new(output).text),
-    names: looping_names(needs, conversion),
+    module: definitions.with_stand_ins(Reader.parse(SourceFile.new(output).text), stand_ins),
+    names: looping_names(original.names, conversion),
     watched: conversion.reader,
   }
 
@@ -128,19 +127,32 @@ fn run(options: Options) {
 
   module = Reader.parse(source.text)
   function = definitions.recursive_function(module, options.function)
-  given = options.values.map(text => values.read(text, module, function))
-  needs = purity.check(module, function, values.rows_in(given, module))
+  given = values.read(options.values, module, function)
+  stand_ins = given.definitions(module)
+  stood_in = definitions.with_stand_ins(module, stand_ins)
+  needs = purity.check(stood_in, function, values.rows_in(given.arguments, module))
+  given.require_needed(needs)
+
   safe = planner.plan_for(function)
   conversion = writer.convert(source.text, module, function, safe)
   output = source.in_same_style(conversion.file)
-  (agreement, left_out) = compare_versions(
-    module, function, needs, conversion, output, given,
-  ) catch NothingCompared(nothing) {
-    fail Refusal { reason: summary.why_nothing_was_compared(safe, nothing.example) }
+
+  original = Version { module: stood_in, names: needs, watched: function.name }
+  (agreement, left_out) = {
+    given.try_out(original)
+    compare_versions(original, function, conversion, output, stand_ins, given.arguments)
+  } catch e {
+    reason = match e {
+      NothingCompared(nothing) => summary.why_nothing_was_compared(safe, nothing.example)
+      BadProgram(bad) => "the versions can't be compared: {bad.message}"
+      else => fail e
+    }
+
+    fail Refusal { reason }
   }
 
   give_out(options.out?.path(), output)
-  lines = summary.lines(safe, agreement, left_out)
+  lines = summary.lines(safe, agreement, left_out, given.stand_ins.map(each => each.name))
   io.print_error((["converted: {function.name}"] + lines).join("\n"))
 }
 

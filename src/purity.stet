@@ -37,12 +37,16 @@ fn is_builtin(name: Str) -> Bool {
 }
 
 // Whether it's anything but a builtin, or one of the file's functions, classes or modules.
-fn is_data(module: Module, name: Str) -> Bool {
-  not is_builtin(name) and definitions.named(module, [name]).all(each => match each.meaning {
-    :function(_) | :class(_) => false
-    :imported(path) => not library.is_code(path)
-    :constant(_) | :unsupported(_) => true
-  })
+pub fn is_data(module: Module, name: Str) -> Bool {
+  not is_builtin(name)
+    and not module.declared.has(name)
+    and not module.definitions.any(
+      each => each.names.has(name) and match each.meaning {
+        :class(_) | :constant(:key_function(_, _)) => true
+        :imported(path) => library.is_code(path)
+        else => false
+      }
+    )
 }
 
 // Returns the names of the top-level definitions that the function needs, including its own. Each
@@ -134,6 +138,7 @@ fn Checker.global(edit self, name: Str, line: Int) {
     :function(function) => @function(function)
     :class(class) => @class(name, class, scope)
     :constant(value) => @expression(value, scope)
+    :stand_in(_) => for row in definition.mentions { @global(row, line) }
     :imported(path) => if not library.is_harmless(path) {
       fail Refusal { line, reason: "`{path}` isn't known to be free of side effects" }
     }
@@ -378,7 +383,7 @@ fn Checker.function_named(edit self, callee: Expr, scope: Scope) {
   match callee {
     :variable(name)
         if not scope.locals.has(name)
-          and definitions.find(@module, name)?.meaning is not some(:constant(_)) => {
+          and definitions.find(@module, name)?.meaning is not some(:constant(_) | :stand_in(_)) => {
       @global(name, scope.line)
       if name == "type" { @held.push(name) }
     }

@@ -55,7 +55,7 @@ def parse(source):
         every_name = identifiers(tree)
         imports = {name: path for node in tree.body for name, path, _ in imported(node)}
         found = [each for node in tree.body for each in definitions(node, source, imports)]
-        return Module(found + list(set_as_globals(tree)), every_name)
+        return Module(found + list(set_as_globals(tree)), every_name, list(declared(tree)))
     except SyntaxError as error:
         raise Unreadable(error.lineno, error.msg)
     except ValueError as error:
@@ -79,9 +79,25 @@ def identifiers(tree):
     return sorted({name for name in names if isinstance(name, str)})
 
 
+def mentions(node):
+    read = [part for part in ast.walk(node) if isinstance(part, (ast.Name, ast.Attribute)) and isinstance(part.ctx, ast.Load)]
+    return sorted({part.id if isinstance(part, ast.Name) else part.attr for part in read})
+
+
+def declared(node):
+    match node:
+        case ast.FunctionDef() | ast.AsyncFunctionDef() | ast.ClassDef():
+            yield node.name
+        case ast.Import():
+            yield from names_set_by(node)
+        case ast.AST() if not isinstance(node, ast.expr):
+            for part in ast.iter_child_nodes(node):
+                yield from declared(part)
+
+
 def definitions(node, source, imports):
     def definition(meaning, statement=node):
-        return Definition(names_set_by(statement), meaning, node.lineno, ast.unparse(statement))
+        return Definition(names_set_by(statement), meaning, node.lineno, ast.unparse(statement), mentions(statement))
 
     match node:
         case _ if depth(node) > MAX_DEPTH:
@@ -232,7 +248,7 @@ def set_as_globals(tree):
             for node in ast.walk(scope):
                 if isinstance(node, ast.Global):
                     names = [name for each in scope.body for name in names_set_by(each) if name in node.names]
-                    yield Definition(names, Meaning.unsupported("is set through `global`"), node.lineno, ast.unparse(node))
+                    yield Definition(names, Meaning.unsupported("is set through `global`"), node.lineno, ast.unparse(node), [])
 
 
 def depth(node):

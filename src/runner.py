@@ -108,9 +108,10 @@ def load(job):
         with Watch(job, job.max_lines_in_all):
             exec(code, names)
     except OverBudget:
-        raise BadProgram("its constants take too much time or memory to work out")
+        raise BadProgram("its constants take too much time or memory to work out", None)
     except Exception as error:
-        raise BadProgram(f"its definitions raise {type(error).__name__}: {error}")
+        told, inside = f"{type(error).__name__}: {error}", error.__traceback__.tb_next
+        raise BadProgram(f"its definitions raise {told}", inside and (job.program.split("\n")[inside.tb_lineno - 1], told))
     return names
 
 

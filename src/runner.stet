@@ -23,7 +23,10 @@ pub data Job {
   max_frames: Int,
 }
 
-pub data BadProgram { message: Text }
+pub data BadProgram {
+  message: Text,
+  raised: (Text, Text)?,  // the top-level line that raised an error, if one did, and that error
+}
 
 pub port Runner {
   // The time limit is for work that isn't counted in lines, such as `sum(range(10 ** 12))`.

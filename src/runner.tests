@@ -117,6 +117,7 @@ test "annotations aren't run, and a constant that raises is reported" {
   expect endings("def f(n: 1 / 0): return n", ["f(2)"]) == [:returned("2")]
   expect Runner.run(job("K = 1 // 0")) == :failed(BadProgram {
     message: "its definitions raise ZeroDivisionError: integer division or modulo by zero",
+    raised: ("K = 1 // 0", "ZeroDivisionError: integer division or modulo by zero"),
   })
 }
 

@@ -48,7 +48,12 @@ pub fn conditions(safe: SafePlan) -> Text {
   ([are_whole] + safe.plan.assumptions.map(each => words.comparison(each))).join(", ")
 }
 
-pub fn lines(safe: SafePlan, agreement: Agreement, left_out: [Given]) -> List<Text> {
+pub fn lines(
+  safe: SafePlan,
+  agreement: Agreement,
+  left_out: [Given],
+  stand_ins: [Text] = [],
+) -> List<Text> {
   words = spelling_for(safe)
   order = safe.plan.loops.map(each => {
     name = safe.recursion.variables.argument_name(each.argument)
@@ -68,8 +73,12 @@ pub fn lines(safe: SafePlan, agreement: Agreement, left_out: [Given]) -> List<Te
     "order:     {order.join(", and in each turn ")}",
     "rows kept: {kept}",
     "used when: {conditions(safe)}",
-    "compared:  the same on all {compared} inputs, of which {telling} put the table to work",
   ]
+
+  if not stand_ins.is_empty() { report.push("stand-ins: {stand_ins.join(", ")}") }
+  report.push(
+    "compared:  the same on all {compared} inputs, of which {telling} put the table to work"
+  )
 
   if safe.recursion.divides_argument() {
     report.push(

@@ -101,12 +101,24 @@ pub type Meaning =
   | class(Class)
   | constant(Expr)
   | imported(Text)  // such as `math` or `math.inf`
+  | stand_in(Expr)  // It's from the command line, and not from the file.
   | unsupported(Text)
 
 // A top-level statement, and the names that it sets. `from x import *` sets the name `*`.
-pub data Definition { names: List<Text>, meaning: Meaning, line: Int, source: Text }
+pub data Definition {
+  names: List<Text>,
+  meaning: Meaning,
+  line: Int,
+  source: Text,
+  mentions: List<Text>,  // every name and attribute that it reads, even in what's unsupported
+}
 
-pub data Module { definitions: List<Definition>, identifiers: List<Text> }
+pub data Module {
+  definitions: List<Definition>,
+  identifiers: List<Text>,
+  // the names that `def`, `class` or a plain `import` sets, even under an `if`
+  declared: List<Text>,
+}
 
 pub fn Module.class_named(self, name: Str) -> Class? {
   :class(class) =

@@ -1,9 +1,12 @@
 // Reads the values that are given by `--with`. One may only call Decimal, Fraction and row types.
 import ./comparison { Version }
+import ./definitions
 import ./inputs { Given }
 import ./locals
+import ./purity
 import ./reader { Reader }
-import ./syntax { Expr, Function, Module }
+import ./runner { BadProgram }
+import ./syntax { Definition, Expr, Function, Module }
 
 pub data BadOption { message: Text }
 
@@ -14,17 +17,63 @@ fn bad_value(given: Given, problem: Str) -> BadOption {
   BadOption { message: "--with {given.name}={given.source}: {problem}" }
 }
 
-pub fn read(text: Str, module: Module, function: Function) -> Given {
+// Each list is in the order of the command line.
+pub data Values { arguments: List<Given>, stand_ins: List<Given> }
+
+pub fn read(texts: [Text], module: Module, function: Function) -> Values {
+  var values = Values { arguments: [], stand_ins: [] }
+  for text in texts {
+    given = read_one(text, module, function)
+    if function.parameters.any(each => each.name == given.name) {
+      values.arguments.push(given)
+    } else if not purity.is_data(module, given.name) {
+      fail bad_value(
+        given,
+        "`{given.name}` is a function, a class or a module, and only data can have a stand-in",
+      )
+    } else if values.stand_ins.any(each => each.name == given.name) {
+      fail bad_value(given, "`{given.name}` already has a stand-in")
+    } else {
+      values.stand_ins.push(given)
+    }
+  }
+
+  // This is tested exactly once the function has passed, but a wrong name comes before any refusal.
+  stood_in = definitions.with_stand_ins(module, values.definitions(module))
+  values.require_needed(
+    definitions.mentioned(stood_in, rows_in(values.arguments, module) + [function.name])
+  )
+  values
+}
+
+pub fn Values.require_needed(self, needs: [Text]) {
+  if @stand_ins.first_where(each => not needs.has(each.name)) is some(extra) {
+    fail bad_value(extra, "`{extra.name}` isn't a parameter, or data that the function needs")
+  }
+}
+
+// The statements that set the stand-ins.
+pub fn Values.definitions(self, module: Module) -> List<Definition> {
+  @stand_ins.map(each => Definition {
+    names: [each.name],
+    meaning: :stand_in(each.value),
+    line: 1,
+    source: statement(each),
+    mentions: rows_in([each], module),
+  })
+}
+
+fn statement(stand_in: Given) -> Text { "{stand_in.name} = {stand_in.source}" }
+
+fn read_one(text: Str, module: Module, function: Function) -> Given {
   bad = BadOption {
-    message: "--with {text}: expected a parameter's name, `=` and a Python literal, which may hold Decimal, Fraction and the file's row types",
+    message: "--with {text}: expected a name, `=` and a Python literal, which may hold Decimal, Fraction and the file's row types",
   }
 
   parsed = Reader.parse(text) catch _ { fail bad }
   [definition] = parsed.definitions[..] else fail bad
   ([name], :constant(value)) = (definition.names[..], definition.meaning) else fail bad
   source = definition.source.strip_prefix("{name} = ") else fail bad
-  if not function.parameters.any(each => each.name == name) { fail bad }
-
   if not value.is_literal(exact_numbers.map(each => copy each.0) + row_types(module)) {
     for called in called_names(value) {
       if module.class_named(called)?.problem is some(problem) {
@@ -62,22 +111,30 @@ pub fn rows_in(given: [Given], module: Module) -> List<Text> {
   row_types(module).filter(name => used.has(name))
 }
 
-// Makes each value that calls anything, since a call such as `Decimal('x')` can be wrong.
-pub fn try_out(given: [Given], original: Version) {
-  made = given.filter(each => not each.value.is_literal())
-  if made.is_empty() { return }
+// Makes each stand-in, and each argument that calls anything, since `Decimal('x')` and the like
+// fail.
+pub fn Values.try_out(self, original: Version) {
+  made = @arguments.filter(each => not each.value.is_literal())
+  tried = made + @stand_ins
+  if tried.is_empty() { return }
   for definition in original.definitions() {
     for (name, path) in exact_numbers {
       is_other = definition.names.has(name)
         and definition.meaning is not :class(_)
         and definition.meaning != :imported(path)
-      if is_other and made.first_where(each => called_names(each.value).has(name)) is some(each) {
+      if is_other and tried.first_where(each => called_names(each.value).has(name)) is some(each) {
         fail bad_value(each, "the file uses the name `{name}` for something else")
       }
     }
   }
 
-  for at, run in comparison.run_original(original, made.map(each => each.source)) {
+  runs = comparison.run_original(original, made.map(each => each.source)) catch BadProgram(bad) {
+    (line, error) = bad.raised else fail bad
+    wrong = @stand_ins.first_where(each => statement(each) == line) else fail bad
+    fail bad_value(wrong, "it {comparison.told(:raised(error))}")
+  }
+
+  for at, run in runs {
     if run.ending is :raised(_) { fail bad_value(made[at], "it {comparison.told(run.ending)}") }
   }
 }
