@@ -93,6 +93,20 @@ pub fn mentioned(module: Module, names: [Text]) -> List<Text> {
   found
 }
 
+// The first of these constants that probably lacks what other lines put in it.
+pub fn first_unfilled(module: Module, names: [Text]) -> Text? {
+  for each in named(module, names) {
+    :constant(value) = each.meaning else continue
+    is_empty = value is :display(:list | :dict, [], _)
+      or (value is :call(call) and call.source is "dict()" | "list()" | "set()")
+    if each.names.first_where(name => is_empty or module.filled.has(name)) is some(name) {
+      return name
+    }
+  }
+
+  none
+}
+
 // A program that has only these definitions, and none of the file's other code.
 pub fn program(definitions: [Definition]) -> Text {
   definitions.map(each => each.source).join("\n")

@@ -9,7 +9,7 @@ import ./inputs { Given }
 import ./planner
 import ./purity
 import ./reader { Reader, Unreadable }
-import ./refusal { Refusal }
+import ./refusal { Refusal, stand_in_advice }
 import ./runner { BadProgram, Runner }
 import ./source_file { SourceFile }
 import ./summary
@@ -115,6 +115,20 @@ fn compare_versions(
   (agreement, inputs.left_out(given, compared))
 }
 
+// The cause may be data that isn't filled, or else the constant whose line raised an error.
+fn not_compared(reason: Str, original: Version, raising_line: Text?) -> Refusal {
+  if definitions.first_unfilled(original.module, original.names) is some(name) {
+    return Refusal {
+      reason: "{reason}. No line that fills `{name}` is run, so {stand_in_advice(name)}",
+    }
+  }
+
+  raiser = original.definitions()
+    .first_where(each => each.meaning is :constant(_) and each.source == raising_line)
+  name = raiser?.names.first() else return Refusal { reason }
+  Refusal { reason: "{reason}, so {stand_in_advice(name)}" }
+}
+
 fn give_out(out: Path?, text: Str) { io.save_or_print(out, add => add(text)) }
 
 fn run(options: Options) {
@@ -142,13 +156,15 @@ fn run(options: Options) {
     given.try_out(original)
     compare_versions(original, function, conversion, output, stand_ins, given.arguments)
   } catch e {
-    reason = match e {
-      NothingCompared(nothing) => summary.why_nothing_was_compared(safe, nothing.example)
-      BadProgram(bad) => "the versions can't be compared: {bad.message}"
+    match e {
+      NothingCompared(nothing) => {
+        fail not_compared(summary.why_nothing_was_compared(safe, nothing.example), original, none)
+      }
+      BadProgram(bad) => {
+        fail not_compared("the versions can't be compared: {bad.message}", original, bad.raised?.0)
+      }
       else => fail e
     }
-
-    fail Refusal { reason }
   }
 
   give_out(options.out?.path(), output)

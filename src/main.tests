@@ -646,3 +646,27 @@ test "a line that sets a stand-in's name isn't run for another name" with scenar
     expect run_command("in.py --with A=3 --with B=4").exit_code == 0
   })
 }
+
+test "data that's refused for the way it's set is named at the end of the reason" with scenarios {
+  function = each(by_prices, by_prices.replace("SHORTEST = min(PRICES)", "SHORTEST = 3"))
+  with_file("{each(settings).replace("|", "\n")}\n\n{function}", () => {
+    run = run_command("in.py --out fast.py")
+    expect run.exit_code == 1 and run.stderr.ends_with(" give a stand-in by --with PRICES=VALUE\n")
+  })
+}
+
+test "a loaded price list with no stand-in is refused" with scenarios {
+  with_file(price_list, () => {
+    expect run_command("in.py --out fast.py") == CommandResult {
+      exit_code: 1,
+      stderr: "tabulate: in.py:11: refused: `CUTS` isn't a plain function or constant, so give a stand-in by --with CUTS=VALUE\n",
+    }
+  })
+}
+
+test "a constant that's added to later still converts on its first value" with scenarios {
+  with_file("PRICES = \{3: 4}\nPRICES[5] = 7\n{by_prices}", () => {
+    run = run_command("in.py")
+    expect run.exit_code == 0 and not run.stderr.contains("stand-in")
+  })
+}

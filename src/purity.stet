@@ -3,7 +3,7 @@
 import ./definitions
 import ./library
 import ./locals
-import ./refusal { Refusal }
+import ./refusal { Refusal, stand_in_advice }
 import ./syntax { Call, Class, Expr, Function, Module, Statement }
 
 fn set_of(words: Str) -> Set<Text> { Set.of(words.words().map(word => copy word)) }
@@ -58,8 +58,8 @@ pub fn check(module: Module, function: Function, rows: [Text] = []) -> List<Text
 
   var checker = Checker { module, target: function.name }
   for name in rows + [function.name] {
-    checker.global(name, function.first_line) catch Refusal(refusal) {
-      fail checker.explained(refusal)
+    checker.global(name, function.first_line) catch Refusal(refused) {
+      fail checker.explained(refused, function)
     }
   }
 
@@ -73,20 +73,29 @@ type Checker {
   checking: List<Text> = [],  // Each of these definitions uses the next.
   checked: List<Text> = [],
   needed: List<Text> = [],  // These include what makes a row type, which no other code may use.
+  used_as_code: List<Text> = [],  // A stand-in would be no use for these.
 
   held: List<Text> = [],                // what's used as a value, and may be a function or a module
   methods: List<(Text, Refusal)> = [],  // those that are called, and what to say if one's a field
 }
 
 // Adds to a refusal from what was being checked at the time.
-fn Checker.explained(self, take refusal: Refusal) -> Refusal {
+fn Checker.explained(self, take refusal: Refusal, function: Function) -> Refusal {
   if @checking.last_where(
-    name => @module.class_named(name) is some(class) and class.problem is none
-  ) is some(name) {
-    refusal.reason = "in the class `{name}`, {refusal.reason}"
+    each => @module.class_named(each) is some(class) and class.problem is none
+  ) is some(row) {
+    refusal.reason = "in the class `{row}`, {refusal.reason}"
   }
 
-  refusal
+  name = @checking.last_where(each => is_data(@module, each) and not @used_as_code.has(each))
+    else return refusal
+  if @module.definitions.any(each => each.names.has(name) and each.meaning is :stand_in(_)) {
+    return refusal
+  }
+
+  is_hidden = function.parameters.any(each => each.name == name)
+  first = if is_hidden { "rename the parameter `{name}` and " } else { "" }
+  Refusal { ..refusal, reason: "{refusal.reason}, so {first}{stand_in_advice(name)}" }
 }
 
 // A method is known by its name alone, so `row.get(1)` could call a function that's in a field.
@@ -119,12 +128,15 @@ fn Checker.numbers(self, function: Function) -> Set<Text> {
 
 fn Checker.global(edit self, name: Str, line: Int) {
   if @checked.has(name) { return }
+  is_circular = @checking.has(name)
+  @checking.push(name)
   definition = definitions.find(@module, name) else {
+    _ = @checking.pop()
     if is_builtin(name) { return }
     fail Refusal { line, reason: "`{name}` isn't known to be free of side effects" }
   }
 
-  if @checking.has(name) {
+  if is_circular {
     fail Refusal {
       line,
       reason: "`{name}` depends on itself, and only `{@target}`'s own calls can be put in a table",
@@ -133,7 +145,6 @@ fn Checker.global(edit self, name: Str, line: Int) {
 
   scope = Scope { line: definition.line }
   if is_builtin(name) { fail scope.refuse("hides Python's own `{name}`") }
-  @checking.push(name)
   match definition.meaning {
     :function(function) => @function(function)
     :class(class) => @class(name, class, scope)
@@ -169,11 +180,15 @@ fn Checker.class(edit self, name: Str, class: Class, take scope: Scope) {
   }
 }
 
+fn classes_with(module: Module, member: Str) -> List<Text> {
+  module.definitions
+    .filter(each => each.meaning is :class(class) and class.members.has(member))
+    .flat_map(each => each.names)
+}
+
 // Any field of any row type can be read. If no class that has it is a row type, the first is named.
 fn Checker.field(edit self, name: Str, scope: Scope) {
-  classes = @module.definitions
-    .filter(each => each.meaning is :class(class) and class.members.has(name))
-    .map(each => copy each.names[0])
+  classes = classes_with(@module, name)
   first = classes.first() else fail unknown_attribute(name, scope)
 
   // On anything but a row, such a name gives a method.
@@ -260,7 +275,8 @@ fn require_own(container: Expr, scope: Scope) {
 fn Checker.module_named(self, expression: Expr, scope: Scope) -> Text? {
   :variable(name) = expression else return none
   if scope.locals.has(name) { return none }
-  :imported(path) = (try definitions.find(@module, name)).meaning else return none
+  :imported(path) =
+    (try @module.definitions.first_where(each => each.names.has(name))).meaning else return none
   path
 }
 
@@ -292,6 +308,10 @@ fn Checker.expression(edit self, expression: Expr, scope: Scope) {
 fn Checker.module_member(edit self, owner: Expr, name: Str, scope: Scope) -> Text {
   (:variable(module), some(path)) =
     (owner, @module_named(owner, scope)) else panic("the caller has found a module")
+
+  if not reading_methods.has(name) and classes_with(@module, name).is_empty() {
+    @used_as_code.push(module)
+  }
 
   @global(module, scope.line)
   if not library.is_module(path)
@@ -357,12 +377,7 @@ fn Checker.callee(edit self, callee: Expr, scope: Scope) {
     if locals.is_changing_method(name) {
       require_own(owner, scope)
     } else if not reading_methods.has(name) {
-      if @module.definitions.any(
-        each => each.meaning is :class(class) and class.members.has(name)
-      ) {
-        @field(name, scope)  // This names a class that has such a method.
-      }
-
+      @field(name, scope)  // This names any class that has such a method.
       fail unknown_attribute(name, scope)
     }
 
@@ -384,6 +399,7 @@ fn Checker.function_named(edit self, callee: Expr, scope: Scope) {
     :variable(name)
         if not scope.locals.has(name)
           and definitions.find(@module, name)?.meaning is not some(:constant(_) | :stand_in(_)) => {
+      @used_as_code.push(name)
       @global(name, scope.line)
       if name == "type" { @held.push(name) }
     }

@@ -38,7 +38,8 @@ test "input, output and chance are refused" {
   expect verdict("g()", "def g(): open('x')") == "4: `open` isn't known to be free of side effects"
   expect verdict("random.random()", "import random")
     == "2: `random` isn't known to be free of side effects"
-  expect verdict("K", "K = int(input())") == "4: `input` isn't known to be free of side effects"
+  expect verdict("K", "K = int(input())")
+    == "4: `input` isn't known to be free of side effects, so give a stand-in by --with K=VALUE"
   expect verdict("sys.exit()", "import sys")
     == "2: `f` uses `.exit`, which isn't known to be free of side effects"
   expect verdict("p.write(n)")
@@ -132,8 +133,16 @@ test "a side effect is refused in every definition that the function leads to" {
   )
 
   expect verdict_on(file.replace("$", "1")).starts_with("needs")
+  constant = if file.starts_with("J") { "J" } else { "K" }
+  first = if file.contains("K=K") { "rename the parameter `K` and " } else { "" }
+  advice = if file.contains("K = ") {
+    ", so {first}give a stand-in by --with {constant}=VALUE"
+  } else {
+    ""
+  }
+
   expect verdict_on(file.replace("$", "input()"))
-    .ends_with("`input` isn't known to be free of side effects")
+    .ends_with("`input` isn't known to be free of side effects{advice}")
 }
 
 test "a helper may not change what it's given, even if the caller's name for it is its own" {
@@ -160,7 +169,9 @@ test "only what's known to be harmless can be imported" {
     ("from .math import sqrt as m", ".math.sqrt"),
   )
 
-  expect verdict("m", file) == "2: `{path}` isn't known to be free of side effects"
+  advice = if file.starts_with("from") { ", so give a stand-in by --with m=VALUE" } else { "" }
+  expect verdict("m", file) == "2: `{path}` isn't known to be free of side effects{advice}"
+  expect verdict("m()", file) == "2: `{path}` isn't known to be free of side effects"
   expect verdict("math.__dict__", "import math").contains("uses `.__dict__`")
   expect verdict("math = p; math.pop()", "import math").contains("changes `math`")
 }
@@ -378,4 +389,18 @@ test "what's in a field can't be changed or called" {
 test "a field may have the name of a method that's also used" {
   file = makers + "Row = namedtuple('Row', 'count items')"
   expect verdict("Row(p.count(1), p.items()).count + p.items", file) == "needs namedtuple Row f"
+}
+
+test "a stand-in is only advised where it would help" {
+  (code, file) = each(
+    ("m.PRICES", "import prices as m"),
+    ("m.PRICES", "from yard import m"),
+    ("m(n)", "from prices import m"),
+    ("m(n)", "@cache|def m(x): return x"),
+    ("m", "if 1:| def m(x): return x"),
+    ("m[0] = 1", "m = [input()]"),
+    ("m.clear()", "from prices import m"),
+  )
+
+  expect not verdict(code, file).starts_with("needs") and not verdict(code, file).contains("--with")
 }

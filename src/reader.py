@@ -55,7 +55,7 @@ def parse(source):
         every_name = identifiers(tree)
         imports = {name: path for node in tree.body for name, path, _ in imported(node)}
         found = [each for node in tree.body for each in definitions(node, source, imports)]
-        return Module(found + list(set_as_globals(tree)), every_name, list(declared(tree)))
+        return Module(found + list(set_as_globals(tree)), every_name, list(declared(tree)), sorted(set(filled(tree))))
     except SyntaxError as error:
         raise Unreadable(error.lineno, error.msg)
     except ValueError as error:
@@ -93,6 +93,14 @@ def declared(node):
         case ast.AST() if not isinstance(node, ast.expr):
             for part in ast.iter_child_nodes(node):
                 yield from declared(part)
+
+
+def filled(tree):
+    """A method whose result isn't used is taken to change its owner."""
+    for node in ast.walk(tree):
+        match node:
+            case ast.Subscript(owner, ctx=ast.Store()) | ast.Attribute(owner, ctx=ast.Store()) | ast.Expr(ast.Call(ast.Attribute(owner))):
+                yield from names_in(owner)
 
 
 def definitions(node, source, imports):

@@ -116,8 +116,10 @@ pub data Definition {
 pub data Module {
   definitions: List<Definition>,
   identifiers: List<Text>,
+
   // the names that `def`, `class` or a plain `import` sets, even under an `if`
   declared: List<Text>,
+  filled: List<Text>,  // those that some line seems to change in place, as `PRICES[3] = 4` does
 }
 
 pub fn Module.class_named(self, name: Str) -> Class? {
