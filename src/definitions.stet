@@ -51,6 +51,8 @@ fn only_recursive_name(module: Module) -> Text {
 // They're in the file's order. But a stand-in has no place there, so the names as far as the last
 // stand-in come first, in their own order, in which each has to follow those that it uses.
 pub fn named(module: Module, names: [Text]) -> List<Definition> {
+  claim every each in result { module.definitions.has(each) }
+
   found = module.definitions.filter(each => each.names.any(name => names.has(name)))
   stand_ins = found.filter(each => each.meaning is :stand_in(_)).flat_map(each => each.names)
   last = names.find_last_where(name => stand_ins.has(name)) else return found
@@ -62,6 +64,17 @@ pub fn named(module: Module, names: [Text]) -> List<Definition> {
 // The file as the comparison sees it. A statement that sets a stand-in's name has no source left to
 // run, so any other name that it sets needs a stand-in too.
 pub fn with_stand_ins(module: Module, stand_ins: [Definition]) -> Module {
+  // All that's left to run is the stand-ins, and statements that set none of their names.
+  claim every each in result.definitions {
+    stand_ins.has(each)
+      or each.source == ""
+      or (module.definitions.has(each) and every stand_in in stand_ins {
+        every name in stand_in.names { not each.names.has(name) }
+      })
+  }
+
+  claim every stand_in in stand_ins { result.definitions.has(stand_in) }
+
   replaced = stand_ins.flat_map(each => each.names)
   rest = module.definitions.map(each => {
     name = each.names.first_where(own => replaced.has(own)) else return each

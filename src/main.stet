@@ -13,8 +13,8 @@ import ./refusal { Refusal, stand_in_advice }
 import ./runner { BadProgram, Runner }
 import ./source_file { SourceFile }
 import ./summary
-import ./syntax { Definition, Function, Module }
-import ./values { BadOption }
+import ./syntax { Function, Module }
+import ./values { BadOption, Values }
 import ./writer { Conversion }
 
 // The only definitions that are run are those that passed the check for side effects, and the
@@ -23,6 +23,25 @@ claim before Runner.run(job) {
   any purity.check(module, function, _) returned needs {
     job.program == definitions.program(definitions.named(module, needs))
       or is_looping_program(job.program, function, needs)
+  }
+}
+
+// What's checked, and so what's run, is a file in which the stand-ins have replaced their lines.
+claim before purity.check(module, _, _) {
+  any Reader.parse(_) returned file { has_stand_ins(module, file) }
+}
+
+// The text that's given out is worked out from the file and the function's name, and no `--with`.
+claim before give_out(_, text) {
+  any io.read_text(_, _) returned contents {
+    any writer.convert(source, module, function, _) returned conversion {
+      text == SourceFile.new(contents).in_same_style(conversion.file)
+        and source == SourceFile.new(contents).text
+        and (any Reader.parse(parsed) returned found { parsed == source and found == module })
+        and any definitions.recursive_function(searched, _) returned chosen {
+          searched == module and chosen == function
+        }
+    }
   }
 }
 
@@ -55,31 +74,36 @@ claim before comparison.compare(_, _, compared) {
 claim never uses files except [io.read_text, io.is_same_file, give_out]
 claim never uses Stdout except [cli.read, cli.report, give_out]
 
-// Whether the version's code is just what Python reads in a file that has these contents.
+// Whether the version's code is just what Python reads in a file that has these contents, with the
+// stand-ins that were given.
 spec fn is_read_from(version: Version, contents: Str) -> Bool {
-  any Reader.parse(text) returned module {
-    text == SourceFile.new(contents).text and version.module == module
+  any Reader.parse(text) returned file {
+    text == SourceFile.new(contents).text and has_stand_ins(version.module, file)
+  }
+}
+
+spec fn has_stand_ins(module: Module, file: Module) -> Bool {
+  any values.read returned given {
+    module == definitions.with_stand_ins(file, given.definitions)
   }
 }
 
 spec fn is_looping_program(program: Str, function: Function, needs: [Text]) -> Bool {
   any writer.convert(_, _, converted, _) returned conversion {
-    converted == function
-      and any Reader.parse(_) returned written {
-        program == definitions.program(definitions.named(written, looping_names(needs, conversion)))
-      }
+    converted == function and any looping_version returned looping {
+      program == looping.program()
+        and looping.names == needs + conversion.added
+        and any Reader.parse(_) returned written { has_stand_ins(looping.module, written) }
+    }
   }
 }
-
-fn looping_names(needs: [Text], conversion: Conversion) -> List<Text> { needs + conversion.added }
 
 // Turns a recursive Python function into loops that fill a table.
 data Options {
   file: cli.File,
-  function: Text?,  // the function to convert, if several call themselves
-  // a parameter's value to compare on, or a stand-in for the file's data, such as 'cuts=[3, 5]'
-  values: List<Text>,
-  out: cli.File?,  // where to save the converted file, in place of printing it
+  function: Text?,     // the function to convert, if several call themselves
+  values: List<Text>,  // a value to compare on, for a parameter or the file's data: 'cuts=[3, 5]'
+  out: cli.File?,      // where to save the converted file, in place of printing it
 }
 
 Options is cli.Cli {
@@ -89,30 +113,35 @@ Options is cli.Cli {
   out as "-o --out FILE"
 }
 
-// The looping version is read back from the very text that will be given out. This also returns
-// the given values on which the versions weren't compared.
+// It's read back from the very text that will be given out.
+fn looping_version(output: Str, conversion: Conversion, needs: [Text], given: Values) -> Version {
+  Version {
+    module: definitions.with_stand_ins(
+      Reader.parse(SourceFile.new(output).text),
+      given.definitions,
+    ),
+    names: needs + conversion.added,
+    watched: conversion.reader,
+  }
+}
+
+// This also returns the given values on which the versions weren't compared.
 fn compare_versions(
   original: Version,
   function: Function,
   conversion: Conversion,
   output: Str,
-  stand_ins: [Definition],
-  given: [Given],
+  given: Values,
 ) -> (Agreement, List<Given>) {
-  looping = Version {
-    module: definitions.with_stand_ins(Reader.parse(SourceFile.new(output).text), stand_ins),
-    names: looping_names(original.names, conversion),
-    watched: conversion.reader,
-  }
-
-  chosen = inputs.choose(function, original.definitions(), given, probes => {
+  looping = looping_version(output, conversion, original.names, given)
+  chosen = inputs.choose(function, original.definitions(), given.arguments, probes => {
     comparison.run_original(original, probes)
       .map(run => run.ending is :returned(_) and run.calls > 1)
   })
 
   agreement = comparison.compare(original, looping, chosen.map(input => input.source))
   compared = chosen.filter(input => agreement.has_compared(input.source))
-  (agreement, inputs.left_out(given, compared))
+  (agreement, inputs.left_out(given.arguments, compared))
 }
 
 // The cause may be data that isn't filled, or else the constant whose line raised an error.
@@ -123,9 +152,9 @@ fn not_compared(reason: Str, original: Version, raising_line: Text?) -> Refusal 
     }
   }
 
-  raiser = original.definitions()
-    .first_where(each => each.meaning is :constant(_) and each.source == raising_line)
-  name = raiser?.names.first() else return Refusal { reason }
+  raisers = original.definitions()
+    .filter(each => each.meaning is :constant(_) and each.source == raising_line)
+  name = raisers.flat_map(each => each.names).first() else return Refusal { reason }
   Refusal { reason: "{reason}, so {stand_in_advice(name)}" }
 }
 
@@ -142,8 +171,7 @@ fn run(options: Options) {
   module = Reader.parse(source.text)
   function = definitions.recursive_function(module, options.function)
   given = values.read(options.values, module, function)
-  stand_ins = given.definitions(module)
-  stood_in = definitions.with_stand_ins(module, stand_ins)
+  stood_in = definitions.with_stand_ins(module, given.definitions)
   needs = purity.check(stood_in, function, values.rows_in(given.arguments, module))
   given.require_needed(needs)
 
@@ -154,7 +182,7 @@ fn run(options: Options) {
   original = Version { module: stood_in, names: needs, watched: function.name }
   (agreement, left_out) = {
     given.try_out(original)
-    compare_versions(original, function, conversion, output, stand_ins, given.arguments)
+    compare_versions(original, function, conversion, output, given)
   } catch e {
     match e {
       NothingCompared(nothing) => {

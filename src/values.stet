@@ -18,28 +18,40 @@ fn bad_value(given: Given, problem: Str) -> BadOption {
 }
 
 // Each list is in the order of the command line.
-pub data Values { arguments: List<Given>, stand_ins: List<Given> }
+pub type Values {
+  pub readonly arguments: List<Given>,
+  pub readonly stand_ins: List<Given>,
+  pub readonly definitions: List<Definition>,  // the statements that set the stand-ins
+}
+  claim @definitions.size == @stand_ins.size
+  claim every at, each in @definitions { each.names.has(@stand_ins[at].name) }
 
 pub fn read(texts: [Text], module: Module, function: Function) -> Values {
-  var values = Values { arguments: [], stand_ins: [] }
+  var arguments = List<Given>(), stand_ins = List<Given>()
   for text in texts {
     given = read_one(text, module, function)
     if function.parameters.any(each => each.name == given.name) {
-      values.arguments.push(given)
+      arguments.push(given)
     } else if not purity.is_data(module, given.name) {
       fail bad_value(
         given,
-        "`{given.name}` is a function, a class or a module, and only data can have a stand-in",
+        "only data can have a stand-in, and not a function, a class or a module",
       )
-    } else if values.stand_ins.any(each => each.name == given.name) {
+    } else if stand_ins.any(each => each.name == given.name) {
       fail bad_value(given, "`{given.name}` already has a stand-in")
     } else {
-      values.stand_ins.push(given)
+      stand_ins.push(given)
     }
   }
 
-  // This is tested exactly once the function has passed, but a wrong name comes before any refusal.
-  stood_in = definitions.with_stand_ins(module, values.definitions(module))
+  values = Values {
+    arguments,
+    definitions: stand_ins.map(each => definition_of(each, module)),
+    stand_ins,
+  }
+
+  // What's needed is only known once the function has passed, but a wrong name comes before that.
+  stood_in = definitions.with_stand_ins(module, values.definitions)
   values.require_needed(
     definitions.mentioned(stood_in, rows_in(values.arguments, module) + [function.name])
   )
@@ -52,18 +64,15 @@ pub fn Values.require_needed(self, needs: [Text]) {
   }
 }
 
-// The statements that set the stand-ins.
-pub fn Values.definitions(self, module: Module) -> List<Definition> {
-  @stand_ins.map(each => Definition {
-    names: [each.name],
-    meaning: :stand_in(each.value),
+fn definition_of(stand_in: Given, module: Module) -> Definition {
+  Definition {
+    names: [stand_in.name],
+    meaning: :stand_in(stand_in.value),
     line: 1,
-    source: statement(each),
-    mentions: rows_in([each], module),
-  })
+    source: "{stand_in.name} = {stand_in.source}",
+    mentions: rows_in([stand_in], module),
+  }
 }
-
-fn statement(stand_in: Given) -> Text { "{stand_in.name} = {stand_in.source}" }
 
 fn read_one(text: Str, module: Module, function: Function) -> Given {
   bad = BadOption {
@@ -130,8 +139,8 @@ pub fn Values.try_out(self, original: Version) {
 
   runs = comparison.run_original(original, made.map(each => each.source)) catch BadProgram(bad) {
     (line, error) = bad.raised else fail bad
-    wrong = @stand_ins.first_where(each => statement(each) == line) else fail bad
-    fail bad_value(wrong, "it {comparison.told(:raised(error))}")
+    at = @definitions.find_where(each => each.source == line) else fail bad
+    fail bad_value(@stand_ins[at], "it {comparison.told(:raised(error))}")
   }
 
   for at, run in runs {
