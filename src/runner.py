@@ -68,8 +68,8 @@ class Watch:
 def size(value):
     if isinstance(value, int):
         return value.bit_length()
-    if type(value) not in SIMPLE:
-        value = parts(value) or value
+    if type(value) is Fraction or hasattr(value, "__dataclass_fields__"):
+        value = parts(value)
     if isinstance(value, tuple) and len(value) < 10:
         return max((size(part) for part in value if not isinstance(part, tuple)), default=0)
     return len(value) if isinstance(value, (str, bytes, tuple, list, set, dict)) else 0
