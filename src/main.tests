@@ -670,3 +670,16 @@ test "a constant that's added to later still converts on its first value" with s
     expect run.exit_code == 0 and not run.stderr.contains("stand-in")
   })
 }
+
+test "data that the file never sets by name can have a stand-in" with scenarios {
+  with_file("exec(open('prices.py').read())\n{by_prices}", () => {
+    expect run_command("in.py {some_prices}").stderr.contains("\nstand-ins: PRICES\n")
+  })
+}
+
+test "a parameter that hides loaded data wins, and the refusal says to rename it" with scenarios {
+  with_file("from saw import K\ndef f(n, K=K): return K if n < 1 else f(n - 1, K)", () => {
+    expect run_command("in.py --with K=1").stderr
+      .ends_with("rename the parameter `K` and give a stand-in by --with K=VALUE\n")
+  })
+}
