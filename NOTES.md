@@ -1,10 +1,9 @@
 # Notes
 
 ## Open questions
-- **Should more of a decimal's, a fraction's or a row's methods be allowed?** Only `quantize` was asked
-  for, so `.sqrt()`, `.numerator` and `._replace()` are still refused, though they're harmless.
-- **What if a parameter has the name of loaded data that's needed too,** as in `def f(n, CUTS=CUTS)`?
-  The parameter wins, so that data can't be given a stand-in, and the refusal says to rename one.
+- **Should the summary warn that a call outside the table has lost its cache?** `best(700.5)` doesn't
+  meet "used when", so it goes by plain recursion, which can be far slower than the cached function was.
+  Only one more line was asked for, so just README.md says so.
 
 ## Rules that must always hold
 1. No table cell is read before it's filled, whatever the real data turns out to be.
@@ -18,16 +17,20 @@
 8. The summary never counts an input as compared when it wasn't.
 9. The converted file is the same whatever stand-ins I give.
 10. The lines that a stand-in stands in for are never run.
+11. The converted function remembers nothing from one call to the next, so an edited price counts at
+    once.
+12. A function with no cache gets the same file and summary as it did before caches were accepted.
 
 ## Other rules
 What's refused:
 - Anything that isn't known to be harmless counts as a side effect. src/purity.stet and
   src/library.stet have the lists. Getting or setting the decimal context counts, and so does setting
   a field. The flags that decimal arithmetic raises don't.
-- These are refused too: `while`, `try`, `with`, `match`, `:=`, inner functions, decorators, `*args`,
-  `import *`, type parameters as in `def f[T]`, `is` on anything but None, True or False, an iterator
-  that's kept, and a helper that recurses.
-- A cache or a memo dict is refused, so take it out first.
+- These are refused too: `while`, `try`, `with`, `match`, `:=`, inner functions, `*args`, `import *`,
+  type parameters as in `def f[T]`, `is` on anything but None, True or False, an iterator that's kept,
+  and a helper that recurses.
+- So is any decorator but a lone cache on the function that's converted, and so is a memo dict.
+- `.sqrt()`, `.numerator` and `._replace()` are refused, though they're harmless.
 - A function may change a list, set or dict only through a variable that never holds anyone else's.
   But `trail += [n]` on a changing argument is accepted, and only ever run on numbers.
 - Each name that the function uses must be set just once, at the file's top level, unless it has a
@@ -38,8 +41,25 @@ What's refused:
 - A bool isn't a whole number here, so pass a changing flag as 0 or 1. Nor is a decimal or a
   fraction, whatever its value.
 
+Caches:
+- A cache is `cache` or `lru_cache` from `functools`, under any name that nothing else in the file sets.
+  The import may be under an `if` or a `try`, and a fallback for when it fails is ignored. For a cached
+  function, it may be `from functools import *`. One that's kept in a variable, as in
+  `remember = lru_cache(None)`, counts as another decorator.
+- The decorator's lines are taken off, with any comment on them. Its arguments are never run, so their
+  data needs no stand-in. If they set a name by `:=`, it counts as another decorator.
+- Without `--function`, a cached function is chosen only if no plain one calls itself. If several plain
+  ones do, only those are listed.
+- The summary says `cache:     removed`, straight before "compared".
+- The comparison runs the original without its cache, so a list will do for a parameter.
+- The function is refused if the file uses its `cache_clear`, `cache_info`, `cache_parameters` or
+  `__wrapped__`, even by `getattr`, and the first such line is named. If the file passes the function
+  around as a value, using one of those on any variable counts, as in `for f in [best]: f.cache_clear()`.
+
 Stand-ins:
-- A parameter of the same name wins. Changing or calling the data is refused, as for any constant.
+- A parameter of the same name wins. So with `def f(n, CUTS=CUTS)`, a loaded `CUTS` can't have a
+  stand-in, and the refusal says to rename the parameter.
+- Changing or calling the data is refused, as for any constant.
 - It exits with 2 for a second stand-in for one name, for a name that isn't needed, and for a function,
   a class or a module. A name that's only used to work out another stand-in's data isn't needed.
 - Data that the file never sets by name, as with `globals().update(...)`, can have one too.
