@@ -12,7 +12,8 @@ pub fn find(module: Module, name: Str) -> Definition? {
   matches.first()
 }
 
-// The function to convert: the one that's named, or else the only one that calls itself.
+// The function to convert: the one that's named, or else the only one that calls itself. One
+// with a cache only counts if no plain one does.
 pub fn recursive_function(module: Module, name: Str?) -> Function {
   chosen: Text = if name is some(given) { given } else { only_recursive_name(module) }
   definition = find(module, chosen)
@@ -30,13 +31,15 @@ pub fn recursive_function(module: Module, name: Str?) -> Function {
 }
 
 fn only_recursive_name(module: Module) -> Text {
-  var names = List<Text>()
+  var plain = List<Text>(), cached = List<Text>()
   for definition in module.definitions {
     if definition.meaning is :function(function) and not function.recursive_calls().is_empty() {
-      names.push_unique(function.name)
+      edit kind = if function.is_cached() { cached } else { plain }
+      kind.push_unique(function.name)
     }
   }
 
+  names = if plain.is_empty() { cached } else { plain }
   match names {
     [name] => name
     [] => fail Refusal {

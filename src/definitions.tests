@@ -1,4 +1,4 @@
-import ./samples { function_in, parse }
+import ./samples { function_in, listed, parse }
 
 const two = "def f(n): return f(n - 1)|def g(n): return g(n - 1)|def h(n): return f(n)|K = 1"
 
@@ -23,4 +23,60 @@ test "anything else is refused" {
   expect reason("@cache|def f(n): return f(n - 1)", "f") == "`f` has a decorator"
   expect reason("def f(n): return f(n - 1)|f = 3", none) == "`f` is set more than once in the file"
   expect reason("", none).starts_with("no plain top-level function calls itself")
+}
+
+const recursive_f = "def f(n): return f(n - 1)"
+
+test "a cache is known however it's imported, with or without arguments" {
+  top = each(listed("""
+    from functools import cache|@cache;  from functools import reduce, lru_cache|@lru_cache
+    import functools|@functools.cache;  import sys, functools as tools|@tools.lru_cache
+    from functools import lru_cache as remember|@remember;  import functools as cache|@cache.cache
+    import functools|import functools|@functools.cache;  from functools import cache|def g(cache): cache = 1|@cache
+    """))
+
+  arguments = each("", "()", "(None)", "(maxsize=2 ** 16, typed=True)", "(**OPTIONS)")
+  expect function_in("{top}{arguments}|{recursive_f}").is_cached()
+}
+
+test "any other decorator is refused, even if it's spelled like a cache" {
+  top = each(listed("""
+    from functools import cache|@timed|@cache;  from functools import cache|@cache|@timed
+    from functools import cache|@cache|@cache;  from functools import lru_cache|@lru_cache()(timed)
+    from functools import singledispatch as cache|@cache;  import functools|@functools.wraps(g)
+    from yard import cache|@cache;  from .functools import cache|@cache;  import functools|@functools
+    import yard as functools|@functools.cache;  import functools|@yard.functools.cache
+    from functools import cache|from yard import cache|@cache;  from functools import cache|@cache.cache
+    from functools import cache|def cache(g): return timed(g)|@cache;  import functools|@cache
+    from functools import cache|if DEBUG: cache = timed|@cache;  def g(): from functools import cache|@cache
+    from functools import cache|def g():| global cache| cache = timed|g()|@cache
+    import functools|functools = yard|@functools.cache;  import functools|@functools.lru_cache(N := 9)
+    from functools import lru_cache|remember = lru_cache(None)|@remember
+    """))
+
+  expect reason("{top}|{recursive_f}", "f") == "`f` has a decorator"
+  expect reason("{top}|{recursive_f}", none).starts_with("no plain top-level function calls itself")
+}
+
+type Kind = plain | cached | plain_helper | cached_helper | timed
+
+test "a cached function is chosen only if no plain one calls itself" {
+  kinds = [each(Kind.all), each(Kind.all), each(Kind.all)]
+  var file = "from functools import cache", plain = List<Text>(), cached = List<Text>()
+  for at, kind in kinds {
+    if kind is :cached | :cached_helper { file.add("|@cache") }
+    if kind is :timed { file.add("|@timed") }
+    file.add(
+      "|def f{at}(n): return {if kind is :plain_helper | :cached_helper { "g" } else { "f{at}" }}(n - 1)"
+    )
+    if kind is :plain { plain.push("f{at}") }
+    if kind is :cached { cached.push("f{at}") }
+  }
+
+  match (plain[..], cached[..]) {
+    ([], []) => expect reason(file, none).starts_with("no plain top-level function calls itself")
+    ([name], _) | ([], [name]) => expect function_in(file).name == name
+    ([], names) | (names, _) =>
+      expect reason(file, none).ends_with("--function: {names.join(", ")}")
+  }
 }

@@ -196,7 +196,8 @@ fn run(options: Options) {
   }
 
   give_out(options.out?.path(), output)
-  lines = summary.lines(safe, agreement, left_out, given.stand_ins.map(each => each.name))
+  stand_ins = given.stand_ins.map(each => each.name)
+  lines = summary.lines(safe, agreement, left_out, stand_ins, function.is_cached())
   io.print_error((["converted: {function.name}"] + lines).join("\n"))
 }
 

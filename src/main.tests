@@ -683,3 +683,121 @@ test "a parameter that hides loaded data wins, and the refusal says to rename it
       .ends_with("rename the parameter `K` and give a stand-in by --with K=VALUE\n")
   })
 }
+
+const cached_best = """
+  from functools import cache
+
+  PRICES = \{30: 120, 45: 195, 60: 270, 90: 410}
+
+
+  @cache
+  def best(length):
+      return max([0] + [price + best(length - cut) for cut, price in PRICES.items() if cut <= length])
+
+  """
+
+const cached_common = """
+  import functools
+
+  A, B = "larch", "birch"
+
+
+  @functools.lru_cache(maxsize=None)
+  def common(i, j):
+      if i <= 0 or j <= 0:
+          return 0
+      if A[i - 1] == B[j - 1]:
+          return 1 + common(i - 1, j - 1)
+      return max(common(i - 1, j), common(i, j - 1))
+
+  """
+
+const cached_fewest = """
+  from functools import lru_cache as remember
+
+
+  @remember
+  def fewest(n, lengths):
+      if n <= 0:
+          return 0
+      return 1 + min(fewest(n - length, lengths) for length in lengths)
+
+  """
+
+const cached_price_list = price_list
+  .replace("from typing", "from functools import lru_cache\nfrom typing")
+  .replace("def best", "@lru_cache(4096)\ndef best")
+
+test "a cached function is converted as it would be without that line, and the summary says so"
+    with scenarios {
+  (source, options, expected) = each(
+    (
+      cached_best,
+      "",
+      "used when: length and all of PRICES are ints, min(PRICES) >= 1\ncache:     removed\ncompared:",
+    ),
+    (cached_common, "", "rows kept: 2\n"),
+    (cached_fewest, "--with 'lengths=(3, 5)'", "rows kept: max(lengths) + 1\n"),
+    (cached_fewest, "", "rows kept: max(lengths) + 1\n"),  // A cache can't take a guessed list.
+    (cached_price_list, some_cuts, "stand-ins: CUTS\ncache:     removed\ncompared:"),
+  )
+
+  with_file(source, () => {
+    run = run_command("in.py {options} --out fast.py")
+    expect run.exit_code == 0 and run.stdout == "" and run.stderr.contains(expected)
+
+    write_file("plain.py", source.split('\n').filter(line => not line.starts_with("@")).join("\n"))
+    plain = run_command("plain.py {options}")
+    expect read_file("fast.py") == plain.stdout and not plain.stderr.contains("cache:")
+    expect run.stderr == plain.stderr.replace("compared:", "cache:     removed\ncompared:")
+  })
+}
+
+test "a cache's arguments are never run, and need no stand-in" with scenarios {
+  with_file("from functools import lru_cache\n@lru_cache(SIZE // 0)\n{fibonacci}", () => {
+    expect run_command("in.py").exit_code == 0 and run_command("in.py --with SIZE=1").exit_code == 2
+  })
+}
+
+test "a plain function is chosen before a cached one, which keeps its cache" with scenarios {
+  ways = "\n\ndef ways(n):\n    return 1 if n <= 1 else ways(n - 1) + ways(n - 2)\n"
+  with_file(cached_best + ways, () => {
+    run = run_command("in.py")
+    expect run.exit_code == 0 and run.stdout.starts_with(cached_best)
+    expect run.stderr.starts_with("converted: ways\n") and not run.stderr.contains("cache")
+    expect run_command("in.py --function best").stderr.contains("\ncache:     removed\n")
+  })
+}
+
+test "a cache excuses nothing else" with scenarios {
+  collatz = """
+    from functools import cache
+
+
+    @cache
+    def steps(n):
+        if n == 1:
+            return 0
+        return 1 + steps(n // 2 if n % 2 == 0 else 3 * n + 1)
+
+    """
+
+  timed = cached_best
+    .replace("PRICES = ", "from stopwatch import timed\n\nPRICES = ")
+    .replace("@cache", "@timed\n@cache")
+  cached = "from functools import cache\n@cache\n"
+  (source, options, reason) = each(
+    (collatz, "", "no provable filling order"),
+    (timed, "--function best", "`best` has a decorator"),
+    (cached + "def f(n): return n and f(n - 1) or print(n)", "", "side effects"),
+    (cached + "def f(n, *p): return n and f(n - 1)", "--function f", "takes `*`"),
+    (cached + unequal_twins, "", "the versions disagree"),
+    (cached + "def f(n):\n  M[n] = n and f(n - 1)\n  return M[n]\nM = \{}", "", "it changes `M`"),
+  )
+
+  with_file(source, () => {
+    run = run_command("in.py {options} --out fast.py")
+    expect run.exit_code == 1 and run.stdout == "" and read_file("fast.py") is none
+    expect run.stderr.contains(reason)
+  })
+}

@@ -146,6 +146,10 @@ fn Checker.global(edit self, name: Str, line: Int) {
   scope = Scope { line: definition.line }
   if is_builtin(name) { fail scope.refuse("hides Python's own `{name}`") }
   match definition.meaning {
+    :function(function) if function.is_cached() and name != @target => fail Refusal {
+      line: definition.line,
+      reason: "`{name}` has a decorator",
+    }
     :function(function) => @function(function)
     :class(class) => @class(name, class, scope)
     :constant(value) => @expression(value, scope)

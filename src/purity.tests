@@ -404,3 +404,21 @@ test "a stand-in is only advised where it would help" {
 
   expect not verdict(code, file).starts_with("needs") and not verdict(code, file).contains("--with")
 }
+
+test "a cache on a helper is refused, whether or not the function has one" {
+  (use, advice) = each(("g(n)", ""), ("h(n)", ""), ("K", ", so give a stand-in by --with K=VALUE"))
+  function = "{each("", "@cache")}|def f(n): return f(n - 1) + {use}"
+  file = "from functools import cache|@cache|def g(x): return x|def h(x): return g(x)|K = g(1)"
+  expect verdict_on("{file}|{function}") == "3: `g` has a decorator{advice}"
+}
+
+test "a function doesn't need its cache's import or arguments" {
+  expect verdict_on(
+    "import functools|N = input()|@functools.lru_cache(N)|def f(n): return f(n - 1)"
+  ) == "needs f"
+}
+
+test "methods that nobody asked for stay refused" {
+  name = each("sqrt()", "numerator", "_replace()")
+  expect verdict("p.{name}").starts_with("2: `f` uses `.{name.trim_suffix("()")}`, which isn't")
+}

@@ -1,6 +1,7 @@
 """The Python side of reader.stet: copies ast's tree into the types of syntax.stet."""
 import ast
 import contextlib
+import copy
 import io
 import re
 import tokenize
@@ -34,6 +35,7 @@ UNSUPPORTED = {
     ast.Await: "`await`", ast.NamedExpr: "`:=`", ast.Lambda: "a lambda that isn't a simple key",
 }
 
+CACHES = {"functools.cache", "functools.lru_cache"}
 NAMED_TUPLES = {"collections.namedtuple", "typing.NamedTuple"}
 
 # The options of `dataclass` and `field` that may be either True or False. Without `eq`, rows would be
@@ -54,8 +56,10 @@ def parse(source):
             compile(source, "source", "exec", dont_inherit=True)  # Finds errors that parsing doesn't.
         every_name = identifiers(tree)
         imports = {name: path for node in tree.body for name, path, _ in imported(node)}
-        found = [each for node in tree.body for each in definitions(node, source, imports)]
-        return Module(found + list(set_as_globals(tree)), every_name, list(declared(tree)), sorted(set(filled(tree))))
+        as_globals = list(set_as_globals(tree))
+        caches = cache_names([*origins(tree), *((name, None) for each in as_globals for name in each.names)])
+        found = [each for node in tree.body for each in definitions(node, source, imports, caches)]
+        return Module(found + as_globals, every_name, list(declared(tree)), sorted(set(filled(tree))))
     except SyntaxError as error:
         raise Unreadable(error.lineno, error.msg)
     except ValueError as error:
@@ -103,21 +107,23 @@ def filled(tree):
                 yield from names_in(owner)
 
 
-def definitions(node, source, imports):
+def definitions(node, source, imports, caches):
     def definition(meaning, statement=node):
         return Definition(names_set_by(statement), meaning, node.lineno, ast.unparse(statement), mentions(statement))
 
     match node:
         case _ if depth(node) > MAX_DEPTH:
             yield definition(Meaning.unsupported(f"is nested more than {MAX_DEPTH} levels deep"))
-        case ast.FunctionDef(decorator_list=[_, *_]):
+        case ast.FunctionDef(decorator_list=[_, *_]) if not has_only_cache(node, caches):
             yield definition(Meaning.unsupported("has a decorator"))
         case ast.FunctionDef() if node.args.vararg or node.args.kwarg:
             yield definition(Meaning.unsupported("takes `*` or `**` arguments"))
         case ast.FunctionDef(type_params=[_, *_]):
             yield definition(Meaning.unsupported("has type parameters"))
         case ast.FunctionDef():
-            yield definition(Meaning.function(function(node, source, imports)))
+            bare = copy.copy(node)
+            bare.decorator_list = []  # A cache's arguments aren't checked, so they mustn't be run.
+            yield definition(Meaning.function(function(node, source, imports)), bare)
         case ast.ClassDef():
             yield definition(Meaning.class_(declared_class(node, imports)))
         case ast.Assign([ast.Name()], ast.Call(maker)) if path_of(maker, imports) in NAMED_TUPLES:
@@ -149,6 +155,33 @@ def path_of(node, imports):
             return imports.get(name)
         case ast.Attribute(ast.Name(owner), name) if owner in imports:
             return f"{imports[owner]}.{name}"
+
+
+def origins(node):
+    """Each name that it sets, with the path that it's imported from, or None if it isn't imported."""
+    match node:
+        case ast.Import() | ast.ImportFrom():
+            return [(name, path) for name, path, _ in imported(node)]
+        case ast.Module():
+            parts = node.body
+        case _:
+            return [(name, None) for name in names_set_by(node)]
+    return [origin for part in parts for origin in origins(part)]
+
+
+def cache_names(settings):
+    """The ways to write a cache, such as `remember` or `functools.cache`, by names that are never anything else."""
+    modules = {name for name, _ in settings} - {name for name, path in settings if path != "functools"}
+    functions = {name for name, _ in settings} - {name for name, path in settings if path not in CACHES}
+    return functions | {path.replace("functools", name) for name in modules for path in CACHES}
+
+
+def has_only_cache(node, caches):
+    """A decorator that sets a name by `:=` can't be taken off."""
+    match node.decorator_list:
+        case [ast.Call(maker) as decorator] | [maker as decorator]:
+            return ast.unparse(maker) in caches and not names_set_by(decorator)
+    return False
 
 
 def names_in(node):
@@ -310,9 +343,10 @@ def function(node, source, imports):
     starts = [(call.lineno, call.col_offset) for call in calls if getattr(call.func, "id", None) == node.name]
     body_starts = [(each.lineno, each.col_offset) for each in node.body]
     hidden = [arg.arg for arg in positional + args.kwonlyargs]
+    cache_lines = next(((each.lineno, each.end_lineno) for each in node.decorator_list), None)
     return Function(
         node.name, parameters, block(node.body), header, docstring, node.lineno, node.end_lineno, body_starts, starts,
-        [(name, path) for name, path in imports.items() if name not in hidden],
+        [(name, path) for name, path in imports.items() if name not in hidden], cache_lines,
     )
 
 

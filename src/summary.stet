@@ -53,6 +53,7 @@ pub fn lines(
   agreement: Agreement,
   left_out: [Given],
   stand_ins: [Text] = [],
+  had_cache: Bool = false,
 ) -> List<Text> {
   words = spelling_for(safe)
   order = safe.plan.loops.map(each => {
@@ -76,6 +77,7 @@ pub fn lines(
   ]
 
   if not stand_ins.is_empty() { report.push("stand-ins: {stand_ins.join(", ")}") }
+  if had_cache { report.push("cache:     removed") }
   report.push(
     "compared:  the same on all {compared} inputs, of which {telling} put the table to work"
   )

@@ -79,7 +79,13 @@ pub data Function {
 
   // The name and path of each of the file's imports that a parameter doesn't hide.
   imports: List<(Text, Text)>,
+
+  // The first and last lines of what follows the `@`, if it's decorated with a cache. All else,
+  // even its definition's source, is as it would be without that.
+  cache_lines: (Int, Int)?,
 }
+
+pub fn Function.is_cached(self) -> Bool { @cache_lines is not none }
 
 // Its ways to write `Decimal` and `Fraction`, such as `decimal.Decimal`.
 pub fn Function.exact_numbers(self) -> List<Text> {

@@ -27,13 +27,24 @@ pub fn convert(source: Str, module: Module, function: Function, safe: SafePlan) 
   writer.looping_function()
   writer.outer_function(lines[..function.last_line])
 
-  before = lines[..function.first_line - 1].map(line => copy line)
+  before = without_cache(lines[..function.first_line - 1], function)
   after = lines[function.last_line..].map(line => copy line)
   Conversion {
     file: (before + writer.lines + after).join("\n"),
     added: writer.added,
     reader: writer.reader,
   }
+}
+
+// `lines` are those above the `def`. Brackets can put a decorator's ends on lines of their own.
+fn without_cache(lines: [Str], function: Function) -> List<Text> {
+  var kept = lines.map(line => copy line)
+  (first, last) = function.cache_lines else return kept
+  start = lines[..first].find_last_where(line => line.trim().starts_with("@"))
+    else panic("a decorator has an `@`")
+  closing = lines[last..].find_last_where(line => line.trim().starts_with(")"))
+  kept.remove_range(start, if closing is some(at) { last + at + 1 } else { last })
+  kept
 }
 
 fn check_builtins(module: Module, function: Function) {

@@ -308,3 +308,21 @@ test "what's in math or sys isn't taken for a field" {
   file = converted("import sys|def f(n): return 0 if n < 1 or n > sys.maxsize else f(n - 1)")
   expect file.contains("fits_table = type(n) is int\n")
 }
+
+test "a cache's own lines are taken off, and no others" {
+  decorator = each(
+    "@c",
+    "@c(None)  # Don't @ me (really)",
+    "@c(|  maxsize=None,|  # No limit|)",
+    "@ \\|  c",
+    "@(  # Why not?|  c|  # )|)",
+    "@((c|)||)",
+    "@c(2|@ 3)",
+    "@c('''|# ''')",
+    "\u{c}@c",
+  )
+
+  above = "from functools import lru_cache as c|@c|def g(): pass|# Above|"
+  below = each("", "|# (Between|# @c)||") + "def f(n): return n < 1 or f(n - 1)|@c|def h(): pass|"
+  expect converted("{above}{decorator}|{below}") == converted(above + below)
+}
