@@ -15,12 +15,28 @@ pub fn find(module: Module, name: Str) -> Definition? {
 // The function to convert: the one that's named, or else the only one that calls itself. One
 // with a cache only counts if no plain one does.
 pub fn recursive_function(module: Module, name: Str?) -> Function {
+  // No line that was found to use a cache is left without it.
+  claim if succeeds and result.is_cached() {
+    every use in module.cache_uses { not use.functions.has(result.name) }
+  }
+
   chosen: Text = if name is some(given) { given } else { only_recursive_name(module) }
   definition = find(module, chosen)
     else fail Refusal { reason: "there's no top-level function named `{chosen}`" }
 
   problem: Text = match definition.meaning {
-    :function(function) if not function.recursive_calls().is_empty() => return function
+    :function(function) if not function.recursive_calls().is_empty() => {
+      if function.is_cached()
+          and module.cache_uses.first_where(each => each.functions.has(function.name))
+            is some(use) {
+        fail Refusal {
+          line: use.line,
+          reason: "`{use.source}` would stop working once `{chosen}` has no cache, so take it out first",
+        }
+      }
+
+      return function
+    }
     :function(_) => "doesn't call itself"
     :class(_) | :constant(_) | :imported(_) | :stand_in(_) =>
       "isn't a function that this file defines"

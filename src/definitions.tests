@@ -80,3 +80,55 @@ test "a cached function is chosen only if no plain one calls itself" {
       expect reason(file, none).ends_with("--function: {names.join(", ")}")
   }
 }
+
+// `f` and `g` have caches, and the rest starts on line 6.
+fn cache_refusal(rest: Str) -> Text {
+  file = "from functools import cache|@cache|{recursive_f}|@cache|def g(n): return n|{rest}"
+  _ = recursive_function(parse(file), none) catch Refusal(refusal) {
+    return "{refusal.line else 0}: {refusal.reason.cut_text(" would stop working once `f` ").0}"
+  }
+
+  "accepted"
+}
+
+// Places on the second line where `$` sees the file's own `f` and `g`.
+const places = listed("""
+  pass|$;  pass|x = $;  if __name__ == '__main__':| print(f'\{$}');  def h():| return $();  pass|h = lambda: $
+  class C:| def f(self): $;  def h(f): pass|def k(): $;  def h():| def k(f=$, g=1): pass;  async def h():| $
+  def h(): f = g = 1|$;  [f for f in []]|$;  import atexit|atexit.register($)
+  """)
+
+const members = ["cache_clear", "cache_info", "cache_parameters", "__wrapped__"]
+
+test "a use of the function's cache is refused wherever it is, with its name and its line" {
+  use = "f.{each(members)}"
+  expect cache_refusal(each(places).replace("$", use) + "|f.cache_clear()") == "7: `{use}`"
+}
+
+test "so is one by getattr, or through a variable that may hold the function" {
+  (rest, use) = each(
+    ("getattr(f, 'cache_info')()", "getattr(f, 'cache_info')"),
+    ("h = f; h.cache_clear()", "h.cache_clear"),
+    ("for h in (g, f): h.cache_clear()", "h.cache_clear"),
+    ("def reset(h): h.cache_clear()|reset(f)", "h.cache_clear"),
+    ("reset = lambda h: h.cache_clear()|reset(f)", "h.cache_clear"),
+    ("def reset(): h.cache_clear()|def pick():| global h| h = f", "h.cache_clear"),
+    ("def reset(f=f): f.cache_clear()", "f.cache_clear"),
+  )
+
+  expect cache_refusal(rest) == "6: `{use}`"
+}
+
+test "another function's cache may be used, and so may words that only look like a use" {
+  expect cache_refusal(each(places).replace("$", "g.{each(members)}") + "|map(f, [])") == "accepted"
+  expect cache_refusal(each(listed("""
+    'f.cache_clear()'  # f.cache_info();  f.__name__;  yard.f.cache_clear();  cache_clear(f)
+    def reset(f): f.cache_clear()|reset(g);  for h in [g]: h.cache_clear()|f(f.__doc__)
+    def h():| f = g| f.cache_clear()| return f
+    """)))
+    == "accepted"
+}
+
+test "a function with no cache is chosen whatever the file asks of it" {
+  expect reason("from functools import cache|{recursive_f}|f.cache_clear()", none) == "accepted"
+}

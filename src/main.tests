@@ -801,3 +801,16 @@ test "a cache excuses nothing else" with scenarios {
     expect run.stderr.contains(reason)
   })
 }
+
+test "a file that uses the function's cache is refused, with that name and its line"
+    with scenarios {
+  set_price = "\n\ndef set_price(cut, price):\n    PRICES[cut] = price\n    best.cache_clear()\n"
+  with_file(cached_best + set_price, () => {
+    expect run_command("in.py --out fast.py") == CommandResult {
+      exit_code: 1,
+      stderr: "tabulate: in.py:13: refused: `best.cache_clear` would stop working once `best` has no cache, so take it out first\n",
+    }
+
+    expect read_file("fast.py") is none
+  })
+}

@@ -8,8 +8,8 @@ import tokenize
 import warnings
 
 from stet import (
-    Action, Call, Class, Clause, Container, Definition, Expr, Function, Meaning, Module, Operator,
-    Parameter, Relation, Statement, Unreadable,
+    Action, CacheUse, Call, Class, Clause, Container, Definition, Expr, Function, Meaning, Module,
+    Operator, Parameter, Relation, Statement, Unreadable,
 )
 
 OPERATORS = {
@@ -36,6 +36,8 @@ UNSUPPORTED = {
 }
 
 CACHES = {"functools.cache", "functools.lru_cache"}
+CACHE_MEMBERS = {"cache_clear", "cache_info", "cache_parameters", "__wrapped__"}
+
 NAMED_TUPLES = {"collections.namedtuple", "typing.NamedTuple"}
 
 # The options of `dataclass` and `field` that may be either True or False. Without `eq`, rows would be
@@ -59,7 +61,8 @@ def parse(source):
         as_globals = list(set_as_globals(tree))
         caches = cache_names([*origins(tree), *((name, None) for each in as_globals for name in each.names)])
         found = [each for node in tree.body for each in definitions(node, source, imports, caches)]
-        return Module(found + as_globals, every_name, list(declared(tree)), sorted(set(filled(tree))))
+        uses = list(cache_uses(tree)) if caches else []
+        return Module(found + as_globals, every_name, list(declared(tree)), sorted(set(filled(tree))), uses)
     except SyntaxError as error:
         raise Unreadable(error.lineno, error.msg)
     except ValueError as error:
@@ -182,6 +185,42 @@ def has_only_cache(node, caches):
         case [ast.Call(maker) as decorator] | [maker as decorator]:
             return ast.unparse(maker) in caches and not names_set_by(decorator)
     return False
+
+
+def cache_uses(tree):
+    """They're in the file's order. A variable may hold any function that the file passes around."""
+    nodes = list(ast.walk(tree))
+    owners = {node: owner for node in nodes if (owner := cache_owner(node))}
+    if not owners:
+        return
+
+    names = [node for node in nodes if isinstance(node, ast.Name)]
+    local = {name for node in nodes for name in local_names(node)}
+    variables = {name.id for name in names if isinstance(name.ctx, ast.Store) and name not in local}
+    not_passed = local | {node.func for node in nodes if isinstance(node, ast.Call)}
+    not_passed |= {node.value for node in nodes if isinstance(node, ast.Attribute)}
+    passed = sorted({name.id for name in names if isinstance(name.ctx, ast.Load) and name not in not_passed})
+    for node, owner in sorted(owners.items(), key=lambda use: use[0].lineno):
+        functions = passed if owner in local else [owner.id] + (passed if owner.id in variables else [])
+        yield CacheUse(functions, ast.unparse(node), node.lineno)
+
+
+def cache_owner(node):
+    match node:
+        case ast.Attribute(ast.Name() as owner, member) | ast.Call(ast.Name("getattr"), [ast.Name() as owner, ast.Constant(member), *_]):
+            return owner if member in CACHE_MEMBERS else None
+
+
+def local_names(node):
+    """If it's a function, the nodes in its body that name its own variables."""
+    if not isinstance(node, (ast.FunctionDef, ast.AsyncFunctionDef, ast.Lambda)):
+        return []
+    body = [node.body] if isinstance(node, ast.Lambda) else node.body
+    parts = [part for each in body for part in ast.walk(each)]
+    own = {part.arg for part in ast.iter_child_nodes(node.args) if isinstance(part, ast.arg)}
+    own |= {name for each in body for name in names_set_by(each)}
+    own -= {name for part in parts if isinstance(part, ast.Global) for name in part.names}
+    return [part for part in parts if isinstance(part, ast.Name) and part.id in own]
 
 
 def names_in(node):

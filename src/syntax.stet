@@ -119,6 +119,13 @@ pub data Definition {
   mentions: List<Text>,  // every name and attribute that it reads, even in what's unsupported
 }
 
+// Code such as `best.cache_clear`, which only works on a function that has a cache.
+pub data CacheUse {
+  functions: List<Text>,  // the top-level names whose cache it may be
+  source: Text,
+  line: Int,
+}
+
 pub data Module {
   definitions: List<Definition>,
   identifiers: List<Text>,
@@ -126,6 +133,7 @@ pub data Module {
   // the names that `def`, `class` or a plain `import` sets, even under an `if`
   declared: List<Text>,
   filled: List<Text>,  // those that some line seems to change in place, as `PRICES[3] = 4` does
+  cache_uses: List<CacheUse>,
 }
 
 pub fn Module.class_named(self, name: Str) -> Class? {
