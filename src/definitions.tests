@@ -33,6 +33,9 @@ test "a cache is known however it's imported, with or without arguments" {
     import functools|@functools.cache;  import sys, functools as tools|@tools.lru_cache
     from functools import lru_cache as remember|@remember;  import functools as cache|@cache.cache
     import functools|import functools|@functools.cache;  from functools import cache|def g(cache): cache = 1|@cache
+    from functools import *|@lru_cache;  try: import numpy, functools|except ImportError: pass|@functools.cache
+    if NEW: from functools import cache|else: from functools import lru_cache as cache|@cache
+    try: from functools import cache|except ImportError:| from functools import lru_cache| cache = lru_cache(None)|@cache
     """))
 
   arguments = each("", "()", "(None)", "(maxsize=2 ** 16, typed=True)", "(**OPTIONS)")
@@ -52,6 +55,11 @@ test "any other decorator is refused, even if it's spelled like a cache" {
     from functools import cache|def g():| global cache| cache = timed|g()|@cache
     import functools|functools = yard|@functools.cache;  import functools|@functools.lru_cache(N := 9)
     from functools import lru_cache|remember = lru_cache(None)|@remember
+    from yard import *|@cache;  from .functools import *|@cache;  from functools import *|@singledispatch
+    if NEW: from functools import cache|else: from yard import cache|@cache
+    try: from yard import cache|except ImportError: from functools import cache|@cache
+    try:| from functools import cache| import yard|except ImportError: cache = timed|@cache
+    try: from functools import cache|except ImportError: pass|else: cache = timed|@cache
     """))
 
   expect reason("{top}|{recursive_f}", "f") == "`f` has a decorator"

@@ -814,3 +814,12 @@ test "a file that uses the function's cache is refused, with that name and its l
     expect read_file("fast.py") is none
   })
 }
+
+test "a cache may come from `import *`, which stays in the file" with scenarios {
+  with_file(cached_best, () => {
+    write_file("star.py", cached_best.replace("import cache", "import *"))
+    named = run_command("in.py")
+    expect run_command("star.py")
+      == CommandResult { ..named, stdout: named.stdout.replace("import cache", "import *") }
+  })
+}

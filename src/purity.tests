@@ -422,3 +422,20 @@ test "methods that nobody asked for stay refused" {
   name = each("sqrt()", "numerator", "_replace()")
   expect verdict("p.{name}").starts_with("2: `f` uses `.{name.trim_suffix("()")}`, which isn't")
 }
+
+test "`import *` is only allowed from functools, for a cached function, and hides no name" {
+  (top, expected) = each(
+    ("K = 1|from functools import *|@cache", "needs K f"),
+    ("K = 1|from functools import *", "2: `import *` hides where names come from"),
+    (
+      "from functools import *|from os import *|@cache",
+      "2: `import *` hides where names come from",
+    ),
+    (
+      "def reduce(): return 1|from functools import *|K = reduce()|@cache",
+      "2: `reduce` is set more than once in the file",
+    ),
+  )
+
+  expect verdict_on("{top}|def f(n): return f(n - 1) + K").cut_text(", so give").0 == expected
+}

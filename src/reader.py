@@ -2,6 +2,7 @@
 import ast
 import contextlib
 import copy
+import functools
 import io
 import re
 import tokenize
@@ -147,7 +148,8 @@ def imported(node):
             for alias in node.names:
                 yield *names_set_by(alias), alias.name, ast.Import([alias])
         case ast.ImportFrom():
-            for alias in node.names:
+            is_all_of_functools = (node.level, node.module, node.names[0].name) == (0, "functools", "*")
+            for alias in node.names + [ast.alias(name) for name in functools.__all__ if is_all_of_functools]:
                 path = f"{'.' * node.level}{node.module or ''}.{alias.name}"
                 yield *names_set_by(alias), path, ast.ImportFrom(node.module, [alias], node.level)
 
@@ -165,11 +167,18 @@ def origins(node):
     match node:
         case ast.Import() | ast.ImportFrom():
             return [(name, path) for name, path, _ in imported(node)]
-        case ast.Module():
-            parts = node.body
+        case ast.Try() if all(map(imports_only_caches, node.body)):
+            parts = node.body + node.orelse + node.finalbody  # A fallback for an old Python is never run.
+        case ast.Module() | ast.If() | ast.Try():
+            parts = ast.iter_child_nodes(node)
         case _:
             return [(name, None) for name in names_set_by(node)]
     return [origin for part in parts for origin in origins(part)]
+
+
+def imports_only_caches(node):
+    paths = {path for _, path, _ in imported(node)}
+    return paths and paths <= CACHES | {"functools"}
 
 
 def cache_names(settings):
