@@ -66,6 +66,13 @@ claim before give_out(_, text) {
   }
 }
 
+// The comparison never runs a cache, so it couldn't tell if one were left on the looping version.
+claim before comparison.compare(_, looping, _) {
+  every each in looping.definitions() {
+    if each.meaning is :function(function) { not function.is_cached() }
+  }
+}
+
 // No input that was chosen is dropped on the way to the comparison.
 claim before comparison.compare(_, _, compared) {
   any inputs.choose returned chosen { chosen.map(input => input.source) == compared }
@@ -134,6 +141,10 @@ fn compare_versions(
   given: Values,
 ) -> (Agreement, List<Given>) {
   looping = looping_version(output, conversion, original.names, given)
+  if looping.definitions().any(each => each.meaning is :function(it) and it.is_cached()) {
+    fail Refusal { reason: "the looping version still has a cache, which is a bug in tabulate" }
+  }
+
   chosen = inputs.choose(function, original.definitions(), given.arguments, probes => {
     comparison.run_original(original, probes)
       .map(run => run.ending is :returned(_) and run.calls > 1)

@@ -1,0 +1,51 @@
+#!/usr/bin/env python3
+"""Converts cached functions, and checks that the results take long inputs and remember nothing."""
+import sys
+from pathlib import Path
+
+sys.dont_write_bytecode = True
+from audit import convert
+
+
+def converted(source, *options):
+    Path("in.py").write_text(source)
+    run = convert("in.py", *options)
+    assert run.returncode == 0, run.stderr
+    names = {"__name__": "looping"}
+    exec(run.stdout, names)
+    return names
+
+
+BEST = """
+from functools import cache, lru_cache
+
+PRICES = {30: 120, 45: 195, 60: 270, 90: 410}
+
+
+DECORATOR
+def best(length):
+    return max([0] + [price + best(length - cut) for cut, price in PRICES.items() if cut <= length])
+"""
+for decorator in ["@cache", "@lru_cache", "@lru_cache(\n    maxsize=None,\n)"]:
+    names = converted(BEST.replace("DECORATOR", decorator))
+    best, prices = names["best"], names["PRICES"]
+    assert best(15000) == 68330
+
+    # The second length goes by recursion.
+    assert (best(90), best(90.5)) == (410, 410)
+    prices[90] = 500
+    assert (best(90), best(90.5)) == (500, 500)
+    prices[7] = 100
+    assert (best(90), best(90.5)) == (1200, 1200)
+
+FEWEST = """
+from functools import lru_cache as remember
+
+
+@remember
+def fewest(n, lengths):
+    if n <= 0:
+        return 0
+    return 1 + min(fewest(n - length, lengths) for length in lengths)
+"""
+assert converted(FEWEST, "--with", "lengths=(3, 5)")["fewest"](30001, (3, 5)) == 6001
