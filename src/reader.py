@@ -61,7 +61,8 @@ def parse(source):
         imports = {name: path for node in tree.body for name, path, _ in imported(node)}
         as_globals = list(set_as_globals(tree))
         caches = cache_names([*origins(tree), *((name, None) for each in as_globals for name in each.names)])
-        found = [each for node in tree.body for each in definitions(node, source, imports, caches)]
+        lines = source.encode().splitlines(keepends=True)
+        found = [each for node in tree.body for each in definitions(node, lines, imports, caches)]
         uses = list(cache_uses(tree)) if caches else []
         return Module(found + as_globals, every_name, list(declared(tree)), sorted(set(filled(tree))), uses)
     except SyntaxError as error:
@@ -111,7 +112,7 @@ def filled(tree):
                 yield from names_in(owner)
 
 
-def definitions(node, source, imports, caches):
+def definitions(node, lines, imports, caches):
     def definition(meaning, statement=node):
         return Definition(names_set_by(statement), meaning, node.lineno, ast.unparse(statement), mentions(statement))
 
@@ -127,7 +128,7 @@ def definitions(node, source, imports, caches):
         case ast.FunctionDef():
             bare = copy.copy(node)
             bare.decorator_list = []  # A cache's arguments aren't checked, so they mustn't be run.
-            yield definition(Meaning.function(function(node, source, imports)), bare)
+            yield definition(Meaning.function(function(node, lines, imports)), bare)
         case ast.ClassDef():
             yield definition(Meaning.class_(declared_class(node, imports)))
         case ast.Assign([ast.Name()], ast.Call(maker)) if path_of(maker, imports) in NAMED_TUPLES:
@@ -374,7 +375,7 @@ def names_set_by(node):
     return names + [name for part in parts for name in names_set_by(part)]
 
 
-def function(node, source, imports):
+def function(node, lines, imports):
     def parameter(arg, default, is_keyword_only):
         return Parameter(arg.arg, is_keyword_only, optional(default), default and ast.unparse(default))
 
@@ -386,7 +387,7 @@ def function(node, source, imports):
 
     returns = f" -> {ast.unparse(node.returns)}" if node.returns else ""
     header = f"def {node.name}({ast.unparse(args)}){returns}:"
-    docstring = None if ast.get_docstring(node) is None else ast.get_source_segment(source, node.body[0])
+    docstring = None if ast.get_docstring(node) is None else as_written(node.body[0], lines)
     calls = [each for each in reachable(node.body) if isinstance(each, ast.Call)]
     starts = [(call.lineno, call.col_offset) for call in calls if getattr(call.func, "id", None) == node.name]
     body_starts = [(each.lineno, each.col_offset) for each in node.body]
@@ -396,6 +397,12 @@ def function(node, source, imports):
         node.name, parameters, block(node.body), header, docstring, node.lineno, node.end_lineno, body_starts, starts,
         [(name, path) for name, path in imports.items() if name not in hidden], cache_lines,
     )
+
+
+def as_written(node, lines):
+    """Like ast.get_source_segment, which would split the whole file again for each function."""
+    *whole, last = lines[node.lineno - 1:node.end_lineno]
+    return b"".join([*whole, last[:node.end_col_offset]])[node.col_offset:].decode()
 
 
 def reachable(nodes):

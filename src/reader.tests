@@ -96,3 +96,10 @@ test "a type alias can be read, and a function with type parameters is set aside
   expected = first_meaning("type T = int").map(_ => Meaning.unsupported("has type parameters"))
   expect first_meaning("def f[T](n: int, items: list[T]): pass") == expected
 }
+
+test "a docstring arrives as it's written" {
+  docstring = each("'£'", "'''£\n\u{c}\u{2028}\n  é'''", "('a'\n 'b')")
+  module = Reader.parse("# \u{c}\ndef é(n): {docstring}; return 'é'\n")
+  :function(function) = module.definitions[0].meaning else panic("it's a function")
+  expect function.docstring == docstring
+}
