@@ -104,3 +104,92 @@ README.md or NOTES.md allows each of these, but they could hurt, and the summary
   "nothing shows how low `n` can go", though it starts with `if n <= 0: return 0`. With 150, that takes 90 s.
 - **One slow built-in call costs two minutes, and the conversion.** `return 1 if n <= 0 else 2 ** t(n - 1)`
   is refused after 129 s, though it could be compared up to `t(5)`.
+
+## 2027-01-09, a second review, at d917efa, with Python 3.11
+The code is the same as above, so I looked elsewhere. I ran the built program on about 90 files of my own:
+optional parameters, upper limits, up to five changing arguments, numbers near 2 ** 63, and recursion inside
+statements that are refused. I added the timber function to each of 511 files of Python's own library: 476
+converted with the code above it untouched, and 35 were refused for `import *`. I made up 1,500 functions with
+`break`, `for`/`else`, `enumerate`, `zip`, slices, `in` and key lambdas, and ran the 473 that were accepted on
+other data. None read its table wrongly or gave a different answer. Six runs at once with one `--out`, an
+interrupted run, a piped file, and a `decimal.py` beside the file did no harm.
+
+### Bugs, worst first
+**1. An optional limit that's tested with `<` turns an instant call into an endless one.**
+
+    from functools import cache
+
+    PRICES = {3: 12, 5: 21, 9: 41}
+
+    @cache
+    def best(n, under=None):
+        return max([0] + [price + best(n - cut, under) for cut, price in PRICES.items()
+                          if cut <= n and (under is None or cut < under)])
+
+- Right: `best(200)` is 906 at once, as it is in the original, and in the result if `<` is changed to `<=`.
+  `under` only leaves cuts out, so the order and the rows to keep don't depend on it.
+- Seen: it exits with 0 and no warning. In the result, I stopped `best(200)` after two minutes, though
+  `best(200, 1000)` is instant. The only hint is that "used when" now asks for `under` to be an int, which its
+  own default isn't. With `--with under=None`, it's refused, as "no small input put the table to work".
+
+**2. An upper limit on an argument makes the table as large as that limit.** It shows in two ways.
+
+    PRICES = {30: 120, 45: 195, 60: 270, 90: 410}
+
+    def best(n):
+        if n > 10_000_000:
+            raise ValueError("too long")
+        return max([0] + [price + best(n - cut) for cut, price in PRICES.items() if cut <= n])
+
+- Right: `rows kept: max(PRICES) + 1`, which is 91, as it is without the `if`. SPEC.md says that it keeps only
+  recent rows where possible, and NOTES.md that it does so if the data limits how far back a call reaches.
+- Seen: `rows kept: 10000001`, so no row is ever discarded. `best(5_000_000)` takes **786 MB**, against 13 MB
+  without the `if`. With `if n >= LIMIT` and `LIMIT = 1e6`, the function is refused.
+
+Convert this one with `--with 'values=[1, 2, 3]'`:
+
+    def take(i, values):
+        if i > 100_000:
+            raise ValueError("too many boards")
+        if i >= len(values):
+            return 0
+        return max(take(i + 1, values), values[i] + take(i + 2, values))
+
+- Right: the table ends at `len(values) + 1`, as it does without the first `if`, since no call can go further.
+- Seen: it ends at 100002, with no warning. A thousand calls on lists of three take 12 s, where the original
+  takes under 0.1 s. With a limit of `1_000_000`, it's refused, as "take(0, [1, 2, 3]) doesn't finish".
+
+**3. A recursive function is told that it doesn't call itself.** Convert this with `--function best`:
+
+    def best(n):
+        value, cut = 0, 1
+        while cut <= n:
+            value = max(value, cut + best(n - cut))
+            cut += 1
+        return value
+
+- Right: a refusal that names the `while` and its line, as there is if the function also calls itself outside
+  the loop. SPEC.md promises a reason, and this one would tell the user what to rewrite.
+- Seen: it exits with 1 and says "`best` doesn't call itself", which is false. Without `--function`, it says to
+  use that option to see why. It's the same if the calls are all inside a `match`, a `with`, a `:=`, or a `try`,
+  as in a memo dict with `except KeyError`.
+- If the file has one other recursive function, that one is converted, and the user isn't asked to choose.
+
+**4. A valid file is rejected for a long definition that the function doesn't use.** To a file that converts, add
+`HELP = ("line 0" + "line 1" + ... + "line 339")`, or a function with 600 `elif`s.
+
+- Right: it's converted, as it is with 320 strings or 400 `elif`s. Those are past NOTES.md's 120 levels too, and
+  are left alone since they aren't needed. Python runs the file with 340 strings.
+- Seen: it exits with 2 and says "the code is nested too deeply", with no line or name.
+
+### For the owner to decide
+These are new. README.md or NOTES.md allows each, but they could hurt, and the summary warns of none.
+- **A loop over a cached function becomes far slower.** With the ticket's prices, `best(n)` for each `n` up to
+  15,000, as for a printed list, went from 0.02 s to 102 s. That follows from rule 11, but README.md only
+  warns of lost speed for calls that don't meet "used when".
+- **An iterator that the steps don't come from gives a wrong answer.** Take `cost(n, fees)`, which returns
+  `sum(fees)` if `n <= 0`, and else `10 + cost(n - 2, fees)`. `cost(6, map(int, "5 7".split()))` went from 42
+  to 30, though the original reads `fees` just once.
+- **A function's own default can fail "used when".** With `longest=math.inf`, and steps of
+  `for k in range(1, n + 1) if k <= longest`, a cached `best(300)` went from instant to over 20 s. Unlike in
+  bug 1, the limit does save rows here. A warning when a default can't use the table would cover both.
