@@ -76,3 +76,15 @@ def rolls(n):
 file = converted(ROLLS)
 check_by_table(Audited(file, "rolls"), 3, Fraction(49, 36), 7)
 check_by_table(Audited(file, "rolls"), 200, remembering(ROLLS, "rolls")(200), 7)
+
+# The rows of a file can only be read once, and here it's a default that reads them.
+DEFAULTED = """
+import csv
+
+ROWS = csv.reader(open("prices.csv"))
+
+def best(n, prices={int(cut): int(price) for cut, price in ROWS}):
+    return max([0] + [price + best(n - cut, prices) for cut, price in prices.items() if cut <= n])
+"""
+Path("prices.csv").write_text("30,120\n45,195\n90,410\n")
+check_by_table(Audited(converted(DEFAULTED, "--with", 'ROWS=[("3", "12"), ("5", "21")]'), "best"), 90, 410, 91)
