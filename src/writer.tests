@@ -212,6 +212,32 @@ test "a call that leaves an argument out reads its default's cell" {
   expect uses_table(source, "f(4, k=1)")
 }
 
+// The runner skips a program's annotations, but Python runs those of a file.
+fn with_annotations(file: Str) -> Text {
+  "exec(compile(r'''{file}\n''', 'file', 'exec', dont_inherit=True))"
+}
+
+// Each `$` takes the next of some numbers, so its value shows what was worked out before it.
+test "each default is worked out once, and has the value that it has in the original" {
+  (parameters, passed) = each(
+    ("n, a=$, b=$", "a, b"),
+    ("n=$, a=$, /, b=[$]", "a, b"),
+    ("n=5, *, a=$, b=\{$: ($)}", "a=a, b=b"),
+    ("n: $, a: $ = $, *, b: $ = (|  $  # b=1):|)", "a, b=b"),
+    ("|  n,|  a=f'\{$}=):',|  b=[$ for _ in 'ab'],|", "b=b, a=a"),
+  )
+
+  top = "from functools import cache|NUMBERS = iter(range(99))|{each("", "@cache|")}"
+  between = each(" ", "| 'Doc'| # A note| ")
+  function = "def f({parameters}):{between}return [a, b] if n < 1 else f(n - 1, {passed})"
+  source = top + function.replace("$", "next(NUMBERS)")
+
+  call = "f({each("3", "3.0")}), next(NUMBERS)"
+  original = run_of(with_annotations(source.replace("@cache|", "").replace("|", "\n")), call)
+  expect original.ending is :returned(_)
+  expect run_of(with_annotations(converted(source)), call).ending == original.ending
+}
+
 test "a parameter that needs its name can follow one with a default" {
   expect uses_table("def f(n=1, *, p): return p if n < 1 else f(n - 1, p=p)", "f(4, p=2)")
 }
