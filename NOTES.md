@@ -19,7 +19,8 @@
 10. The lines that a stand-in stands in for are never run.
 11. The converted function remembers nothing from one call to the next, so an edited price counts at
     once.
-12. A function with no cache gets the same file and summary as it did before caches were accepted.
+12. Accepting caches makes no difference to the file or the summary of a function that has none.
+13. Each default is worked out just once, as it is in my own file, and has the same value.
 
 ## Other rules
 What's refused:

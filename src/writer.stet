@@ -23,7 +23,7 @@ pub fn convert(source: Str, module: Module, function: Function, safe: SafePlan) 
   lines = source.split('\n').list()
   if writer.containers.any(each => not each.is_row) { writer.plain_data_functions() }
   if writer.containers.any(each => each.is_row) { writer.plain_rows_functions() }
-  writer.cell_function(lines[function.first_line - 1..function.last_line].join("\n"))
+  writer.cell_function(lines[..function.last_line])
   writer.looping_function()
   writer.outer_function(lines[..function.last_line])
 
@@ -161,11 +161,47 @@ fn Writer.plain_rows_functions(edit self) {
   @lines.append(["", ""])
 }
 
-fn Writer.cell_function(edit self, original: Str) {
+// A function's statements, without its docstring. Each line of the text has its indentation.
+data Body { indent: Text, text: Text }
+
+// `lines` are the file's, as far as the function's end.
+fn body_of(function: Function, lines: [Str]) -> Body {
+  // The body keeps its own indentation, unless it's on the line of the `def`.
+  (first_line, first_column) = function.body_starts[0]
+  margin = lines[first_line - 1][..first_column]
+  indent = if margin.is_blank() and not margin.is_empty() { margin } else { "    " }
+  (line, column) = function.body_starts[if function.docstring is none { 0 } else { 1 }]
+  Body { indent, text: indent + lines[line - 1..].join("\n")[column..] }
+}
+
+// The parameters for a new function that stands in for the original. Working out a default could
+// use up data, so only the original may. A recursive call can only leave out a whole number.
+fn parameter_list(function: Function) -> Text {
+  var parameters = List<Text>()
+  for each in function.parameters {
+    if each.is_keyword_only { parameters.push_unique("*") }
+    parameters.push(match each.default_source {
+      none => each.name
+      some(source) => "{each.name}={if each.whole_default() is none { "None" } else { source }}"
+    })
+  }
+
+  parameters.join(", ")
+}
+
+// `lines` are the file's, as far as the function's end.
+fn Writer.cell_function(edit self, lines: [Str]) {
   @added.push(@cell)
-  (_, some(rest)) = original.cut('(') else panic("a def has parentheses")
   @line(0, "# Works out one cell. The first parameter answers the recursive calls.")
-  @line(0, "def {@cell}({@function.name},{if rest.starts_with("\n") { "" } else { " " }}{rest}")
+  if @function.parameters.any(each => each.default is not none) {
+    @line(0, "def {@cell}({@function.name}, {parameter_list(@function)}):")
+    @line(0, body_of(@function, lines).text)
+  } else {
+    original = lines[@function.first_line - 1..].join("\n")
+    (_, some(rest)) = original.cut('(') else panic("a def has parentheses")
+    @line(0, "def {@cell}({@function.name},{if rest.starts_with("\n") { "" } else { " " }}{rest}")
+  }
+
   @lines.append(["", ""])
 }
 
@@ -181,12 +217,7 @@ fn Writer.looping_call(self) -> Text {
 // The body has to be in this very function, or each level of a recursion would take two frames.
 // `lines` are the file's, as far as the function's end.
 fn Writer.outer_function(edit self, lines: [Str]) {
-  // The body keeps its own indentation, unless it's on the line of the `def`.
-  (first_line, first_column) = @function.body_starts[0]
-  margin = lines[first_line - 1][..first_column]
-  indent = if margin.is_blank() and not margin.is_empty() { margin } else { "    " }
-  (line, column) = @function.body_starts[if @function.docstring is none { 0 } else { 1 }]
-
+  Body { indent, text } = body_of(@function, lines)
   is_answered = @names.fresh("is_answered")
   answer = @names.fresh("answer")
   @line(0, @function.header)
@@ -196,7 +227,7 @@ fn Writer.outer_function(edit self, lines: [Str]) {
   @line(0, "{indent}{indent}return {answer}")
   @lines.push("")
   @line(0, "{indent}# Otherwise take one step of the recursion. Keep this the same as {@cell}.")
-  @line(0, indent + lines[line - 1..].join("\n")[column..])
+  @line(0, text)
 }
 
 fn Writer.looping_function(edit self) {
@@ -330,17 +361,8 @@ fn Writer.current_cell(self) -> Text {
 
 // runner.py counts on the table being read in this function's first statement.
 fn Writer.reader_function(edit self) {
-  var parameters = List<Text>()
-  for each in @function.parameters {
-    if each.is_keyword_only { parameters.push_unique("*") }
-    parameters.push(match each.default_source {
-      none => each.name
-      some(source) => "{each.name}={if each.whole_default() is none { "None" } else { source }}"
-    })
-  }
-
   value = @names.fresh("value")
-  @line(1, "def {@reader}({parameters.join(", ")}):")
+  @line(1, "def {@reader}({parameter_list(@function)}):")
   @line(2, "{value}, {@error} = {@current_cell()}")
   @line(2, "if {@error} is not None:")
   @line(3, "raise {@error}")
