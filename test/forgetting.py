@@ -1,5 +1,6 @@
 #!/usr/bin/env python3
 """Converts cached functions, and checks that the results take long inputs and remember nothing."""
+import signal
 import sys
 from pathlib import Path
 
@@ -37,6 +38,21 @@ for decorator in ["@cache", "@lru_cache", "@lru_cache(\n    maxsize=None,\n)"]:
     assert (best(90), best(90.5)) == (500, 500)
     prices[7] = 100
     assert (best(90), best(90.5)) == (1200, 1200)
+
+
+def within_a_second(function, *arguments):
+    """The signal ends the script. It counts this process's own time, so a busy machine doesn't matter."""
+    signal.setitimer(signal.ITIMER_VIRTUAL, 1)
+    answer = function(*arguments)
+    signal.setitimer(signal.ITIMER_VIRTUAL, 0)
+    return answer
+
+
+# Neither of these calls can use the table.
+names = converted(BEST.replace("DECORATOR", "@cache"))
+assert within_a_second(names["best"], 1500.0) == 6830
+names["PRICES"][22.5] = 110
+assert within_a_second(names["best"], 1500) == 7310
 
 FEWEST = """
 from functools import lru_cache as remember
