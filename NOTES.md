@@ -1,10 +1,5 @@
 # Notes
 
-## Open questions
-- **Should the summary warn that a call outside the table has lost its cache?** `best(700.5)` doesn't
-  meet "used when", so it goes by plain recursion, which can be far slower than the cached function was.
-  Only one more line was asked for, so just README.md says so.
-
 ## Rules that must always hold
 1. No table cell is read before it's filled, whatever the real data turns out to be.
 2. No table cell is read after it's discarded, whatever the real data turns out to be.
@@ -13,12 +8,13 @@
 4. A function with side effects is refused with a reason, and is never run.
 5. A function with no provable filling order is refused with a reason.
 6. My own file is never changed, and a refusal writes nothing.
-7. A call that can't use the table gives the original's answer.
+7. A call that can't use the table gives the original's answer. If the function had a cache, it takes a
+   like time and goes as deep as the original did.
 8. The summary never counts an input as compared when it wasn't.
 9. The converted file is the same whatever stand-ins I give.
 10. The lines that a stand-in stands in for are never run.
-11. The converted function remembers nothing from one call to the next, so an edited price counts at
-    once.
+11. The converted function remembers nothing from one call of mine to the next, even after a call that
+    fails, so an edited price counts at once.
 12. Accepting caches makes no difference to the file or the summary of a function that has none.
 13. Each default is worked out just once, as it is in my own file, and has the same value.
 
@@ -53,6 +49,11 @@ Caches:
   ones do, only those are listed.
 - The summary says `cache:     removed`, straight before "compared".
 - The comparison runs the original without its cache, so a list will do for a parameter.
+- A call that can't use the table gets a cache of its own, with no limit on its size, and there's no
+  warning. It tells equal numbers apart, such as 1 and 1.0 or the decimals 1.2 and 1.20, so the answer
+  is the one with no cache. A call whose changing argument can't be hashed, such as a list, isn't cached.
+- The calls that it makes don't try the table, unless it runs out of stack. Then it starts again, and
+  each of them does.
 - The function is refused if the file uses its `cache_clear`, `cache_info`, `cache_parameters` or
   `__wrapped__`, even by `getattr`, and the first such line is named. If the file passes the function
   around as a value, using one of those on any variable counts, as in `for f in [best]: f.cache_clear()`.
@@ -83,9 +84,9 @@ Row types:
 - A field of a row that the function makes for itself can't be a step.
 
 The looping version:
-- A call that can't use the table takes one step of the recursion, and prints nothing. Each call that
-  it makes tries the table again.
-- It still calls itself, so converting another function in the result takes `--function`.
+- A call that can't use the table prints nothing. If the function had no cache, it takes one step of
+  the recursion, and each call that it makes tries the table again. So that function still calls itself,
+  and converting another one in the result takes `--function`.
 - A step also comes from the keys that it's looked up by, and from a length that limits it, as in
   `for k in range(len(p))`. A length or a single number that only says where the recursion ends, as in
   `i == len(a)`, can be in any data, and so can a number that the plan doesn't need.

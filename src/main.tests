@@ -728,7 +728,7 @@ const cached_price_list = price_list
   .replace("from typing", "from functools import lru_cache\nfrom typing")
   .replace("def best", "@lru_cache(4096)\ndef best")
 
-test "a cached function is converted as it would be without that line, and the summary says so"
+test "a cached function gets the table that it would without that line, and the summary says so"
     with scenarios {
   (source, options, expected) = each(
     (
@@ -748,7 +748,9 @@ test "a cached function is converted as it would be without that line, and the s
 
     write_file("plain.py", source.split('\n').filter(line => not line.starts_with("@")).join("\n"))
     plain = run_command("plain.py {options}")
-    expect read_file("fast.py") == plain.stdout and not plain.stderr.contains("cache:")
+    expect not plain.stderr.contains("cache:")
+    expect read_file("fast.py")?.cut_text("# What tells one call from another").0
+      == plain.stdout.cut_text("def {run.stderr.lines()[0].trim_prefix("converted: ")}(").0
     expect run.stderr == plain.stderr.replace("compared:", "cache:     removed\ncompared:")
   })
 }

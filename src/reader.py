@@ -391,11 +391,13 @@ def function(node, lines, imports):
     calls = [each for each in reachable(node.body) if isinstance(each, ast.Call)]
     starts = [(call.lineno, call.col_offset) for call in calls if getattr(call.func, "id", None) == node.name]
     body_starts = [(each.lineno, each.col_offset) for each in node.body]
+    exits = [each for each in ast.walk(node) if isinstance(each, ast.Return)]
+    spans = sorted(((each.lineno, each.col_offset), (each.end_lineno, each.end_col_offset)) for each in exits)
     hidden = [arg.arg for arg in positional + args.kwonlyargs]
     cache_lines = next(((each.lineno, each.end_lineno) for each in node.decorator_list), None)
     return Function(
-        node.name, parameters, block(node.body), header, docstring, node.lineno, node.end_lineno, body_starts, starts,
-        [(name, path) for name, path in imports.items() if name not in hidden], cache_lines,
+        node.name, parameters, block(node.body), header, docstring, node.lineno, node.end_lineno, body_starts, spans,
+        starts, [(name, path) for name, path in imports.items() if name not in hidden], cache_lines,
     )
 
 

@@ -73,6 +73,9 @@ pub data Function {
   // the line and byte where each statement starts, docstring and all
   body_starts: List<(Int, Int)>,
 
+  // the line and byte where each `return` statement starts, and where it ends, in order
+  returns: List<((Int, Int), (Int, Int))>,
+
   // The line and column of each call of itself, but for those after a `return` or the like. Python
   // finds these without the types here, so they're a check on the code that walks `body`.
   reachable_calls: List<(Int, Int)>,

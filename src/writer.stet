@@ -1,8 +1,12 @@
 // Writes the looping version. The original body is kept word for word, as a function that works
 // out one cell. It's given a first parameter with the original's name, so its recursive calls go
 // to whatever is passed there: a function that reads the table. The original function tries the
-// table first, and still has its own body for when that can't be used.
+// table first, and still has its own body for when that can't be used. If it had a cache, that body
+// moves to a function that has one for the length of a call.
+part writer/recursion
+
 import ./formula { Formula }
+import ./locals
 import ./plan { SafePlan }
 import ./prover
 import ./refusal { Refusal }
@@ -25,7 +29,11 @@ pub fn convert(source: Str, module: Module, function: Function, safe: SafePlan) 
   if writer.containers.any(each => each.is_row) { writer.plain_rows_functions() }
   writer.cell_function(lines[..function.last_line])
   writer.looping_function()
-  writer.outer_function(lines[..function.last_line])
+  if function.is_cached() {
+    writer.remembering_functions(lines[..function.last_line])
+  } else {
+    writer.outer_function(lines[..function.last_line])
+  }
 
   before = without_cache(lines[..function.first_line - 1], function)
   after = lines[function.last_line..].map(line => copy line)
@@ -76,9 +84,13 @@ type Writer {
   are_rows: Text,
   cell: Text,
   looping: Text,
+  make_key: Text,
+  recursing: Text,
   reader: Text,
   table: Text,
   error: Text,
+  is_answered: Text,
+  answer: Text,
 }
 
 fn Writer.new(module: Module, function: Function, safe: SafePlan) -> Writer {
@@ -94,9 +106,13 @@ fn Writer.new(module: Module, function: Function, safe: SafePlan) -> Writer {
     are_rows: names.fresh("{prefix}_are_rows"),
     cell: names.fresh("{prefix}_cell"),
     looping: names.fresh("{prefix}_by_table"),
+    make_key: names.fresh("{prefix}_key"),
+    recursing: names.fresh("{prefix}_by_recursion"),
     reader: names.fresh("read"),
     table: names.fresh("table"),
     error: names.fresh("error"),
+    is_answered: names.fresh("is_answered"),
+    answer: names.fresh("answer"),
     names,
   }
 }
@@ -205,27 +221,30 @@ fn Writer.cell_function(edit self, lines: [Str]) {
   @lines.append(["", ""])
 }
 
-fn Writer.cell_call(self) -> Text {
-  arguments = @function.parameters.map(each => each.passing(each.name))
-  "{@cell}({@reader}, {arguments.join(", ")})"
+// The source for passing each parameter on as it is.
+fn Writer.arguments(self) -> Text {
+  @function.parameters.map(each => each.passing(each.name)).join(", ")
 }
 
 fn Writer.looping_call(self) -> Text {
   "{@looping}({@function.parameters.map(each => each.name).join(", ")})"
 }
 
+// The start of the function that has the original's name.
+fn Writer.try_table(edit self, indent: Str) {
+  @line(0, @function.header)
+  if @function.docstring is some(docstring) { @line(0, indent + docstring) }
+  @line(0, "{indent}{@is_answered}, {@answer} = {@looping_call()}")
+  @line(0, "{indent}if {@is_answered}:")
+  @line(0, "{indent}{indent}return {@answer}")
+  @lines.push("")
+}
+
 // The body has to be in this very function, or each level of a recursion would take two frames.
 // `lines` are the file's, as far as the function's end.
 fn Writer.outer_function(edit self, lines: [Str]) {
   Body { indent, text } = body_of(@function, lines)
-  is_answered = @names.fresh("is_answered")
-  answer = @names.fresh("answer")
-  @line(0, @function.header)
-  if @function.docstring is some(docstring) { @line(0, indent + docstring) }
-  @line(0, "{indent}{is_answered}, {answer} = {@looping_call()}")
-  @line(0, "{indent}if {is_answered}:")
-  @line(0, "{indent}{indent}return {answer}")
-  @lines.push("")
+  @try_table(indent)
   @line(0, "{indent}# Otherwise take one step of the recursion. Keep this the same as {@cell}.")
   @line(0, text)
 }
@@ -414,7 +433,7 @@ fn Writer.fill(edit self, depth: Int) {
   }
 
   @line(depth, "try:")
-  @line(depth + 1, "{@current_cell()} = {@cell_call()}, None")
+  @line(depth + 1, "{@current_cell()} = {@cell}({@reader}, {@arguments()}), None")
   @line(depth, "except Exception as {@error}:  # It only matters if this cell is ever read.")
   @line(depth + 1, "{@current_cell()} = None, {@error}.with_traceback(None)")
 }

@@ -350,5 +350,10 @@ test "a cache's own lines are taken off, and no others" {
 
   above = "from functools import lru_cache as c|@c|def g(): pass|# Above|"
   below = each("", "|# (Between|# @c)||") + "def f(n): return n < 1 or f(n - 1)|@c|def h(): pass|"
-  expect converted("{above}{decorator}|{below}") == converted(above + below)
+  (cached, plain) = (converted("{above}{decorator}|{below}"), converted(above + below))
+
+  // The two differ only in what they do when the table can't be used.
+  expect cached.cut_text("# What tells one call from another").0 == plain.cut_text("def f(").0
+  expect cached.cut_text("raise\n        return answer\n").1
+    == plain.split_text("f(n - 1)\n").last()
 }
