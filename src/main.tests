@@ -817,6 +817,57 @@ test "a file that uses the function's cache is refused, with that name and its l
   })
 }
 
+test "so is one that uses it through a field, a subscript or a string" with scenarios {
+  yard = """
+    class Yard:
+        def __init__(self):
+            self.solve = best
+
+        def set_price(self, cut, price):
+            PRICES[cut] = price
+            self.solve.cache_clear()
+    """
+
+  solvers = "SOLVERS = \{\"timber\": best}\ndef reset(kind): SOLVERS[kind].cache_clear()"
+  bench = """
+    def bench():
+        import timeit
+        return timeit.timeit("best(900)", setup="best.cache_clear()", globals=globals(), number=1)
+    """
+
+  (rest, expected) = each(
+    (yard, "in.py:17: refused: `self.solve.cache_clear`"),
+    (solvers, "in.py:12: refused: `SOLVERS[kind].cache_clear`"),
+    (bench, "in.py:13: refused: `best.cache_clear`"),
+  )
+
+  with_file("{cached_best}\n\n{rest}\n", () => {
+    run = run_command("in.py --out fast.py")
+    expect run.exit_code == 1 and run.stderr.contains(expected) and read_file("fast.py") is none
+  })
+}
+
+test "a file that passes the function around may still clear another one's cache" with scenarios {
+  rest = """
+    @cache
+    def label(cut):
+        return f"\{cut} cm"
+
+
+    SOLVERS = \{"timber": best}
+
+
+    def reset():
+        \"\"\"Forgets the labels. It used to call best.cache_clear() too.\"\"\"
+        label.cache_clear()  # Not best.cache_clear().
+    """
+
+  with_file("{cached_best}\n\n{rest}\n", () => {
+    run = run_command("in.py --out fast.py")
+    expect run.exit_code == 0 and run.stderr.starts_with("converted: best\n")
+  })
+}
+
 test "a cache may come from `import *`, which stays in the file" with scenarios {
   with_file(cached_best, () => {
     write_file("star.py", cached_best.replace("import cache", "import *"))
