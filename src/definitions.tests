@@ -1,3 +1,4 @@
+import ./runner { Job, Runner }
 import ./samples { function_in, listed, parse }
 
 const two = "def f(n): return f(n - 1)|def g(n): return g(n - 1)|def h(n): return f(n)|K = 1"
@@ -125,6 +126,72 @@ test "so is one by getattr, or through a variable that may hold the function" {
   )
 
   expect cache_refusal(rest) == "6: `{use}`"
+}
+
+// Ways to keep the function `$` on one line, and then to get it back.
+const holders = [
+  ("pass", "$"),
+  ("h = $", "h"),
+  ("D = \{1: [$]}", "D[1][0]"),
+  ("class C: solve = $", "C.solve"),
+  ("import types; box = types.SimpleNamespace(g=$)", "box.g"),
+  ("def pick(): return $", "pick()"),
+  ("def pick(h=$): return h", "pick()"),
+  ("import sys; sys.modules['yard'] = $", "__import__('yard')"),
+  ("import sys; sys.kept = $; from sys import kept", "kept"),
+  ("pass", "($ if g else None)"),
+  ("pass", "(None or $)"),
+  ("pass", "[$].pop()"),
+]
+
+// Ways to use the member `#` of `$`.
+const uses = listed("""
+  $.#;  getattr($, '#');  assert hasattr($, '#');  attrgetter('#')($);  operator.attrgetter('#.__call__')($)
+  exec("$.#");  exec(b"x = $ . #");  eval("$" ".#");  eval(f"\{0} or $.#");  eval("getattr($, '#')")
+  """)
+
+// Python says which files use the cache, by running them with and without it.
+test "a file is refused if it would stop working with no cache, and not for using another's" {
+  (keep, get) = each(holders)
+  use = each(uses).replace("#", each(members)).replace("$", get)
+  rest =
+    "import operator; from operator import attrgetter|{keep}|{use}".replace("$", each("f", "g"))
+  works = ["@cache|", ""].map(decorator => {
+    file = "from functools import cache|{decorator}{recursive_f}|@cache|def g(n): return n|{rest}"
+    Runner.run(Job {
+      program: file.replace("|", "\n"),
+      inputs: [],
+      watched: "",
+      max_lines_each: 0,
+      max_lines_in_all: 100_000,
+      max_frames: 100,
+    }) is :ok(_)
+  })
+
+  expect works[0]
+  expect cache_refusal(rest).cut(' ').0 == if works[1] { "accepted" } else { "8:" }
+}
+
+test "a use inside a long string is named with its own line" {
+  expect cache_refusal("SETUP = '''|import time|f.cache_info()|'''") == "8: `f.cache_info`"
+}
+
+test "another top-level function's cache may be used even if the function is passed around" {
+  use = each(uses.filter(each => not each.contains("attrgetter"))).replace("#", each(members))
+  expect cache_refusal("S = [f]|{use.replace("$", "g")}") == "accepted"
+  expect cache_refusal("S = [f]|if S:| def h(): pass|{use.replace("$", "h")}") == "accepted"
+  expect cache_refusal("S = [f]|{each("'cache_clear'", "x = 'cache_clear'", "cache_clear(f)")}")
+    == "accepted"
+}
+
+test "a string that stands alone isn't a use, and nor is a longer name in one" {
+  expect cache_refusal(
+    "S = [f]|" + each(listed("""
+      'f.cache_clear()';  def h():| pass| '''f.cache_info()''';  class C: 'S[0].cache_clear()'
+      f'\{S} f.cache_clear()';  print('f.cache_cleared')
+      """))
+  ) == "accepted"
+  expect cache_refusal("print('{each("elf", "_f", "f2", "éf")}.cache_clear()')") == "accepted"
 }
 
 test "another function's cache may be used, and so may words that only look like a use" {
