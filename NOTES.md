@@ -55,8 +55,12 @@ Caches:
 - The calls that it makes don't try the table, unless it runs out of stack. Then it starts again, and
   each of them does.
 - The function is refused if the file uses its `cache_clear`, `cache_info`, `cache_parameters` or
-  `__wrapped__`, even by `getattr`, and the first such line is named. If the file passes the function
-  around as a value, using one of those on any variable counts, as in `for f in [best]: f.cache_clear()`.
+  `__wrapped__`, and the first such line is named. Writing one out in `getattr`, `hasattr`, `attrgetter`
+  or `methodcaller` is a use too.
+- A string's code is held to the same rule as the file's, so `"self.solve.cache_clear()"` counts if the
+  function is passed around, in the file or in such a string.
+- A top-level function counts as any other value if its name is also set by an assignment outside a
+  function, or by a comprehension.
 
 Stand-ins:
 - A parameter of the same name wins. So with `def f(n, CUTS=CUTS)`, a loaded `CUTS` can't have a

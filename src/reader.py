@@ -39,6 +39,11 @@ UNSUPPORTED = {
 CACHES = {"functools.cache", "functools.lru_cache"}
 CACHE_MEMBERS = {"cache_clear", "cache_info", "cache_parameters", "__wrapped__"}
 
+# `owner.member` or `getattr(owner, 'member')` in a string. Each group is the owner.
+CACHE_USE = re.compile(
+    r"""(?<![\w.])(?:([\w.]+)\s*)?\.\s*(?:{0})\b|(?:get|has)attr\(\s*([^,]*),\s*['"](?:{0})['"]\)?""".format("|".join(CACHE_MEMBERS))
+)
+
 NAMED_TUPLES = {"collections.namedtuple", "typing.NamedTuple"}
 
 # The options of `dataclass` and `field` that may be either True or False. Without `eq`, rows would be
@@ -63,7 +68,7 @@ def parse(source):
         caches = cache_names([*origins(tree), *((name, None) for each in as_globals for name in each.names)])
         lines = source.encode().splitlines(keepends=True)
         found = [each for node in tree.body for each in definitions(node, lines, imports, caches)]
-        uses = list(cache_uses(tree)) if caches else []
+        uses = list(cache_uses(tree, lines)) if caches else []
         return Module(found + as_globals, every_name, list(declared(tree)), sorted(set(filled(tree))), uses)
     except SyntaxError as error:
         raise Unreadable(error.lineno, error.msg)
@@ -197,11 +202,12 @@ def has_only_cache(node, caches):
     return False
 
 
-def cache_uses(tree):
-    """They're in the file's order. A variable may hold any function that the file passes around."""
+def cache_uses(tree, lines):
+    """They're in the file's order. Anything but a top-level function may be any that the file passes around."""
     nodes = list(ast.walk(tree))
-    owners = {node: owner for node in nodes if (owner := cache_owner(node))}
-    if not owners:
+    strings = [(node, text) for node, text in runnable_strings(nodes) if CACHE_USE.search(text)]
+    found = [*uses_in_code(nodes), *(use for node, text in strings for use in uses_in_string(node, text, lines))]
+    if not found:
         return
 
     names = [node for node in nodes if isinstance(node, ast.Name)]
@@ -209,16 +215,57 @@ def cache_uses(tree):
     variables = {name.id for name in names if isinstance(name.ctx, ast.Store) and name not in local}
     not_passed = local | {node.func for node in nodes if isinstance(node, ast.Call)}
     not_passed |= {node.value for node in nodes if isinstance(node, ast.Attribute)}
-    passed = sorted({name.id for name in names if isinstance(name.ctx, ast.Load) and name not in not_passed})
-    for node, owner in sorted(owners.items(), key=lambda use: use[0].lineno):
-        functions = passed if owner in local else [owner.id] + (passed if owner.id in variables else [])
-        yield CacheUse(functions, ast.unparse(node), node.lineno)
+    values = {name.id for name in names if isinstance(name.ctx, ast.Load) and name not in not_passed}
+    values |= {word for _, text in strings for word in re.findall(r"\b\w+\b(?!\s*[.(])", text)}
+    functions = set(top_level_functions(tree))
+    passed = sorted(functions & values)
+    for line, source, owner in sorted(found, key=lambda use: use[0]):
+        match owner:
+            case ast.Name(name) if owner not in local:
+                yield CacheUse([name] + (passed if name in variables or name not in functions else []), source, line)
+            case _:
+                yield CacheUse(passed, source, line)
 
 
-def cache_owner(node):
-    match node:
-        case ast.Attribute(ast.Name() as owner, member) | ast.Call(ast.Name("getattr"), [ast.Name() as owner, ast.Constant(member), *_]):
-            return owner if member in CACHE_MEMBERS else None
+def uses_in_code(nodes):
+    """The line and source of each use of a cache's name, and what it's used on, if that's written there."""
+    for node in nodes:
+        match node:
+            case ast.Attribute(owner, member) | ast.Call(ast.Name("getattr" | "hasattr"), [owner, ast.Constant(member), *_]):
+                if member in CACHE_MEMBERS:
+                    yield node.lineno, ast.unparse(node), owner
+            case ast.Call(ast.Name(maker) | ast.Attribute(attr=maker), paths) if maker in ("attrgetter", "methodcaller"):
+                if any(CACHE_MEMBERS & set(str(path.value).split(".")) for path in paths if isinstance(path, ast.Constant)):
+                    yield node.lineno, ast.unparse(node), None
+
+
+def runnable_strings(nodes):
+    """Any string may be run as code, unless it stands alone, as a docstring does."""
+    alone = {node.value for node in nodes if isinstance(node, ast.Expr)}
+    alone |= {part for node in alone if isinstance(node, ast.JoinedStr) for part in node.values}
+    for node in nodes:
+        if isinstance(node, ast.Constant) and isinstance(node.value, (str, bytes)) and node not in alone:
+            saved = node.value.encode(errors="replace") if isinstance(node.value, str) else node.value
+            yield node, saved.decode(errors="replace")
+
+
+def uses_in_string(node, text, lines):
+    """Like `uses_in_code`. `yard.best.cache_clear` has the name `best`, but may be anything."""
+    for use in CACHE_USE.finditer(text):
+        rows = range(node.lineno, node.end_lineno + 1)
+        line = next((row for row in rows if use[0].encode() in lines[row - 1]), node.lineno)
+        *fields, name = (use[1] or use[2] or "").split(".")
+        yield line, use[0], ast.Name(name)
+        if fields:
+            yield line, use[0], None
+
+
+def top_level_functions(node):
+    if isinstance(node, (ast.FunctionDef, ast.AsyncFunctionDef)):
+        yield node.name
+    elif not isinstance(node, (ast.ClassDef, ast.expr)):
+        for part in ast.iter_child_nodes(node):
+            yield from top_level_functions(part)
 
 
 def local_names(node):
