@@ -868,6 +868,48 @@ test "a file that passes the function around may still clear another one's cache
   })
 }
 
+test "an upper limit on the length doesn't add to the rows that are kept" with scenarios {
+  (top, check) = each(("", "length > 10_000_000"), ("LIMIT = 1e6", "length >= LIMIT"))
+  source = """
+    PRICES = \{30: 120, 45: 195, 60: 270, 90: 410}
+    {top}
+
+    def best(length):
+        if {check}:
+            raise ValueError("too long")
+        return max([0] + [price + best(length - cut) for cut, price in PRICES.items() if cut <= length])
+
+    """
+
+  with_file(source, () => {
+    run = run_command("in.py --out fast.py")
+    expect run.exit_code == 0
+      and run.stderr.lines()[2..4] == [
+        "rows kept: max(PRICES) + 1",
+        "used when: length and all of PRICES are ints, min(PRICES) >= 1",
+      ]
+  })
+}
+
+test "an upper limit on a position doesn't move the table's edge" with scenarios {
+  source = """
+    def take(i, values):
+        if i > {each("100_000", "1_000_000")}:
+            raise ValueError("too many boards")
+        if i >= len(values):
+            return 0
+        return max(take(i + 1, values), values[i] + take(i + 2, values))
+
+    """
+
+  with_file(source, () => {
+    run = run_command("in.py --with 'values=[1, 2, 3]' --out fast.py")
+    expect run.exit_code == 0
+      and run.stderr.lines()[1..3]
+        == ["order:     i from max(start_i, len(values) + 1) down to start_i", "rows kept: 3"]
+  })
+}
+
 test "a cache may come from `import *`, which stays in the file" with scenarios {
   with_file(cached_best, () => {
     write_file("star.py", cached_best.replace("import cache", "import *"))

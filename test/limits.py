@@ -1,0 +1,43 @@
+#!/usr/bin/env python3
+"""Runs functions that check an upper limit on an argument, at their real size."""
+import resource
+import sys
+from pathlib import Path
+
+sys.dont_write_bytecode = True
+from audit import Audited, convert, outcome
+
+
+def converted(source, *options):
+    Path("in.py").write_text(source)
+    run = convert("in.py", *options)
+    assert run.returncode == 0, run.stderr
+    return run.stdout
+
+
+TAKE = """
+def take(i, values):
+    if i > 100_000:
+        raise ValueError("too many boards")
+    if i >= len(values):
+        return 0
+    return max(take(i + 1, values), values[i] + take(i + 2, values))
+"""
+take = Audited(converted(TAKE, "--with", "values=[1, 2, 3]"), "take").function
+assert take(0, [1, 2, 3]) == 4 and take(0, [1] * 99_999) == 50_000
+for arguments in [(100_001, []), (0, [1] * 100_000)]:
+    assert outcome(take, *arguments) == "raises ValueError('too many boards')"
+
+BEST = """
+PRICES = {30: 120, 45: 195, 60: 270, 90: 410}
+
+def best(length):
+    if length > 10_000_000:
+        raise ValueError("too long")
+    return max([0] + [price + best(length - cut) for cut, price in PRICES.items() if cut <= length])
+"""
+names = {}
+exec(converted(BEST), names)
+before = resource.getrusage(resource.RUSAGE_SELF).ru_maxrss
+assert names["best"](5_000_000) == 22777745
+assert resource.getrusage(resource.RUSAGE_SELF).ru_maxrss < 2 * before
