@@ -1,4 +1,7 @@
-import ./samples { function_in }
+import ./comparison { Agreement, Trial }
+import ./runner { Run }
+import ./samples { function_in, listed }
+import ./summary
 
 fn planned(source: Str) -> SafePlan { plan_for(function_in(source)) }
 
@@ -38,4 +41,76 @@ test "a recursion that can step over its base case is refused" {
 
 test "a recursion in which nothing changes is refused" {
   expect reason("def f(n): return f(n)").ends_with("no argument changes between calls")
+}
+
+// The order, the rows kept and "used when".
+fn described(source: Str) -> List<Text> {
+  answered = Run { ending: :returned("1"), calls: 2, missed_reads: 0 }
+  agreement = Agreement.of([Trial { input: "f(1)", original: answered, looping: answered }])
+  copy summary.lines(planned(source), agreement, [])[..3]
+}
+
+// Each has a plan with no limit. `#` is a place to check one on `n`.
+const functions = [
+  "def f(n, p):| #| return max([0] + [b + f(n - a, p) for a, b in p.items() if a <= n])",
+  "def f(n, p):| if n < 1: return 0| #| return max(f(n - a - KERF, p) for a in CUTS)",
+  "def f(n, p):| #| return max([0] + [f(n - k, p) for k in range(1, n + 1)])",
+  "def f(n, p):| #| if n >= len(p): return 0| return f(n + 1, p) + f(n + 2, p)",
+  "def f(n, p):| if n == len(p): return 0| #| return f(n + 1, p)",
+  "def f(n, p):| if n >= END: return 0| #| return sum(f(n + a, p) for a in CUTS)",
+  "def f(n, i, p):| #| if i >= len(p) or n < 0: return 0| return f(n - p[i], i + 1, p) + f(n, i + 1, p)",
+  "def f(n, t, p):| #| return n if t <= 0 else f(n - 1, t - 1, p) + f(n + 1, t - 1, p)",
+]
+
+// Ways to reject an `n` that's over `$`.
+const checks = listed("""
+  if n > $: raise ValueError;  if $ <= n: raise ValueError(n);  if not n < $: raise ValueError
+  if n > $:|  why = f'\{n}'|  raise ValueError(why);  if n <= $: pass| else: raise ValueError
+  if STRICT and n > $: raise ValueError;  if n > $:|  if STRICT: raise ValueError
+  if n - $ > 0: raise ValueError;  m = n // 100| if m > $: raise ValueError;  if abs(n) > $: raise ValueError
+  if n > $ or n > 2 * $: raise ValueError;  if n > $: raise ValueError| elif n > 99: raise KeyError
+  if n not in range($): raise ValueError
+  """)
+
+const bounds = ["50", "10_000_000", "LIMIT", "LIMITS['n']", "1000 * KERF", "len(STOCK)"]
+
+test "a limit makes no difference to a plan that can do without it" {
+  function = each(functions)
+  check = each(checks).replace("$", each(bounds))
+  expect described(function.replace("#", check)) == described(function.replace("#", "pass"))
+}
+
+test "nor does one that the rest of the function is under, or that's tested with ==" {
+  rest = "return 0 if n >= len(p) else f(n + 1, p)"
+  body = each(
+    "if n <= 9999:|  {rest}| raise ValueError",
+    "if n < 9999:|  {rest}| else:|  raise ValueError",
+    "if n == 9999: raise ValueError| {rest}",
+  )
+
+  expect described("def f(n, p):| {body}") == described("def f(n, p): {rest}")
+}
+
+test "a lower limit still counts, even beside an upper one" {
+  function = "def f(n):| if #: raise ValueError| return 1 if n == 1 else n * f(n - 1)"
+  expect described(function.replace("#", each("n < 0", "n < 0 or n > 99", "not 0 <= n <= 99")))[2]
+    == "used when: n is an int"
+  expect described(function.replace("#", "n == 0"))[2] == "used when: n is an int, n >= 0"
+}
+
+test "a limit that's needed is kept, and one beside it that isn't is not" {
+  function = "def f(n, w, p):| if #: raise ValueError| if n >= len(p): return w| "
+    + "return f(n + 1, w + p[n], p) + f(n + 1, w, p)"
+  needed = described(function.replace("#", "w > 50"))
+  expect needed[0].contains("max(p) + 50")
+  expect described(function.replace("#", each("n > 9999 or w > 50", "w > 50 or n > 9999")))
+    == needed
+}
+
+test "if either of two limits would do, the data's is kept, or else the lower" {
+  function = "def f(n, p):| if #: raise ValueError| return p[n] or f(n + 1, p)"
+  (kept, other) =
+    each(("n > 50", "n > 9999"), ("n >= len(p)", "n > 9999"), ("n >= len(p)", "n > LIMIT"))
+  expect described(function.replace("#", each("{kept} or {other}", "{other} or {kept}")))
+    == described(function.replace("#", kept))
 }
