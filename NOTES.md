@@ -112,6 +112,15 @@ The looping version:
   difference to the file or the result.
 - A byte-order mark is kept, and if any line ends in CR LF, all of them will.
 
+An upper limit on an argument:
+- One is a test of a changing argument that leads to `raise` when the argument is large, as
+  `if n > LIMIT: raise ...` does. A test that leads to `return` is a base case like any other.
+- The order, the rows kept and "used when" are those of the function without it, even if the limit is
+  small. It's only used if there's no plan without it, or if that plan needs an int from a constant that
+  the file sets to something else, such as `END = math.inf`.
+- If any one of several would do, it keeps a length before a named constant, and that before the lowest
+  number that's written out.
+
 The warning that a recursion skips cells:
 - It's given once, straight after the "compared" line, and the function is still converted.
 - The division can be in the call, or reach it through variables. There's no warning for one that's

@@ -56,6 +56,13 @@ pub fn set_by(statements: [Statement]) -> List<Text> {
   statement_bindings(statements).map(binding => binding.name)
 }
 
+// The variables that are set to something that's worked out from one of these.
+pub fn worked_out_from(function: Function, names: [Text]) -> List<Text> {
+  statement_bindings(function.body)
+    .filter(binding => binding.value is some(value) and value.depends_on(names))
+    .map(binding => binding.name)
+}
+
 // What a call passes for the parameter at this position. It's none if the call leaves it out.
 pub fn argument(call: Call, position: Size, parameter: Parameter) -> Expr? {
   if not parameter.is_keyword_only and position < call.arguments.size {

@@ -910,6 +910,19 @@ test "an upper limit on a position doesn't move the table's edge" with scenarios
   })
 }
 
+test "a limit is still the edge if the other one isn't a whole number" with scenarios {
+  end = each(samples.listed("""
+    END = 50.0;  END = 0.5 * 100;  END = float('inf');  import math|END = math.inf
+    from math import inf as END
+    """))
+
+  function = "def f(i):| if i > 99: raise ValueError| return i if i >= END or i == 9 else f(i + 1)"
+  with_file("{end}|{function}".replace("|", "\n"), () => {
+    run = run_command("in.py")
+    expect run.exit_code == 0 and run.stderr.contains("used when: i is an int\n")
+  })
+}
+
 test "a cache may come from `import *`, which stays in the file" with scenarios {
   with_file(cached_best, () => {
     write_file("star.py", cached_best.replace("import cache", "import *"))

@@ -5,6 +5,7 @@
 import ./calls { Recursion, has_every_call }
 import ./formula { Formula }
 import ./layout
+import ./limits { Limit }
 import ./linear { Linear, constant }
 import ./locals
 import ./plan { Plan, SafePlan }
@@ -13,7 +14,39 @@ import ./refusal { Refusal }
 import ./syntax { Function }
 import ./variables { Variables }
 
-pub fn plan_for(function: Function) -> SafePlan {
+// An upper limit on an argument is only used if there's no plan without it. `not_whole` are the
+// constants that are known not to be whole numbers, so a plan that needs one to be is no use.
+pub fn plan_for(function: Function, not_whole: [Text] = []) -> SafePlan {
+  claim if succeeds { has_every_call(result.recursion, function) }
+
+  found = limits.found_in(function)
+  if not found.is_empty() and plan_without(function, found, not_whole) is some(safe) { return safe }
+
+  var safe = plan_as_written(function), ignored = List<Limit>()
+  for limit in found {
+    ignored.push(limit)
+    if plan_without(function, ignored, not_whole) is some(leaner) {
+      safe = leaner
+    } else {
+      _ = ignored.pop()
+    }
+  }
+
+  safe
+}
+
+fn plan_without(function: Function, ignored: [Limit], not_whole: [Text]) -> SafePlan? {
+  claim if result is some(safe) { has_every_call(safe.recursion, function) }
+
+  safe = plan_as_written(limits.without(function, ignored)) catch Refusal(_) { return none }
+  is_useless = safe.recursion.variables.trusted().any(place => {
+    not_whole.has(place.root) and not function.parameters.any(each => each.name == place.root)
+  })
+
+  if is_useless { none } else { safe }
+}
+
+fn plan_as_written(function: Function) -> SafePlan {
   claim if succeeds { has_every_call(result.recursion, function) }
 
   changing = locals.changing_parameters(function)

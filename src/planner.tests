@@ -102,7 +102,7 @@ test "a limit that's needed is kept, and one beside it that isn't is not" {
   function = "def f(n, w, p):| if #: raise ValueError| if n >= len(p): return w| "
     + "return f(n + 1, w + p[n], p) + f(n + 1, w, p)"
   needed = described(function.replace("#", "w > 50"))
-  expect needed[0].contains("max(p) + 50")
+  expect needed[0].contains("max(p[*]) + 50")
   expect described(function.replace("#", each("n > 9999 or w > 50", "w > 50 or n > 9999")))
     == needed
 }

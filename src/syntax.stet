@@ -190,6 +190,15 @@ pub fn Expr.is_literal(self, types: [Text] = []) -> Bool {
   }
 }
 
+// Whether it's worked out from any of these variables. A subscript only chooses a value.
+pub fn Expr.depends_on(self, names: [Text]) -> Bool {
+  match self {
+    :variable(name) => names.has(name)
+    :index(container, _) => container.depends_on(names)
+    else => @children().any(part => part.depends_on(names))
+  }
+}
+
 // The calls inside it of the function that has this name.
 fn Expr.calls_of(self, name: Str) -> List<Call> {
   inner = @children().flat_map(child => child.calls_of(name))
