@@ -335,6 +335,21 @@ test "what's in math or sys isn't taken for a field" {
   expect file.contains("fits_table = type(n) is int\n")
 }
 
+// The runner leaves a call unfinished long before such a table is filled.
+test "a call that's over a limit raises the error without waiting for a table" {
+  body = each(
+    "if n > 99: raise ValueError(n)| return n < 1 or f(n - 1, k)",
+    "if n < 1: return 1| if not n <= LIMIT: raise KeyError(k)| return sum(f(n - x, k) for x in (1, 2))",
+    "if k < 1 or n < 1: return 1| if n + k <= 99: return f(n - 1, k) + f(n, k - 1)| raise ValueError",
+    "if n > 99: raise ValueError| return 1 if n < 1 else n // (k - 3) + f(n - 1, k)",
+  )
+
+  source = "LIMIT = 1e2|def f(n, k):| {body}"
+  expected = run_of(source.replace("|", "\n"), "f(10 ** 18, 3)").ending
+  expect expected is :raised(_) and run_of(converted(source), "f(10 ** 18, 3)").ending == expected
+  expect uses_table(source, "f(9, 4)")
+}
+
 test "a cache's own lines are taken off, and no others" {
   decorator = each(
     "@c",

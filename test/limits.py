@@ -1,6 +1,7 @@
 #!/usr/bin/env python3
 """Runs functions that check an upper limit on an argument, at their real size."""
 import resource
+import signal
 import sys
 from pathlib import Path
 
@@ -41,3 +42,8 @@ exec(converted(BEST), names)
 before = resource.getrusage(resource.RUSAGE_SELF).ru_maxrss
 assert names["best"](5_000_000) == 22777745
 assert resource.getrusage(resource.RUSAGE_SELF).ru_maxrss < 2 * before
+
+# No table this long could ever be filled. The signal ends the script.
+signal.setitimer(signal.ITIMER_VIRTUAL, 1)
+for length in [10_000_001, 10 ** 18, 1e18]:
+    assert outcome(names["best"], length) == "raises ValueError('too long')"
