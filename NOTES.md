@@ -118,6 +118,7 @@ An upper limit on an argument:
 - The order, the rows kept and "used when" are those of the function without it, even if the limit is
   small. It's only used if there's no plan without it, or if that plan needs an int from a constant that
   the file sets to something else, such as `END = math.inf`.
+- A call that raises the error before it recurses does so at once, with no table.
 - If any one of several would do, it keeps a length before a named constant, and that before the lowest
   number that's written out.
 

@@ -6,6 +6,7 @@
 part writer/recursion
 
 import ./formula { Formula }
+import ./limits
 import ./locals
 import ./plan { SafePlan }
 import ./prover
@@ -16,7 +17,7 @@ import ./variables { Container, Place }
 
 pub data Conversion {
   file: Text,
-  added: List<Text>,  // the names of the new top-level functions
+  added: List<Text>,  // the names of the new top-level definitions
   reader: Text,       // the name of the inner function that reads the table
 }
 
@@ -84,6 +85,7 @@ type Writer {
   are_rows: Text,
   cell: Text,
   looping: Text,
+  stopped: Text,
   make_key: Text,
   recursing: Text,
   reader: Text,
@@ -106,6 +108,7 @@ fn Writer.new(module: Module, function: Function, safe: SafePlan) -> Writer {
     are_rows: names.fresh("{prefix}_are_rows"),
     cell: names.fresh("{prefix}_cell"),
     looping: names.fresh("{prefix}_by_table"),
+    stopped: names.fresh("{prefix}_Stopped"),
     make_key: names.fresh("{prefix}_key"),
     recursing: names.fresh("{prefix}_by_recursion"),
     reader: names.fresh("read"),
@@ -250,17 +253,39 @@ fn Writer.outer_function(edit self, lines: [Str]) {
 }
 
 fn Writer.looping_function(edit self) {
+  has_limit = not limits.found_in(@function).is_empty()
+  if has_limit { @stopped_class() }
   @added.push(@looping)
   @line(0, "# Returns whether the table is proved for this call, and if so, the answer.")
   @line(0, "def {@looping_call()}:")
   @entry_test()
   @lines.push("")
+  if has_limit { @try_without_table() }
   @line(1, "{@table} = \{}")
   @lines.push("")
   @reader_function()
   @lines.push("")
   @loops()
   @lines.append(["", ""])
+}
+
+fn Writer.stopped_class(edit self) {
+  @added.push(@stopped)
+  @line(0, "class {@stopped}(Exception):")
+  @line(1, "\"\"\"A cell was stopped at its first recursive call.\"\"\"")
+  @lines.append(["", ""])
+}
+
+fn Writer.try_without_table(edit self) {
+  stop = @names.fresh("stop")
+  @line(1, "def {stop}(*arguments, **keywords):")
+  @line(2, "raise {@stopped}")
+  @lines.push("")
+  @line(1, "try:  # A call that's over a limit raises its error here, with no wait for a table.")
+  @line(2, "return True, {@cell}({stop}, {@arguments()})")
+  @line(1, "except {@stopped}:")
+  @line(2, "pass")
+  @lines.push("")
 }
 
 // The data that the proof takes to be whole numbers, and any other that the plan is worked out
