@@ -91,6 +91,22 @@ test "nor does one that the rest of the function is under, or that's tested with
   expect described("def f(n, p):| {body}") == described("def f(n, p): {rest}")
 }
 
+test "a limit that gives an answer, or that's needed for the edge, doesn't set the rows" {
+  body = each(
+    "if n > $: return None| return max([0] + [f(n - a, p) for a in p if a <= n])",
+    "return max([0] + [f(n - a, p) for a in p if a <= n < $])",
+    "if n < 0 or n > $: raise ValueError| return p[0] == n or any(f(n + a, p) for a in p if n + a <= $)",
+  )
+
+  expect described("def f(n, p):| {body.replace("$", each("9999", "LIMIT"))}")[1]
+    == "rows kept: max(p) + 1"
+}
+
+test "a limit still sets the rows if nothing else does" {
+  expect described("def f(n): return 1 if n < 1 else f(n - 1) + (f(0) if n < 9 else 0)")[1]
+    == "rows kept: 9"
+}
+
 test "a lower limit still counts, even beside an upper one" {
   function = "def f(n):| if #: raise ValueError| return 1 if n == 1 else n * f(n - 1)"
   expect described(function.replace("#", each("n < 0", "n < 0 or n > 99", "not 0 <= n <= 99")))[2]
