@@ -1,5 +1,10 @@
 # Notes
 
+## Open questions
+- **Should a limit that returns give way to the data's edge, as one that raises does?** With
+  `if i > 100_000: return 0` beside `if i >= len(values): return 0`, the loops still start at 100002. It
+  looks just like `if day > 30: return 0`, whose table would grow from 31 cells to the whole list.
+
 ## Rules that must always hold
 1. No table cell is read before it's filled, whatever the real data turns out to be.
 2. No table cell is read after it's discarded, whatever the real data turns out to be.
@@ -114,7 +119,8 @@ The looping version:
 
 An upper limit on an argument:
 - One is a test of a changing argument that leads to `raise` when the argument is large, as
-  `if n > LIMIT: raise ...` does. A test that leads to `return` is a base case like any other.
+  `if n > LIMIT: raise ...` does. A test that leads to `return` is a base case, and can be the table's
+  edge. Neither sets the rows kept if the data's longest step does.
 - The order, the rows kept and "used when" are those of the function without it, even if the limit is
   small. It's only used if there's no plan without it, or if that plan needs an int from a constant that
   the file sets to something else, such as `END = math.inf`.

@@ -6,6 +6,7 @@ import ./linear { Linear, constant }
 import ./plan { Loop, Plan }
 import ./prover
 import ./refusal { Refusal }
+import ./variables { Variables }
 
 pub fn propose(recursion: Recursion, assumptions: [Formula]) -> Plan {
   layout = Layout { recursion, assumptions: copy assumptions }
@@ -68,7 +69,43 @@ fn Layout.outer_loops(self) -> List<(Loop, List<Linear>?)> {
 
   // An argument that could go either way never moves, so its one row would be the whole table.
   moving = loops.filter(each => loops.count(other => other.argument == each.argument) == 1)
-  moving.map(each => (each, @reach(each))).sorted_by(((_, reach)) => reach_cost(reach))
+  moving
+    .map(each => (each, @longest_step(each) else @reach(each)))
+    .sorted_by(((_, reach)) => reach_cost(reach))
+}
+
+// The reach, if the data's longest step gives it with no help from a limit on the argument. Such a
+// limit bounds the step too, but only by the table's own height.
+fn Layout.longest_step(self, rows: Loop) -> List<Linear>? {
+  variables = @recursion.variables
+  sites = @recursion.sites.map(site => Site {
+    ..site,
+    condition: without_bounds(site.condition, rows.argument, variables),
+  })
+
+  recursion = Recursion { variables, sites }
+  reach = try Layout { recursion, assumptions: @assumptions }.reach(rows)
+
+  // Any other data would then have to be whole numbers too.
+  steps = sites
+    .flat_map(site => site.target[rows.argument].variables())
+    .filter_map(at => variables.role(at).column())
+  used = reach.flat_map(sum => sum.variables()).map(at => variables.role(at))
+  is_by_steps = used.any(role => role is :most(_))
+    and used.all(role => role.column() is some(column) and steps.has(column))
+  if is_by_steps { reach } else { none }
+}
+
+// Leaves out each comparison of this argument with numbers that are fixed.
+fn without_bounds(condition: Formula, argument: Size, variables: Variables) -> Formula {
+  match condition {
+    :all(parts) => :all(parts.map(part => without_bounds(part, argument, variables)))
+    :any(parts) => :any(parts.map(part => without_bounds(part, argument, variables)))
+    :at_least(_, _) | :above(_, _) => {
+      unknown = condition.variables().filter(at => not variables.is_fixed(at))
+      if unknown == [argument] { formula.anything } else { condition }
+    }
+  }
 }
 
 fn Layout.reach(self, rows: Loop) -> List<Linear>? {

@@ -105,6 +105,10 @@ test "a limit that gives an answer, or that's needed for the edge, doesn't set t
 test "a limit still sets the rows if nothing else does" {
   expect described("def f(n): return 1 if n < 1 else f(n - 1) + (f(0) if n < 9 else 0)")[1]
     == "rows kept: 9"
+
+  // `p` only chooses among the steps, so it can hold anything.
+  chosen = "def f(n, p): return 0 if n > 8 else sum(f(k, p) for k in range(n) if n - k in p)"
+  expect described(chosen)[1..] == ["rows kept: 9", "used when: n is an int"]
 }
 
 test "a lower limit still counts, even beside an upper one" {
