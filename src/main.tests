@@ -447,6 +447,21 @@ test "a --with that holds anything else, or can't be made, exits with 2" with sc
   })
 }
 
+const rod = "def rod(n, prices):\n    return max([0] + [p + rod(n - c, prices) for c, p in prices if c <= n])\n"
+
+test "a literal that can't be made exits with 2, alone or with others" with scenarios {
+  (good, bad) = ("--with 'prices=[(2, 5), (3, 8)]'", "--with 'prices=\{[2, 5], [3, 9]}'")
+  with_file(rod, () => {
+    expect run_command("in.py {each("{good} {bad}", "{bad} {good}", bad)} --out fast.py")
+      == CommandResult {
+        exit_code: 2,
+        stderr: "tabulate: --with prices=\{[2, 5], [3, 9]}: it raises TypeError: unhashable type: 'list'\n",
+      }
+
+    expect read_file("fast.py") is none
+  })
+}
+
 test "a decimal or a fraction isn't a whole number for a changing argument" with scenarios {
   with_file(fibonacci, () => {
     expect run_command("in.py --with 'n={each("Decimal(3)", "Fraction(3)")}'").exit_code == 2
