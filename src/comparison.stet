@@ -38,6 +38,9 @@ pub type Agreement { pub readonly trials: List<Trial> }
   }
   claim every trial in @trials { trial.looping.missed_reads == 0 }
 
+  // An error from an input's own arguments is the same for both, and says nothing of either.
+  claim every trial in @trials { trial.original.calls > 0 }
+
   // Agreeing only on base cases and errors isn't enough.
   claim any trial in @trials {
     trial.looping.ending is :returned(_)

@@ -462,6 +462,38 @@ test "a literal that can't be made exits with 2, alone or with others" with scen
   })
 }
 
+// Python says which values can be made, from each kind of value inside each kind of place.
+test "a --with exits with 2 just when its value can't be made" with scenarios {
+  inner = each("1", "'a'", "None", "[1]", "(1, [2])", "\{1: 2}", "\{1}", "Fraction(1, 0)")
+  value = each("$", "-$", "\{$}", "\{$: 1}", "[\{**$}]").replace("$", inner)
+  :ok([made]) = Runner.run(runner.Job {
+    program: "",
+    inputs: [value],
+    watched: "",
+    max_lines_each: 1_000,
+    max_lines_in_all: 1_000,
+    max_frames: 50,
+  }) else panic("there's one input")
+
+  name = each("p", "DATA")
+  with_file("def f(n, p): return DATA if n < 1 else f(n - 1, p)\nDATA = 1", () => {
+    run = run_command("in.py --with p=0 --with \"{name}={value}\"")
+    if made.ending is :returned(_) {
+      expect run.exit_code == 0
+    } else {
+      expect run.exit_code == 2 and run.stdout == ""
+      expect run.stderr.starts_with("tabulate: --with {name}={value}: ")
+    }
+  })
+}
+
+test "so does one that takes too much work for a comparison before it fails" with scenarios {
+  with_file(rod, () => {
+    run = run_command("in.py --with 'prices=[{"Fraction(1, 3), ".repeat(5_000)}Fraction(1, 0)]'")
+    expect run.exit_code == 2
+  })
+}
+
 test "a decimal or a fraction isn't a whole number for a changing argument" with scenarios {
   with_file(fibonacci, () => {
     expect run_command("in.py --with 'n={each("Decimal(3)", "Fraction(3)")}'").exit_code == 2
