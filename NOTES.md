@@ -78,9 +78,9 @@ Stand-ins:
 - The summary names them in the order given, straight after "used when".
 - A refusal for the way that data is set ends with `give a stand-in by --with NAME=VALUE`. If one
   constant is worked out from another that's loaded, it names the loaded one.
-- A `--with` value that can't be made, such as `Decimal('x')` or a row with a field missing, exits with
-  2. So does one with a class that has more than fields, or with `Decimal` or `Fraction` if the function
-  uses that name for something else.
+- A `--with` value that can't be made, such as `{[2, 5]}`, `Decimal('x')` or a row with a field missing,
+  exits with 2 and is named. So does one with a class that has more than fields, or with `Decimal` or
+  `Fraction` if the function uses that name for something else.
 
 Row types:
 - One is a `NamedTuple` class, a `@dataclass`, or a call of `namedtuple` or `NamedTuple` whose fields

@@ -64,6 +64,12 @@ pub fn Agreement.of(take trials: List<Trial>) -> Agreement {
     }
   }
 
+  if trials.first_where(trial => trial.original.calls <= 0) is some(trial) {
+    fail Refusal {
+      reason: "the arguments of {trial.input} can't be made, which is a bug in tabulate",
+    }
+  }
+
   if trials.first_where(
     trial => trial.is_compared() and trial.original.ending != trial.looping.ending
   ) is some(trial) {
@@ -136,13 +142,15 @@ fn finished_runs(inputs: [Text], runs: [Run]) -> List<(Text, Run)> {
     .filter(((_, run)) => run.ending is not :unfinished)
 }
 
-pub fn run_original(original: Version, inputs: [Text]) -> List<Run> {
+pub const max_original_lines = 5_000_000
+
+pub fn run_original(original: Version, inputs: [Text], max_lines_each: Int = 50_000) -> List<Run> {
   run(Job {
     program: original.program(),
     inputs: copy inputs,
     watched: original.watched,
-    max_lines_each: 50_000,
-    max_lines_in_all: 5_000_000,
+    max_lines_each,
+    max_lines_in_all: max_original_lines,
     max_frames: 200,
   })
 }

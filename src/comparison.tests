@@ -46,6 +46,10 @@ test "a missed read is refused" {
   expect verdict("read(1)", ["f(3)"]).starts_with("the looping version read a missing cell")
 }
 
+test "an input whose arguments can't be made is never counted" {
+  expect verdict("n", ["f(3)", "f(\{[1]})"]).starts_with("the arguments of f(\{[1]}) can't be made")
+}
+
 test "base cases and errors alone prove nothing" {
   expect verdict("n * (n // n)", ["f(0)", "f(1)"]) == "nothing compared"
   expect verdict("n", []) == "nothing compared"

@@ -120,11 +120,9 @@ pub fn rows_in(given: [Given], module: Module) -> List<Text> {
   row_types(module).filter(name => used.has(name))
 }
 
-// Makes each stand-in, and each argument that calls anything, since `Decimal('x')` and the like
-// fail.
+// Makes each value, since even a literal can fail, as `{[1]}` does.
 pub fn Values.try_out(self, original: Version) {
-  made = @arguments.filter(each => not each.value.is_literal())
-  tried = made + @stand_ins
+  tried = @arguments + @stand_ins
   if tried.is_empty() { return }
   for definition in original.definitions() {
     for (name, path) in exact_numbers {
@@ -137,13 +135,18 @@ pub fn Values.try_out(self, original: Version) {
     }
   }
 
-  runs = comparison.run_original(original, made.map(each => each.source)) catch BadProgram(bad) {
+  sources = @arguments.map(each => each.source)
+  runs = comparison.run_original(
+    original, sources, comparison.max_original_lines,
+  ) catch BadProgram(bad) {
     (line, error) = bad.raised else fail bad
     at = @definitions.find_where(each => each.source == line) else fail bad
     fail bad_value(@stand_ins[at], "it {comparison.told(:raised(error))}")
   }
 
   for at, run in runs {
-    if run.ending is :raised(_) { fail bad_value(made[at], "it {comparison.told(run.ending)}") }
+    if run.ending is :raised(_) {
+      fail bad_value(@arguments[at], "it {comparison.told(run.ending)}")
+    }
   }
 }
