@@ -970,6 +970,46 @@ test "a limit is still the edge if the other one isn't a whole number" with scen
   })
 }
 
+// With no limit, `stock` is only known to stay in bounds if no sale is negative.
+test "a limit is still the edge if the file's own data needs it to be" with scenarios {
+  (data, clause) = each(
+    ("$", "x in [SALES]"),
+    ("[2, $]", "x in [SALES[day % 2]]"),
+    ("\{$: -5, 2: 1}", "x in SALES"),
+    ("\{-7: 2, 1: $}", "x in SALES.values()"),
+    ("[(2, -5), ($, 1)]", "x, _ in SALES"),
+    ("[Cut(2, -5), Cut($, 1)]", "x in [each.length for each in SALES]"),
+    ("[Cut(price=-5, length=$)]", "x in [each.length for each in SALES]"),
+  )
+
+  number = each("1", "-1")
+  source = """
+    from collections import namedtuple
+    Cut = namedtuple('Cut', 'length price')
+    SALES = {data.replace("$", number)}
+    def f(day, stock):
+      if stock > 50: raise ValueError
+      if day < 1 or stock < 0: return stock
+      return f(day - 1, stock) + sum(f(day - 1, stock - x) for {clause})
+    """
+
+  with_file(source, () => {
+    run = run_command("in.py")
+    expect run.exit_code == 0 and run.stderr.lines()[1].contains("50") == (number == "-1")
+
+    // A stand-in doesn't change that.
+    expect run_command("in.py --with 'SALES={data.replace("$", "3")}'").stdout == run.stdout
+  })
+}
+
+test "a limit isn't used for data that no table can take" with scenarios {
+  function = "def f(n):| if n > 99: raise ValueError| return n > END or sum(f(n + x) for x in CUTS)"
+  with_file("END = 8|CUTS = [0.5]|{function}".replace("|", "\n"), () => {
+    run = run_command("in.py --with CUTS=[2]")
+    expect run.exit_code == 0 and run.stderr.lines()[1].contains("END")
+  })
+}
+
 test "a cache may come from `import *`, which stays in the file" with scenarios {
   with_file(cached_best, () => {
     write_file("star.py", cached_best.replace("import cache", "import *"))
