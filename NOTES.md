@@ -122,8 +122,9 @@ An upper limit on an argument:
   `if n > LIMIT: raise ...` does. A test that leads to `return` is a base case, and can be the table's
   edge. Neither sets the rows kept if the data's longest step does.
 - The order, the rows kept and "used when" are those of the function without it, even if the limit is
-  small. It's only used if there's no plan without it, or if that plan needs an int from a constant that
-  the file sets to something else, such as `END = math.inf`.
+  small. It's only used if there's no plan without it, or if the numbers that are written out in the
+  file's constants fail that plan's "used when", as `END = math.inf` or a negative step can. A `--with`
+  value never changes the plan, so one that fails it doesn't bring the limit back.
 - A call that raises the error before it recurses does so at once, with no table.
 - If any one of several would do, it keeps a length before a named constant, and that before the lowest
   number that's written out.

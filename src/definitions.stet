@@ -1,6 +1,6 @@
 // Finds things among a file's top-level definitions.
 import ./refusal { Refusal }
-import ./syntax { Definition, Expr, Function, Module }
+import ./syntax { Definition, Function, Module }
 
 // The one statement that sets this name, or none if the file doesn't set it.
 pub fn find(module: Module, name: Str) -> Definition? {
@@ -137,29 +137,6 @@ pub fn first_unfilled(module: Module, names: [Text]) -> Text? {
   }
 
   none
-}
-
-// The names that are set just once, to a number that isn't whole, such as `1e6`, or to None.
-pub fn not_whole(module: Module) -> List<Text> {
-  var times_set = Map<Text, Int>()
-  for name in module.definitions.flat_map(each => each.names) { times_set.increment(name) }
-  module.definitions
-    .filter(each => match each.meaning {
-      :constant(value) => is_never_whole(value)
-      :imported(path) => path == "math.inf"
-      else => false
-    })
-    .flat_map(each => each.names)
-    .filter(name => times_set[name] == 1)
-}
-
-fn is_never_whole(value: Expr) -> Bool {
-  match value {
-    :other_number | :other_constant("None") | :attribute(_, "inf") => true
-    :negative(_) | :binary(_, _, _) => value.children().any(part => is_never_whole(part))
-    :call(call) => call.callee is :variable("float" | "Decimal" | "Fraction")
-    else => false
-  }
 }
 
 // A program that has only these definitions, and none of the file's other code.

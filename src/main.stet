@@ -186,7 +186,7 @@ fn run(options: Options) {
   needs = purity.check(stood_in, function, values.rows_in(given.arguments, module))
   given.require_needed(needs)
 
-  safe = planner.plan_for(function, definitions.not_whole(module))
+  safe = planner.plan_for(function, module.definitions)
   conversion = writer.convert(source.text, module, function, safe)
   output = source.in_same_style(conversion.file)
 

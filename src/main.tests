@@ -970,35 +970,18 @@ test "a limit is still the edge if the other one isn't a whole number" with scen
   })
 }
 
-// With no limit, `stock` is only known to stay in bounds if no sale is negative.
-test "a limit is still the edge if the file's own data needs it to be" with scenarios {
-  (data, clause) = each(
-    ("$", "x in [SALES]"),
-    ("[2, $]", "x in [SALES[day % 2]]"),
-    ("\{$: -5, 2: 1}", "x in SALES"),
-    ("\{-7: 2, 1: $}", "x in SALES.values()"),
-    ("[(2, -5), ($, 1)]", "x, _ in SALES"),
-    ("[Cut(2, -5), Cut($, 1)]", "x in [each.length for each in SALES]"),
-    ("[Cut(price=-5, length=$)]", "x in [each.length for each in SALES]"),
-  )
-
-  number = each("1", "-1")
+test "a function whose own data needs its limit converts, and a stand-in doesn't change how"
+    with scenarios {
   source = """
-    from collections import namedtuple
-    Cut = namedtuple('Cut', 'length price')
-    SALES = {data.replace("$", number)}
+    SALE = -1
     def f(day, stock):
-      if stock > 50: raise ValueError
-      if day < 1 or stock < 0: return stock
-      return f(day - 1, stock) + sum(f(day - 1, stock - x) for {clause})
+      if stock > 5: raise ValueError
+      return stock if day < 1 or stock < 0 else f(day - 1, stock - SALE)
     """
 
   with_file(source, () => {
     run = run_command("in.py")
-    expect run.exit_code == 0 and run.stderr.lines()[1].contains("50") == (number == "-1")
-
-    // A stand-in doesn't change that.
-    expect run_command("in.py --with 'SALES={data.replace("$", "3")}'").stdout == run.stdout
+    expect run.exit_code == 0 and run_command("in.py --with SALE=3").stdout == run.stdout
   })
 }
 

@@ -3,6 +3,7 @@
 // Many recursions only end for some inputs: `if n == 0` needs n >= 0, and `f(n - cut)` needs each
 // cut to be at least 1. So this assumes all that might help, and then drops what wasn't needed.
 import ./calls { Recursion, has_every_call }
+import ./constants { Constants }
 import ./formula { Formula }
 import ./layout
 import ./limits { Limit }
@@ -11,21 +12,27 @@ import ./locals
 import ./plan { Plan, SafePlan }
 import ./prover
 import ./refusal { Refusal }
-import ./syntax { Function }
+import ./syntax { Definition, Function }
 import ./variables { Variables }
 
-// An upper limit on an argument is only used if there's no plan without it. `not_whole` are the
-// constants that are known not to be whole numbers, so a plan that needs one to be is no use.
-pub fn plan_for(function: Function, not_whole: [Text] = []) -> SafePlan {
+// An upper limit on an argument is only used if there's no plan without it, or none that suits the
+// constants in the file.
+pub fn plan_for(function: Function, file: [Definition] = []) -> SafePlan {
   claim if succeeds { has_every_call(result.recursion, function) }
 
+  written = Constants { function, file }
   found = limits.found_in(function)
-  if not found.is_empty() and plan_without(function, found, not_whole) is some(safe) { return safe }
+  if not found.is_empty()
+      and plan_without(function, found) is some(safe)
+      and not written.rule_out(safe) {
+    return safe
+  }
 
   var safe = plan_as_written(function), ignored = List<Limit>()
   for limit in found {
     ignored.push(limit)
-    if plan_without(function, ignored, not_whole) is some(leaner) {
+    if plan_without(function, ignored) is some(leaner)
+        and (not written.rule_out(leaner) or written.rule_out(safe)) {
       safe = leaner
     } else {
       _ = ignored.pop()
@@ -35,15 +42,10 @@ pub fn plan_for(function: Function, not_whole: [Text] = []) -> SafePlan {
   safe
 }
 
-fn plan_without(function: Function, ignored: [Limit], not_whole: [Text]) -> SafePlan? {
+fn plan_without(function: Function, ignored: [Limit]) -> SafePlan? {
   claim if result is some(safe) { has_every_call(safe.recursion, function) }
 
-  safe = plan_as_written(limits.without(function, ignored)) catch Refusal(_) { return none }
-  is_useless = safe.recursion.variables.trusted().any(place => {
-    not_whole.has(place.root) and not function.parameters.any(each => each.name == place.root)
-  })
-
-  if is_useless { none } else { safe }
+  plan_as_written(limits.without(function, ignored)) catch Refusal(_) { return none }
 }
 
 fn plan_as_written(function: Function) -> SafePlan {

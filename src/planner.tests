@@ -134,3 +134,31 @@ test "if either of two limits would do, the data's is kept, or else the lower" {
   expect described(function.replace("#", each("{kept} or {other}", "{other} or {kept}")))
     == described(function.replace("#", kept))
 }
+
+// With no limit, `stock` is only known to stay in bounds if no sale is negative.
+test "a limit is kept just when the numbers in the file need it" {
+  (data, clause) = each(
+    ("$", "x in [SALES]"),
+    ("[2, $]", "x in [SALES[day % 2]]"),
+    ("\{$: -5, 2: 1}", "x in SALES"),
+    ("\{-7: 2, 1: $}", "x in SALES.values()"),
+    ("\{'a': -5, 'b': $}", "x in [SALES['b']]"),
+    ("[(2, -5), ($, 1)]", "x, _ in SALES"),
+    ("[Cut(2, -5), Cut($, 1)]", "x in [each.length for each in SALES]"),
+    ("[Cut(price=-5, length=$)]", "x in [each.length for each in SALES]"),
+  )
+
+  number = each(1, -1)
+  source = """
+    from collections import namedtuple
+    Cut = namedtuple('Cut', 'length price')
+    SALES = {data.replace("$", "{number}")}
+    def f(day, stock):
+      if stock > 50: raise ValueError
+      if day < 1 or stock < 0: return stock
+      return f(day - 1, stock) + sum(f(day - 1, stock - x) for {clause})
+    """
+
+  plan = plan_for(function_in(source), samples.parse(source).definitions).plan
+  expect plan.loops.any(each => each.highs.any(high => high.constant == 50)) == (number < 0)
+}
