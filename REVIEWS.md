@@ -1,4 +1,7 @@
 # Reviews
+Each review says what it saw at the time. Since then, the first one's bugs 1, 2 and 4 and the second one's
+bug 2 have been fixed. So has the lost speed of a cached function on a call outside the table, which was
+the harm in the second one's bug 1, and the long wait for a call that's over a limit.
 
 ## 2027-01-09, at 451c210, with Python 3.11
 I read the code, and ran the built program on about 100 files of my own: well-known recursions, ways to
