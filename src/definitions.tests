@@ -1,5 +1,5 @@
-import ./runner { Job, Runner }
-import ./samples { function_in, listed, parse }
+import ./runner { Runner }
+import ./samples { function_in, listed, parse, unfolded }
 
 const two = "def f(n): return f(n - 1)|def g(n): return g(n - 1)|def h(n): return f(n)|K = 1"
 
@@ -158,14 +158,7 @@ test "a file is refused if it would stop working with no cache, and not for usin
     "import operator; from operator import attrgetter|{keep}|{use}".replace("$", each("f", "g"))
   works = ["@cache|", ""].map(decorator => {
     file = "from functools import cache|{decorator}{recursive_f}|@cache|def g(n): return n|{rest}"
-    Runner.run(Job {
-      program: file.replace("|", "\n"),
-      inputs: [],
-      watched: "",
-      max_lines_each: 0,
-      max_lines_in_all: 100_000,
-      max_frames: 100,
-    }) is :ok(_)
+    Runner.run(samples.job(unfolded(file))) is :ok(_)
   })
 
   expect works[0]

@@ -2,8 +2,9 @@
 import server/scenarios { CommandResult, read_file, run_command, write_file }
 import ./samples
 
+// The machine starts with this source, unfolded, in in.py.
 fn with_file(source: Str, scene: fn()) {
-  scenarios.run(main, autostart: false, files: [("in.py", source)], scene)
+  scenarios.run(main, autostart: false, files: [("in.py", samples.unfolded(source))], scene)
 }
 
 const fibonacci = "def fib(n):\n  return n if n < 2 else fib(n - 1) + fib(n - 2)\n"
@@ -334,7 +335,7 @@ test "versions that differ only in a decimal's places disagree" with scenarios {
 
 test "a function may make rows and return them" with scenarios {
   function = "def f(n): return Cut(0, 0) if n < 1 else Cut(n, f(n - 1).price + f(n - 2).length)"
-  with_file("{each(samples.row_types)}|{function}".replace("|", "\n"), () => {
+  with_file("{each(samples.row_types)}|{function}", () => {
     expect run_command("in.py").exit_code == 0
   })
 }
@@ -410,7 +411,7 @@ const by_rows =
 
 test "a parameter's rows are guessed, or can be given, with exact numbers and no import"
     with scenarios {
-  with_file("{each(samples.row_types)}|{by_rows}".replace("|", "\n"), () => {
+  with_file("{each(samples.row_types)}|{by_rows}", () => {
     for options in [
       "",
       "--with \"p=[Cut(3, price=Decimal('1.20')), Cut(5, -Decimal(2))]\"",
@@ -466,14 +467,7 @@ test "a literal that can't be made exits with 2, alone or with others" with scen
 test "a --with exits with 2 just when its value can't be made" with scenarios {
   inner = each("1", "'a'", "None", "[1]", "(1, [2])", "\{1: 2}", "\{1}", "Fraction(1, 0)")
   value = each("$", "-$", "\{$}", "\{$: 1}", "[\{**$}]").replace("$", inner)
-  :ok([made]) = Runner.run(runner.Job {
-    program: "",
-    inputs: [value],
-    watched: "",
-    max_lines_each: 1_000,
-    max_lines_in_all: 1_000,
-    max_frames: 50,
-  }) else panic("there's one input")
+  made = samples.run_of("", value)
 
   name = each("p", "DATA")
   with_file("def f(n, p): return DATA if n < 1 else f(n - 1, p)\nDATA = 1", () => {
@@ -587,7 +581,7 @@ const by_prices = """
 const some_prices = "--with \"PRICES=\{3: Decimal('1.20'), 5: Decimal('2.05')}\""
 
 test "data has a stand-in however it's set, and none of its own lines is run" with scenarios {
-  with_file("{each(settings).replace("|", "\n")}\n\n{by_prices}", () => {
+  with_file("{each(settings)}\n\n{by_prices}", () => {
     write_file("prices.py", "raise SystemExit('the price list was loaded')\n")
     run = run_command("in.py {some_prices} --out fast.py")
     expect run.exit_code == 0 and run.stdout == "" and run.stderr.contains("\nstand-ins: PRICES\n")
@@ -627,7 +621,7 @@ test "data that has a stand-in still can't be changed or called" with scenarios 
   (body, helper) = each((use, "pass"), ("g(n)", use))
   source = "PRICES = \{}|PRICES[3] = 4|def g(n):| {helper}|def best(n):| {body}| "
     + "return max([0] + [price + best(n - cut) for cut, price in PRICES.items() if cut <= n])"
-  with_file(source.replace("|", "\n"), () => {
+  with_file(source, () => {
     run = run_command("in.py --with 'PRICES=\{3: 4, 5: 7}' --out fast.py")
     expect run.exit_code == 1 and run.stdout == "" and read_file("fast.py") is none
     expect run.stderr.contains(
@@ -696,7 +690,7 @@ test "a line that sets a stand-in's name isn't run for another name" with scenar
 
 test "data that's refused for the way it's set is named at the end of the reason" with scenarios {
   function = each(by_prices, by_prices.replace("SHORTEST = min(PRICES)", "SHORTEST = 3"))
-  with_file("{each(settings).replace("|", "\n")}\n\n{function}", () => {
+  with_file("{each(settings)}\n\n{function}", () => {
     run = run_command("in.py --out fast.py")
     expect run.exit_code == 1 and run.stderr.ends_with(" give a stand-in by --with PRICES=VALUE\n")
   })
@@ -964,7 +958,7 @@ test "a limit is still the edge if the other one isn't a whole number" with scen
     """))
 
   function = "def f(i):| if i > 99: raise ValueError| return i if i >= END or i == 9 else f(i + 1)"
-  with_file("{end}|{function}".replace("|", "\n"), () => {
+  with_file("{end}|{function}", () => {
     run = run_command("in.py")
     expect run.exit_code == 0 and run.stderr.contains("used when: i is an int\n")
   })
@@ -987,7 +981,7 @@ test "a function whose own data needs its limit converts, and a stand-in doesn't
 
 test "a limit isn't used for data that no table can take" with scenarios {
   function = "def f(n):| if n > 99: raise ValueError| return n > END or sum(f(n + x) for x in CUTS)"
-  with_file("END = 8|CUTS = [0.5]|{function}".replace("|", "\n"), () => {
+  with_file("END = 8|CUTS = [0.5]|{function}", () => {
     run = run_command("in.py --with CUTS=[2]")
     expect run.exit_code == 0 and run.stderr.lines()[1].contains("END")
   })

@@ -1,5 +1,4 @@
-import ./runner { Job, Runner }
-import ./samples { listed, parse }
+import ./samples { listed, parse, run_of, unfolded }
 import ./syntax { Meaning }
 
 test "a function arrives with its parameters, its lines and its calls" {
@@ -65,14 +64,6 @@ test "a name counts as set just when running the file changes it" {
   scope =
     each("if True:| $", "def h():| global z| $|h()", "class H:| global z| $", "def h():| $|h()")
   source = scope.replace("$", each(mentions))
-  job = Job {
-    program: "z = 'old'|{source}".replace("|", "\n"),
-    inputs: ["globals().get('z') != 'old'"],
-    watched: "",
-    max_lines_each: 100,
-    max_lines_in_all: 100_000,
-    max_frames: 100,
-  }
 
   // Python allows no annotation of a global, and no `:=` in a class's comprehension.
   if source.contains("global z| z:")
@@ -81,7 +72,7 @@ test "a name counts as set just when running the file changes it" {
     return
   }
 
-  :ok([run]) = Runner.run(job) else panic("the program loads")
+  run = run_of(unfolded("z = 'old'|{source}"), "globals().get('z') != 'old'")
   is_set = parse(source).definitions.any(each => each.names.has("z"))
   expect run.ending == :returned(if is_set { "True" } else { "False" })
 }

@@ -8,8 +8,7 @@ import ./linear { constant, variable }
 import ./prover
 import ./purity
 import ./refusal { Refusal }
-import ./runner { Job, Runner }
-import ./samples { listed }
+import ./samples { listed, runs_of, unfolded }
 import ./spelling
 import ./variables { Variables }
 
@@ -124,17 +123,9 @@ const recorder = """
   """
 
 // What each expression gives, or "" if it raises an error.
-fn evaluated(file: Str, take inputs: List<Text>) -> List<Text> {
-  job = Job {
-    program: "{file.replace("|", "\n")}\n{recorder}",
-    inputs,
-    watched: "",
-    max_lines_each: 10_000,
-    max_lines_in_all: 1_000_000,
-    max_frames: 50,
-  }
-
-  :ok(runs) = Runner.run(job) else panic("the program loads")
+fn evaluated(file: Str, inputs: [Text]) -> List<Text> {
+  program = "{unfolded(file)}\n{recorder}"
+  runs = runs_of(samples.job(program, inputs, max_lines_each: 10_000, max_frames: 50))
   runs.map(run => if run.ending is :returned(text) { copy text.trim_chars("'") } else { "" })
 }
 

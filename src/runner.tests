@@ -1,23 +1,12 @@
-import ./samples
+import ./samples { runs_of, unfolded }
 
-fn job(program: Str, inputs: List<Text> = []) -> Job {
-  Job {
-    program,
-    inputs,
-    watched: "f",
-    max_lines_each: 1_000,
-    max_lines_in_all: 2_500,
-    max_frames: 50,
-  }
+// Its limits are small enough for a test to reach.
+fn job(program: Str, inputs: [Text] = []) -> Job {
+  samples.job(program, inputs, "f", max_lines_each: 1_000, max_lines_in_all: 2_500, max_frames: 50)
 }
 
-fn runs(program: Str, take inputs: List<Text>) -> List<Run> {
-  :ok(done) = Runner.run(job(program, inputs)) else panic("the program loads")
-  done
-}
-
-fn endings(program: Str, take inputs: List<Text>) -> List<Ending> {
-  runs(program, inputs).map(each => each.ending)
+fn endings(program: Str, inputs: [Text]) -> List<Ending> {
+  runs_of(job(program, inputs)).map(each => each.ending)
 }
 
 test "values that Python calls equal are told apart" {
@@ -54,18 +43,14 @@ test "the smallest difference between two values or errors shows" {
 
 test "rows differ if their types or any of their fields do" {
   rows = "{each(samples.row_types)}|import collections as c|Other = c.namedtuple('Other', 'a b')"
-  :ok(done) = Runner.run(Job {
-    ..job(exact + rows.replace("|", "\n")),
-    inputs: [
-      "Cut(1, Decimal('1.2'))",
-      "Cut(1, Decimal('1.20'))",
-      "Cut(1, 2)",
-      "Other(1, 2)",
-      "(1, 2)",
-      "Cut(1, 3 ** 10000)",
-    ],
-    max_lines_in_all: 100_000,
-  }) else panic("the program loads")
+  done = runs_of(samples.job(exact + unfolded(rows), [
+    "Cut(1, Decimal('1.2'))",
+    "Cut(1, Decimal('1.20'))",
+    "Cut(1, 2)",
+    "Other(1, 2)",
+    "(1, 2)",
+    "Cut(1, 3 ** 10000)",
+  ]))
 
   expect Set.of(done.filter_map(run => if run.ending is :returned(text) {
     text
@@ -80,7 +65,7 @@ test "an error is an ending" {
 
 test "calls and missed reads are counted" {
   program = "def f(n):\n  x = \{0: 1, 1: 1}[n]\n  return n and f(n - 1) + \{}[0]"
-  expect runs(program, ["f(1)", "f(2)"]).map(each => (each.calls, each.missed_reads))
+  expect runs_of(job(program, ["f(1)", "f(2)"])).map(each => (each.calls, each.missed_reads))
     == [(2, 0), (1, 1)]
 }
 
@@ -133,7 +118,7 @@ test "a run that needs too much memory is left unfinished, wherever it holds it"
     "try: len($ * 2)| except Exception: pass| return 0",
   )
 
-  program = "def f(n):| {body}".replace("|", "\n").replace("$", "('a' * (size + n))")
+  program = unfolded("def f(n):| {body}").replace("$", "('a' * (size + n))")
   expect endings("size = 1_000_000\n{program}", ["f(2)"]) is [:returned(_)]
   expect endings("size = 600_000_000\n{program}", ["f(2)", "1"]) == [:unfinished, :returned("1")]
 }

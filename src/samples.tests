@@ -3,11 +3,14 @@ import ./calls
 import ./definitions
 import ./locals
 import ./reader { Reader }
+import ./runner { Job, Run, Runner }
 import ./syntax { Function, Module }
 import ./variables
 
-// Reads source in which `|` stands for a line break, so that a small case fits on one line.
-pub fn parse(source: Str) -> Module { Reader.parse(source.replace("|", "\n")) }
+// In a test's source, `|` stands for a line break, so that a small case fits on one line.
+pub fn unfolded(source: Str) -> Text { source.replace("|", "\n") }
+
+pub fn parse(source: Str) -> Module { Reader.parse(unfolded(source)) }
 
 // The ways to declare a row type `Cut`, whose fields are `length` and `price`.
 pub const row_types = [
@@ -31,4 +34,25 @@ pub fn function_in(source: Str) -> Function { definitions.recursive_function(par
 pub fn recursion_in(source: Str) -> calls.Recursion {
   function = function_in(source)
   calls.analyze(function, variables.Variables.new(locals.changing_parameters(function)))
+}
+
+// The program isn't unfolded, since a looping version can have a `|` of its own.
+pub fn job(
+  program: Str,
+  inputs: [Text] = [],
+  watched: Str = "",
+  max_lines_each: Int = 1_000_000,
+  max_lines_in_all: Int = 1_000_000,
+  max_frames: Int = 200,
+) -> Job {
+  Job { program, inputs: copy inputs, watched, max_lines_each, max_lines_in_all, max_frames }
+}
+
+pub fn runs_of(job: Job) -> List<Run> {
+  :ok(runs) = Runner.run(job) else panic("the program loads")
+  runs
+}
+
+pub fn run_of(program: Str, input: Str, watched: Str = "") -> Run {
+  runs_of(job(program, [input], watched))[0]
 }

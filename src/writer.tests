@@ -1,12 +1,12 @@
 import ./definitions
 import ./planner
-import ./runner { Job, Run, Runner }
-import ./samples
+import ./runner { Run }
+import ./samples { unfolded }
 
 fn converted(source: Str) -> Text {
   module = samples.parse(source)
   function = definitions.recursive_function(module, none)
-  convert(source.replace("|", "\n"), module, function, planner.plan_for(function)).file
+  convert(unfolded(source), module, function, planner.plan_for(function)).file
 }
 
 test "the body and the rest of the file are kept word for word" {
@@ -100,23 +100,12 @@ test "a builtin that a `case` or a comprehension's `:=` hides is noticed too" {
   }
 }
 
-fn run_of(program: Str, input: Str) -> Run {
-  job = Job {
-    program,
-    inputs: [input],
-    watched: "read",
-    max_lines_each: 1_000_000,
-    max_lines_in_all: 1_000_000,
-    max_frames: 200,
-  }
-
-  :ok([run]) = Runner.run(job) else panic("the program loads")
-  run
-}
+// Its `calls` are the reads of the table.
+fn run_of(program: Str, input: Str) -> Run { samples.run_of(program, input, watched: "read") }
 
 // Whether the looping version reads its table for this call. It has to give the original's answer.
 fn uses_table(source: Str, input: Str) -> Bool {
-  original = run_of(source.replace("|", "\n"), input)
+  original = run_of(unfolded(source), input)
   looping = run_of(converted(source), input)
   expect original.ending is :returned(_) and looping.ending == original.ending
   expect looping.missed_reads == 0
@@ -233,7 +222,7 @@ test "each default is worked out once, and has the value that it has in the orig
   source = top + function.replace("$", "next(NUMBERS)")
 
   call = "f({each("3", "3.0")}), next(NUMBERS)"
-  original = run_of(with_annotations(source.replace("@cache|", "").replace("|", "\n")), call)
+  original = run_of(with_annotations(unfolded(source.replace("@cache|", ""))), call)
   expect original.ending is :returned(_)
   expect run_of(with_annotations(converted(source)), call).ending == original.ending
 }
@@ -345,7 +334,7 @@ test "a call that's over a limit raises the error without waiting for a table" {
   )
 
   source = "LIMIT = 1e2|def f(n, k):| {body}"
-  expected = run_of(source.replace("|", "\n"), "f(10 ** 18, 3)").ending
+  expected = run_of(unfolded(source), "f(10 ** 18, 3)").ending
   expect expected is :raised(_) and run_of(converted(source), "f(10 ** 18, 3)").ending == expected
   expect uses_table(source, "f(9, 4)")
 }
