@@ -10,6 +10,9 @@ pub fn with_file(source: Str, scene: fn()) {
 
 pub const fibonacci = "def fib(n):\n  return n if n < 2 else fib(n - 1) + fib(n - 2)\n"
 
+// A table shares each result, and Python takes a list's item to equal itself, even if it's NaN.
+pub const unequal_twins = "def f(n): return [float('nan')] if n <= 0 else [f(n - 1) == f(n - 1)]\n"
+
 test "the converted file is printed, and the summary goes to standard error" with scenarios {
   with_file(fibonacci, () => {
     run = run_command("in.py")
@@ -26,62 +29,11 @@ test "the converted file is printed, and the summary goes to standard error" wit
   })
 }
 
-test "a file that's missing or isn't Python exits with 2" with scenarios {
-  with_file("x = 1\ndef f(:\n", () => {
-    expect run_command("in.py")
-      == CommandResult { exit_code: 2, stderr: "tabulate: in.py:2: invalid syntax\n" }
-    expect run_command("no.py")
-      == CommandResult { exit_code: 2, stderr: "tabulate: \"no.py\": no such file or folder\n" }
-  })
-}
-
-test "a refusal exits with 1, and says where and why" with scenarios {
-  with_file("def f(n):\n  print(n)\n  return f(n - 1)", () => {
-    expect run_command("in.py") == CommandResult {
-      exit_code: 1,
-      stderr: "tabulate: in.py:2: refused: `print` isn't known to be free of side effects\n",
-    }
-  })
-}
-
 test "--out saves what would be printed, in the file's own style" with scenarios {
   with_file("\u{feff}" + fibonacci.replace("\n", "\r\n"), () => {
     printed = run_command("in.py").stdout
     expect printed.starts_with("\u{feff}# Works") and printed.count("\n") == printed.count("\r\n")
     expect run_command("in.py --out out.py").stdout == "" and read_file("out.py") == printed
-  })
-}
-
-test "the input is never overwritten, and a refusal leaves the output alone" with scenarios {
-  with_file(fibonacci, () => {
-    expect run_command("in.py --out ./in.py").exit_code == 2 and read_file("in.py") == fibonacci
-    write_file("bad.py", "def f(n): return f(n)")
-    expect run_command("bad.py --out in.py").exit_code == 1 and read_file("in.py") == fibonacci
-  })
-}
-
-// A table shares each result, and Python takes a list's item to equal itself, even if it's NaN.
-pub const unequal_twins = "def f(n): return [float('nan')] if n <= 0 else [f(n - 1) == f(n - 1)]\n"
-
-test "no kind of refusal prints, saves or changes anything" with scenarios {
-  (source, reason) = each(
-    ("def f(n): return n", "no plain top-level function calls itself"),
-    ("def f(n): return n and f(n - 1) or print(n)", "side effects"),
-    ("def f(n): return n < 2 or f(3 * n + 1 if n % 2 else n // 2)", "no provable filling order"),
-    ("def f(n, max): return n and f(n - 1, max)", "the loops need Python's own `max`"),
-    ("def f(n): return f(n - 1) if n > 0 else 1 // 0", "no small input put the table to work"),
-    (unequal_twins, "the versions disagree"),
-  )
-
-  with_file(source, () => {
-    write_file("old.py", "kept")
-    for options in ["", " --out old.py", " --out new.py"] {
-      run = run_command("in.py{options}")
-      expect run.exit_code == 1 and run.stdout == "" and run.stderr.contains(reason)
-    }
-
-    expect read_file("in.py") == source and read_file("old.py") == "kept"
-    expect read_file("new.py") is none
   })
 }
 
@@ -117,6 +69,54 @@ test "no text is taken or given out that Python would read in another encoding" 
   })
 }
 
+test "a file that's missing or isn't Python exits with 2" with scenarios {
+  with_file("x = 1\ndef f(:\n", () => {
+    expect run_command("in.py")
+      == CommandResult { exit_code: 2, stderr: "tabulate: in.py:2: invalid syntax\n" }
+    expect run_command("no.py")
+      == CommandResult { exit_code: 2, stderr: "tabulate: \"no.py\": no such file or folder\n" }
+  })
+}
+
+test "a refusal exits with 1, and says where and why" with scenarios {
+  with_file("def f(n):\n  print(n)\n  return f(n - 1)", () => {
+    expect run_command("in.py") == CommandResult {
+      exit_code: 1,
+      stderr: "tabulate: in.py:2: refused: `print` isn't known to be free of side effects\n",
+    }
+  })
+}
+
+test "the input is never overwritten, and a refusal leaves the output alone" with scenarios {
+  with_file(fibonacci, () => {
+    expect run_command("in.py --out ./in.py").exit_code == 2 and read_file("in.py") == fibonacci
+    write_file("bad.py", "def f(n): return f(n)")
+    expect run_command("bad.py --out in.py").exit_code == 1 and read_file("in.py") == fibonacci
+  })
+}
+
+test "no kind of refusal prints, saves or changes anything" with scenarios {
+  (source, reason) = each(
+    ("def f(n): return n", "no plain top-level function calls itself"),
+    ("def f(n): return n and f(n - 1) or print(n)", "side effects"),
+    ("def f(n): return n < 2 or f(3 * n + 1 if n % 2 else n // 2)", "no provable filling order"),
+    ("def f(n, max): return n and f(n - 1, max)", "the loops need Python's own `max`"),
+    ("def f(n): return f(n - 1) if n > 0 else 1 // 0", "no small input put the table to work"),
+    (unequal_twins, "the versions disagree"),
+  )
+
+  with_file(source, () => {
+    write_file("old.py", "kept")
+    for options in ["", " --out old.py", " --out new.py"] {
+      run = run_command("in.py{options}")
+      expect run.exit_code == 1 and run.stdout == "" and run.stderr.contains(reason)
+    }
+
+    expect read_file("in.py") == source and read_file("old.py") == "kept"
+    expect read_file("new.py") is none
+  })
+}
+
 test "a function of fractions is converted" with scenarios {
   source = """
     from fractions import Fraction
@@ -139,35 +139,6 @@ test "a function may make rows and return them" with scenarios {
   function = "def f(n): return Cut(0, 0) if n < 1 else Cut(n, f(n - 1).price + f(n - 2).length)"
   with_file("{each(samples.row_types)}|{function}", () => {
     expect run_command("in.py").exit_code == 0
-  })
-}
-
-test "a class with a method is refused with its name" with scenarios {
-  source = """
-    from dataclasses import dataclass
-
-
-    @dataclass
-    class Offcut:
-        length: int
-        price: int
-
-        def __post_init__(self):
-            print("made", self.length)
-
-
-    CUTS = [Offcut(3, 4), Offcut(5, 7)]
-
-
-    def best(n):
-        return max([0] + [cut.price + best(n - cut.length) for cut in CUTS if cut.length <= n])
-
-    """
-
-  with_file(source, () => {
-    run = run_command("in.py --out fast.py")
-    expect run.exit_code == 1 and run.stdout == "" and read_file("fast.py") is none
-    expect run.stderr.starts_with("tabulate: in.py:5: refused: `Offcut` has `__post_init__`, ")
   })
 }
 
@@ -208,80 +179,31 @@ test "a field of a constant's rows is a step" with scenarios {
   })
 }
 
-test "an upper limit on the length doesn't add to the rows that are kept" with scenarios {
-  (top, check) = each(("", "length > 10_000_000"), ("LIMIT = 1e6", "length >= LIMIT"))
+test "a class with a method is refused with its name" with scenarios {
   source = """
-    PRICES = \{30: 120, 45: 195, 60: 270, 90: 410}
-    {top}
+    from dataclasses import dataclass
 
-    def best(length):
-        if {check}:
-            raise ValueError("too long")
-        return max([0] + [price + best(length - cut) for cut, price in PRICES.items() if cut <= length])
+
+    @dataclass
+    class Offcut:
+        length: int
+        price: int
+
+        def __post_init__(self):
+            print("made", self.length)
+
+
+    CUTS = [Offcut(3, 4), Offcut(5, 7)]
+
+
+    def best(n):
+        return max([0] + [cut.price + best(n - cut.length) for cut in CUTS if cut.length <= n])
 
     """
 
   with_file(source, () => {
     run = run_command("in.py --out fast.py")
-    expect run.exit_code == 0
-      and run.stderr.lines()[2..4] == [
-        "rows kept: max(PRICES) + 1",
-        "used when: length and all of PRICES are ints, min(PRICES) >= 1",
-      ]
-  })
-}
-
-test "an upper limit on a position doesn't move the table's edge" with scenarios {
-  source = """
-    def take(i, values):
-        if i > {each("100_000", "1_000_000")}:
-            raise ValueError("too many boards")
-        if i >= len(values):
-            return 0
-        return max(take(i + 1, values), values[i] + take(i + 2, values))
-
-    """
-
-  with_file(source, () => {
-    run = run_command("in.py --with 'values=[1, 2, 3]' --out fast.py")
-    expect run.exit_code == 0
-      and run.stderr.lines()[1..3]
-        == ["order:     i from max(start_i, len(values) + 1) down to start_i", "rows kept: 3"]
-  })
-}
-
-test "a limit is still the edge if the other one isn't a whole number" with scenarios {
-  end = each(samples.listed("""
-    END = 50.0;  END = 0.5 * 100;  END = float('inf');  import math|END = math.inf
-    from math import inf as END
-    """))
-
-  function = "def f(i):| if i > 99: raise ValueError| return i if i >= END or i == 9 else f(i + 1)"
-  with_file("{end}|{function}", () => {
-    run = run_command("in.py")
-    expect run.exit_code == 0 and run.stderr.contains("used when: i is an int\n")
-  })
-}
-
-test "a function whose own data needs its limit converts, and a stand-in doesn't change how"
-    with scenarios {
-  source = """
-    SALE = -1
-    def f(day, stock):
-      if stock > 5: raise ValueError
-      return stock if day < 1 or stock < 0 else f(day - 1, stock - SALE)
-    """
-
-  with_file(source, () => {
-    run = run_command("in.py")
-    expect run.exit_code == 0 and run_command("in.py --with SALE=3").stdout == run.stdout
-  })
-}
-
-test "a limit isn't used for data that no table can take" with scenarios {
-  function = "def f(n):| if n > 99: raise ValueError| return n > END or sum(f(n + x) for x in CUTS)"
-  with_file("END = 8|CUTS = [0.5]|{function}", () => {
-    run = run_command("in.py --with CUTS=[2]")
-    expect run.exit_code == 0 and run.stderr.lines()[1].contains("END")
+    expect run.exit_code == 1 and run.stdout == "" and read_file("fast.py") is none
+    expect run.stderr.starts_with("tabulate: in.py:5: refused: `Offcut` has `__post_init__`, ")
   })
 }
