@@ -34,7 +34,7 @@ test "the same values and errors agree, and what the original can't finish is le
   expect verdict("n * (n // n)", ["f(0)", "f(1)", "f(5)", "f(900)"]) == "agreed on 3"
 }
 
-test "any difference is refused, even of type" {
+test "any difference between the versions is refused, even of type" {
   expect verdict("min(n, 4)", ["f(3)", "f(5)"])
     == "the versions disagree: f(5) returns 5, but with loops it returns 4"
   expect verdict("float(n)", ["f(3)"]).ends_with("returns 3, but with loops it returns 3.0")

@@ -12,12 +12,12 @@ test "the only recursive function is chosen" {
   expect function_in("def h(n): return f(n)|def f(n): return f(n - 1)").name == "f"
 }
 
-test "one of several can be named" {
+test "one of several recursive functions can be chosen by name" {
   expect recursive_function(parse(two), "g").name == "g"
   expect reason(two, none) == "several functions call themselves, so choose with --function: f, g"
 }
 
-test "anything else is refused" {
+test "a name that isn't a plain recursive function's is refused with the reason" {
   expect reason(two, "h") == "`h` doesn't call itself"
   expect reason(two, "K") == "`K` isn't a function that this file defines"
   expect reason(two, "z") == "there's no top-level function named `z`"
@@ -43,7 +43,7 @@ test "a cache is known however it's imported, with or without arguments" {
   expect function_in("{top}{arguments}|{recursive_f}").is_cached()
 }
 
-test "any other decorator is refused, even if it's spelled like a cache" {
+test "a decorator that isn't a lone cache is refused, even if it's spelled like one" {
   top = each(listed("""
     from functools import cache|@timed|@cache;  from functools import cache|@cache|@timed
     from functools import cache|@cache|@cache;  from functools import lru_cache|@lru_cache()(timed)
@@ -114,7 +114,7 @@ test "a use of the function's cache is refused wherever it is, with its name and
   expect cache_refusal(each(places).replace("$", use) + "|f.cache_clear()") == "7: `{use}`"
 }
 
-test "so is one by getattr, or through a variable that may hold the function" {
+test "a use of the cache by getattr, or through a variable that may hold the function, is refused" {
   (rest, use) = each(
     ("getattr(f, 'cache_info')()", "getattr(f, 'cache_info')"),
     ("h = f; h.cache_clear()", "h.cache_clear"),
@@ -177,7 +177,7 @@ test "another top-level function's cache may be used even if the function is pas
     == "accepted"
 }
 
-test "a string that stands alone isn't a use, and nor is a longer name in one" {
+test "a string that stands alone isn't a use of a cache, and nor is a longer name in a string" {
   expect cache_refusal(
     "S = [f]|" + each(listed("""
       'f.cache_clear()';  def h():| pass| '''f.cache_info()''';  class C: 'S[0].cache_clear()'

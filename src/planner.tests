@@ -80,7 +80,7 @@ test "a limit makes no difference to a plan that can do without it" {
   expect described(function.replace("#", check)) == described(function.replace("#", "pass"))
 }
 
-test "nor does one that the rest of the function is under, or that's tested with ==" {
+test "a limit makes no difference if the rest of the function is under it, or it's tested with ==" {
   rest = "return 0 if n >= len(p) else f(n + 1, p)"
   body = each(
     "if n <= 9999:|  {rest}| raise ValueError",

@@ -48,7 +48,7 @@ fn Side.number(self, first: Int, second: Int) -> Int {
   }
 }
 
-test "agrees with trying every small point" (rules: [(Side, Side, Offset); 4]) {
+test "the prover agrees with trying every small point" (rules: [(Side, Side, Offset); 4]) {
   parts = rules.map(((left, right, offset)) => {
     Formula.at_least(left.sum(), Linear { ..right.sum(), constant: offset })
   })

@@ -335,7 +335,7 @@ test "a class with anything but fields is refused with its name, wherever it's m
   expect reason.contains("`Cut`")
 }
 
-test "so is one that's made in any other way" {
+test "a class that isn't made as a plain named tuple or data class is refused" {
   class = each(samples.listed("""
     class Cut: $;  class Cut(tuple): $;  class Cut(NamedTuple, Base): $;  @dataclass|class Cut(Base): $
     class Cut(NamedTuple, metaclass=Base): $;  @dataclass|class Cut(NamedTuple): $;  @Base|class Cut: $
@@ -418,7 +418,7 @@ test "a function doesn't need its cache's import or arguments" {
   ) == "needs f"
 }
 
-test "methods that nobody asked for stay refused" {
+test "a method that isn't listed is refused, even if it's harmless" {
   name = each("sqrt()", "numerator", "_replace()")
   expect verdict("p.{name}").starts_with("2: `f` uses `.{name.trim_suffix("()")}`, which isn't")
 }

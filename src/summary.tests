@@ -38,7 +38,7 @@ test "an argument that's got by dividing one is warned of once, however it gets 
   expect skip_warnings(each(routes).replace("$", each(divisions))) == 1
 }
 
-test "so is one that's divided in place, or that's got from another argument" {
+test "an argument that's divided in place, or got by dividing another, is warned of" {
   expect skip_warnings(each("m = n| m //= 2| «m»", "m = n - 1| «m % 4»")) == 1
   expect skip_warnings("p = p % 2| f(n - 1, p)") == 1
   expect skip_warnings("f(n - 1, n % 2)") == 1
@@ -48,7 +48,7 @@ test "dividing only in a test, a loop's bounds, a subscript or the answer isn't 
   expect skip_warnings(each(detours).replace("$", each("n // 2", "n % K", "n >> 1"))) == 0
 }
 
-test "nor is dividing something other than a changing argument" {
+test "dividing something other than a changing argument isn't warned of" {
   expect skip_warnings(
     each(routes).replace("$", each("K // 2", "p[n] % 3", "len(p) >> 1", "9 % n"))
   ) == 0

@@ -91,7 +91,7 @@ test "a file that hides a name that the loops need is refused" {
   }
 }
 
-test "a builtin that a `case` or a comprehension's `:=` hides is noticed too" {
+test "a file that hides a builtin by a `case` or a comprehension's `:=` is refused" {
   hider =
     each("match [3, 9]:| case [min, high]: pass", "print([0 for x in '3' if (min := int(x))])")
   expect converted("def f(n): return 0 if n < 1 else f(n - 1)|{hider}") fails Refusal {
@@ -114,7 +114,7 @@ fn uses_table(source: Str, input: Str) -> Bool {
 
 // No whole number is between 0 and 1, so the plan keeps no rows for `f(n - 5, p)`, and has no need
 // to mention the data.
-test "data that only the proof takes to be whole numbers is tested too" {
+test "data that only the proof takes to be whole numbers is tested at each call" {
   (clause, data) = each(
     ("x in [p]", "$"),
     ("x in [p[1]]", "[2, $]"),

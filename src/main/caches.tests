@@ -99,7 +99,7 @@ test "a plain function is chosen before a cached one, which keeps its cache" wit
   })
 }
 
-test "a cache excuses nothing else" with scenarios {
+test "a cached function is refused for all that a plain one would be" with scenarios {
   collatz = """
     from functools import cache
 
@@ -145,7 +145,8 @@ test "a file that uses the function's cache is refused, with that name and its l
   })
 }
 
-test "so is one that uses it through a field, a subscript or a string" with scenarios {
+test "a file that uses the function's cache through a field, a subscript or a string is refused"
+    with scenarios {
   yard = """
     class Yard:
         def __init__(self):
@@ -175,7 +176,8 @@ test "so is one that uses it through a field, a subscript or a string" with scen
   })
 }
 
-test "a file that passes the function around may still clear another one's cache" with scenarios {
+test "a file that passes the function around may still clear another function's cache"
+    with scenarios {
   rest = """
     @cache
     def label(cut):

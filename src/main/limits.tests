@@ -45,7 +45,7 @@ test "an upper limit on a position doesn't move the table's edge" with scenarios
   })
 }
 
-test "a limit is still the edge if the other one isn't a whole number" with scenarios {
+test "a limit is the table's edge if the base case's number isn't whole" with scenarios {
   end = each(samples.listed("""
     END = 50.0;  END = 0.5 * 100;  END = float('inf');  import math|END = math.inf
     from math import inf as END

@@ -114,7 +114,8 @@ test "no code in a --with is run" with scenarios {
   })
 }
 
-test "a --with that holds anything else, or can't be made, exits with 2" with scenarios {
+test "a --with that's more than literals, exact numbers and rows, or can't be made, exits with 2"
+    with scenarios {
   source = """
     import decimal
     from typing import NamedTuple
@@ -182,7 +183,8 @@ test "a --with exits with 2 just when its value can't be made" with scenarios {
   })
 }
 
-test "so does one that takes too much work for a comparison before it fails" with scenarios {
+test "a --with that only fails after more work than a comparison allows exits with 2"
+    with scenarios {
   with_file(rod, () => {
     run = run_command("in.py --with 'prices=[{"Fraction(1, 3), ".repeat(5_000)}Fraction(1, 0)]'")
     expect run.exit_code == 2
