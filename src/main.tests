@@ -29,6 +29,32 @@ test "the converted file is printed, and the summary goes to standard error" wit
   })
 }
 
+const converted_paths: [u8] = embed "main/expected/paths.txt"
+
+test "a function of two arguments is converted to exactly this file" with scenarios {
+  source = """
+    def paths(across, down):
+        \"\"\"The ways through a grid of streets.\"\"\"
+        if across <= 0 or down <= 0:
+            return 1
+        return paths(across - 1, down) + paths(across, down - 1)
+
+
+    print(paths(3, 2))
+
+    """
+
+  with_file(source, () => {
+    run = run_command("in.py")
+    expect run.exit_code == 0 and run.stdout.bytes == converted_paths
+    expect run.stderr.lines()[1..4] == [
+      "order:     across from min(start_across, 0) up to start_across, and in each turn down from min(start_down, 0) up to start_down",
+      "rows kept: 2",
+      "used when: across and down are ints",
+    ]
+  })
+}
+
 test "--out saves what would be printed, in the file's own style" with scenarios {
   with_file("\u{feff}" + fibonacci.replace("\n", "\r\n"), () => {
     printed = run_command("in.py").stdout
@@ -78,11 +104,46 @@ test "a file that's missing or isn't Python exits with 2" with scenarios {
   })
 }
 
+test "a syntax error is given in Python's own words, with its line" with scenarios {
+  with_file("PRICES = \{30: 120}\n\ndef best(length)\n    return best(length - 30)\n", () => {
+    expect run_command("in.py")
+      == CommandResult { exit_code: 2, stderr: "tabulate: in.py:3: expected ':'\n" }
+  })
+}
+
 test "a refusal exits with 1, and says where and why" with scenarios {
   with_file("def f(n):\n  print(n)\n  return f(n - 1)", () => {
     expect run_command("in.py") == CommandResult {
       exit_code: 1,
       stderr: "tabulate: in.py:2: refused: `print` isn't known to be free of side effects\n",
+    }
+  })
+}
+
+test "a file with several recursive functions is refused, and they're listed" with scenarios {
+  source = """
+    def fib(n):
+        return n if n < 2 else fib(n - 1) + fib(n - 2)
+
+
+    def total(n):
+        return 0 if n <= 0 else n + total(n - 1)
+
+    """
+
+  with_file(source, () => {
+    expect run_command("in.py") == CommandResult {
+      exit_code: 1,
+      stderr: "tabulate: in.py: refused: several functions call themselves, so choose with --function: fib, total\n",
+    }
+  })
+}
+
+test "--out can't name the file that's being converted" with scenarios {
+  with_file("def fib(n):\n    return n if n < 2 else fib(n - 1) + fib(n - 2)\n", () => {
+    expect run_command("in.py --out ./in.py") == CommandResult {
+      exit_code: 2,
+      stderr: "tabulate: --out would overwrite the file that's being converted\n",
     }
   })
 }

@@ -74,6 +74,42 @@ test "a cached function gets the table that it would without that line, and the 
   })
 }
 
+const converted_best: [u8] = embed "expected/best.txt"
+
+test "a cached function with rows, a default and a limit is converted to exactly this file"
+    with scenarios {
+  source = """
+    from functools import cache
+    from typing import NamedTuple
+
+
+    class Cut(NamedTuple):
+        length: int
+        price: int
+
+
+    CUTS = (Cut(30, 120), Cut(45, 195), Cut(90, 410))
+
+
+    @cache
+    def best(length, cuts=CUTS):
+        if length > 50_000:
+            raise ValueError("too long")
+        return max([0] + [cut.price + best(length - cut.length, cuts) for cut in cuts if cut.length <= length])
+
+    """
+
+  with_file(source, () => {
+    run = run_command("in.py")
+    expect run.exit_code == 0 and run.stdout.bytes == converted_best
+    expect run.stderr.lines()[2..5] == [
+      "rows kept: max(cuts[*].length) + 1",
+      "used when: length and all of cuts[*].length are ints, min(cuts[*].length) >= 1",
+      "cache:     removed",
+    ]
+  })
+}
+
 test "a cache may come from `import *`, which stays in the file" with scenarios {
   with_file(cached_best, () => {
     write_file("star.py", cached_best.replace("import cache", "import *"))

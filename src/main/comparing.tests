@@ -11,6 +11,23 @@ test "a looping version that gives another answer isn't given out" with scenario
   })
 }
 
+test "a disagreement names the function, the input and both answers" with scenarios {
+  source = """
+    def same(n):
+        if n <= 0:
+            return [float('nan')]
+        return [same(n - 1) == same(n - 1)]
+
+    """
+
+  with_file(source, () => {
+    expect run_command("in.py") == CommandResult {
+      exit_code: 1,
+      stderr: "tabulate: in.py: refused: the versions disagree: same(1) returns [False], but with loops it returns [True]\n",
+    }
+  })
+}
+
 test "versions that differ only in a decimal's places disagree" with scenarios {
   source = """
     from decimal import Decimal

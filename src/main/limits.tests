@@ -73,6 +73,49 @@ test "a function whose own data needs its limit converts, and a stand-in doesn't
   })
 }
 
+test "a limit that the file's data needs is kept, even if its stand-in doesn't need it"
+    with scenarios {
+  source = """
+    SALE = -1
+
+
+    def left(day, stock):
+        if stock > 5:
+            raise ValueError("the rack is full")
+        if day < 1 or stock < 0:
+            return stock
+        return left(day - 1, stock - SALE)
+
+    """
+
+  with_file(source, () => {
+    run = run_command("in.py --with SALE=3 --out fast.py")
+    expect run.exit_code == 0 and run.stdout == ""
+    expect run.stderr.lines()[1].ends_with("up to max(start_stock, -SALE + 5)")
+    expect run.stderr.lines()[2..5]
+      == ["rows kept: 2", "used when: day and stock and SALE are ints", "stand-ins: SALE"]
+  })
+}
+
+test "a limit that returns is a base case, and stays the table's edge" with scenarios {
+  source = """
+    def take(day, values):
+        if day > 30:
+            return 0
+        if day >= len(values):
+            return 0
+        return max(take(day + 1, values), values[day] + take(day + 2, values))
+
+    """
+
+  with_file(source, () => {
+    run = run_command("in.py --out fast.py")
+    expect run.exit_code == 0 and run.stdout == ""
+    expect run.stderr.lines()[1..3]
+      == ["order:     day from max(start_day, 32) down to start_day", "rows kept: 3"]
+  })
+}
+
 test "a limit isn't used for data that no table can take" with scenarios {
   function = "def f(n):| if n > 99: raise ValueError| return n > END or sum(f(n + x) for x in CUTS)"
   with_file("END = 8|CUTS = [0.5]|{function}", () => {
