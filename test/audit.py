@@ -1,5 +1,6 @@
 """Loads a function's two versions for the scripts, sharing no code with the program."""
 import ast
+import contextlib
 import math
 import os
 import subprocess
@@ -10,6 +11,31 @@ EXAMPLES = Path(__file__).resolve().parent.parent / "examples"
 
 def convert(path, *options):
     return subprocess.run([os.environ["PROGRAM"], str(path), *options], capture_output=True, text=True)
+
+
+def converted(source, *options):
+    """The text of the converted file. The conversion has to succeed."""
+    Path("in.py").write_text(source)
+    run = convert("in.py", *options)
+    assert run.returncode == 0, f"{run.stderr}\n{source}"
+    return run.stdout
+
+
+def loaded(source):
+    """Runs a file as if it were imported, and returns its names."""
+    names = {"__name__": "loaded"}
+    exec(source, names)
+    return names
+
+
+def deepest(function, arguments):
+    """The most levels at which it answers, and that answer. `arguments` gives them for a number of levels."""
+    levels, answer = 0, None
+    for more in [2 ** bit for bit in reversed(range(12))]:
+        with contextlib.suppress(RecursionError):
+            answer = function(*arguments(levels + more))
+            levels += more
+    return levels, answer
 
 
 def outcome(function, *args, **keywords):
@@ -23,8 +49,7 @@ def outcome(function, *args, **keywords):
 
 def remembering(source, name):
     """The original with a plain cache, so that it can take inputs far beyond the comparison's."""
-    names, cache = {"__name__": "original"}, {}
-    exec(source, names)
+    names, cache = loaded(source), {}
     plain = names[name]
 
     def cached(*args, **keywords):

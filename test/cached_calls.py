@@ -11,10 +11,9 @@ from concurrent.futures import ThreadPoolExecutor
 from decimal import Decimal
 from fractions import Fraction
 from itertools import product
-from pathlib import Path
 
 sys.dont_write_bytecode = True
-from audit import TooSlow, convert, outcome
+from audit import TooSlow, converted, deepest, loaded, outcome
 
 CUTS = {2: 3, 3: 5, 7: 13}
 
@@ -24,12 +23,7 @@ class Versions:
 
     def __init__(self, function, *options):
         source = f"from functools import cache\nP = {CUTS}\n@cache\n{function}\n"
-        Path("in.py").write_text(source)
-        run = convert("in.py", *options)
-        assert run.returncode == 0, f"{run.stderr}\n{source}"
-        self.files = [{}, {}, {}]
-        for text, names in zip([source, source.replace("@cache\n", ""), run.stdout], self.files):
-            exec(text, names)
+        self.files = [loaded(text) for text in [source, source.replace("@cache\n", ""), converted(source, *options)]]
         self.cached, self.plain, self.looping = (names["f"] for names in self.files)
         self.source = source
 
@@ -75,9 +69,12 @@ def answers(function, arguments):
 
 
 def check_depth(versions, arguments):
-    levels = 0
-    for more in [2 ** bit for bit in reversed(range(12))]:
-        levels += more * answers(versions.original, arguments(levels + more))
+    def with_empty_cache(levels):
+        versions.cached.cache_clear()
+        return arguments(levels)
+
+    # `deepest` and `answers` each take one frame, so both versions have the same room.
+    levels, _ = deepest(versions.cached, with_empty_cache)
     assert levels > 150 and answers(versions.looping, arguments(levels)), (levels, versions.source)
 
 

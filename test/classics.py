@@ -4,7 +4,7 @@ import sys
 
 sys.dont_write_bytecode = True
 sys.setrecursionlimit(10_000)
-from audit import EXAMPLES, Audited, convert, outcome, remembering
+from audit import EXAMPLES, Audited, converted, outcome, remembering
 
 NUMBERS = [(7 * i * i + 3) % 23 + 1 for i in range(30)]
 GRID = [NUMBERS[i:i + 12] for i in range(15)]
@@ -27,11 +27,9 @@ CASES = {
     "every_other": (3, [(200,), (201,)]),
 }
 
-path = EXAMPLES / "classics.py"
+source = (EXAMPLES / "classics.py").read_text()
 for name, (rows, calls) in CASES.items():
-    run = convert(path, "--function", name)
-    assert run.returncode == 0, run.stderr
-    original, looping = remembering(path.read_text(), name), Audited(run.stdout, name)
+    original, looping = remembering(source, name), Audited(converted(source, "--function", name), name)
     for args in calls:
         assert outcome(looping.function, *args) == outcome(original, *args), (name, args)
     assert not looping.bad_reads, name

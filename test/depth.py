@@ -3,37 +3,19 @@
 import contextlib
 import io
 import sys
-from pathlib import Path
 from types import MappingProxyType
 
 sys.dont_write_bytecode = True
-from audit import convert
+from audit import converted, deepest, loaded
 
 
 def versions(source, name):
     """The original function and the looping one."""
-    Path("in.py").write_text(source)
-    run = convert("in.py")
-    assert run.returncode == 0, f"{run.stderr}\n{source}"
-    original, looping = {}, {}
-    exec(source, original)
-    exec(run.stdout, looping)
-    return original[name], looping[name]
+    return loaded(source)[name], loaded(converted(source))[name]
 
 
 _, total = versions("def total(n):\n    if n <= 0:\n        return 0\n    return n + total(n - 1)\n", "total")
 assert total(700.0) == 245350.0 and total(900.0) == 405450.0
-
-
-def deepest(function, arguments):
-    """The most levels at which it answers, and that answer."""
-    levels, answer = 0, None
-    for more in [2 ** bit for bit in reversed(range(11))]:
-        with contextlib.suppress(RecursionError):
-            answer = function(*arguments(levels + more))
-            levels += more
-    return levels, answer
-
 
 # Each reason not to use the table, in bodies that take one frame or more for each level.
 CASES = [

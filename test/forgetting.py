@@ -2,20 +2,9 @@
 """Converts cached functions, and checks that the results take long inputs and remember nothing."""
 import signal
 import sys
-from pathlib import Path
 
 sys.dont_write_bytecode = True
-from audit import convert
-
-
-def converted(source, *options):
-    Path("in.py").write_text(source)
-    run = convert("in.py", *options)
-    assert run.returncode == 0, run.stderr
-    names = {"__name__": "looping"}
-    exec(run.stdout, names)
-    return names
-
+from audit import converted, loaded
 
 BEST = """
 from functools import cache, lru_cache
@@ -28,7 +17,7 @@ def best(length):
     return max([0] + [price + best(length - cut) for cut, price in PRICES.items() if cut <= length])
 """
 for decorator in ["@cache", "@lru_cache", "@lru_cache(\n    maxsize=None,\n)"]:
-    names = converted(BEST.replace("DECORATOR", decorator))
+    names = loaded(converted(BEST.replace("DECORATOR", decorator)))
     best, prices = names["best"], names["PRICES"]
     assert best(15000) == 68330
 
@@ -49,7 +38,7 @@ def within_a_second(function, *arguments):
 
 
 # Neither of these calls can use the table.
-names = converted(BEST.replace("DECORATOR", "@cache"))
+names = loaded(converted(BEST.replace("DECORATOR", "@cache")))
 assert within_a_second(names["best"], 1500.0) == 6830
 names["PRICES"][22.5] = 110
 assert within_a_second(names["best"], 1500) == 7310
@@ -64,4 +53,4 @@ def fewest(n, lengths):
         return 0
     return 1 + min(fewest(n - length, lengths) for length in lengths)
 """
-assert converted(FEWEST, "--with", "lengths=(3, 5)")["fewest"](30001, (3, 5)) == 6001
+assert loaded(converted(FEWEST, "--with", "lengths=(3, 5)"))["fewest"](30001, (3, 5)) == 6001

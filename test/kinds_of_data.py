@@ -3,19 +3,10 @@
 import sys
 from collections import ChainMap, Counter, OrderedDict, UserDict, UserList, defaultdict, deque, namedtuple
 from itertools import product
-from pathlib import Path
 from types import MappingProxyType
 
 sys.dont_write_bytecode = True
-from audit import Audited, convert, outcome
-
-
-def converted(source, *options):
-    Path("in.py").write_text(source)
-    run = convert("in.py", *options)
-    assert run.returncode == 0, f"{run.stderr}\n{source}"
-    return run.stdout
-
+from audit import Audited, converted, loaded, outcome
 
 PIECES = """
 def pieces(n, lengths):
@@ -140,8 +131,7 @@ def is_sure(clause, data, makers):
 failures, with_table = [], 0
 for clause, data in STEPS:
     source = f"def f(n, p): return 1 if n < 1 else 1 + sum(f(n - c, p) for {clause})"
-    file, original = converted(source, "--with", f"p={data}"), {}
-    exec(source, original)
+    file, original = converted(source, "--with", f"p={data}"), loaded(source)
     for makers in product(*(PLAIN[kind] + OTHER[kind] for kind in levels(data))):
         try:
             expected = effects(original["f"], data, makers)
@@ -164,7 +154,6 @@ for body, data in [
     ("0 if n >= len(p[0]) else 1 + f(n + 1, p) + f(n + 2, p)", UserList([UserList(range(20))])),
     ("0 if n < p[0] else 1 + f(n - 1, p) + f(n - 2, p)", MappingProxyType({0: 2})),
 ]:
-    source, original = f"def f(n, p): return {body}", {}
-    exec(source, original)
-    looping = Audited(converted(source), "f")
+    source = f"def f(n, p): return {body}"
+    original, looping = loaded(source), Audited(converted(source), "f")
     assert looping.function(9, data) == original["f"](9, data) and looping.most_rows, body

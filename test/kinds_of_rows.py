@@ -6,11 +6,10 @@ from dataclasses import make_dataclass
 from decimal import Decimal
 from fractions import Fraction
 from functools import cached_property
-from pathlib import Path
 from types import ModuleType, SimpleNamespace
 
 sys.dont_write_bytecode = True
-from audit import Audited, convert, outcome
+from audit import Audited, converted, loaded, outcome
 
 Row = namedtuple("Row", "length price")
 Data = make_dataclass("Data", ["length", "price"])
@@ -82,12 +81,9 @@ for clause, data in STEPS:
         "from collections import namedtuple\nRow = namedtuple('Row', 'length price')\na, b = Row(2, 1), Row(3, 1)\n"
         f"def f(n, p={data}): return 1 if n < 1 else 1 + sum(f(n - c, p) for {clause})"
     )
-    Path("in.py").write_text(source)
-    run, original = convert("in.py"), {}
-    assert run.returncode == 0, f"{run.stderr}\n{source}"
-    exec(source, original)
+    file, original = converted(source), loaded(source)
     for at, make in enumerate(STORED + COMPUTED + NOT_WHOLE):
-        looping = Audited(run.stdout, "f")
+        looping = Audited(file, "f")
         expected, got = effects(original["f"], data, make), effects(looping.function, data, make)
         uses_table = make in STORED or (make in NOT_WHOLE and "[x.length] for" in clause)  # A key can be anything.
         if got != expected or looping.bad_reads or uses_table != (looping.most_rows > 0):

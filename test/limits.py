@@ -3,18 +3,9 @@
 import resource
 import signal
 import sys
-from pathlib import Path
 
 sys.dont_write_bytecode = True
-from audit import Audited, convert, outcome
-
-
-def converted(source, *options):
-    Path("in.py").write_text(source)
-    run = convert("in.py", *options)
-    assert run.returncode == 0, run.stderr
-    return run.stdout
-
+from audit import Audited, converted, loaded, outcome
 
 TAKE = """
 def take(i, values):
@@ -37,13 +28,12 @@ def best(length):
         raise ValueError("too long")
     return max([0] + [price + best(length - cut) for cut, price in PRICES.items() if cut <= length])
 """
-names = {}
-exec(converted(BEST), names)
+best = loaded(converted(BEST))["best"]
 before = resource.getrusage(resource.RUSAGE_SELF).ru_maxrss
-assert names["best"](5_000_000) == 22777745
+assert best(5_000_000) == 22777745
 assert resource.getrusage(resource.RUSAGE_SELF).ru_maxrss < 2 * before
 
 # No table this long could ever be filled. The signal ends the script.
 signal.setitimer(signal.ITIMER_VIRTUAL, 1)
 for length in [10_000_001, 10 ** 18, 1e18]:
-    assert outcome(names["best"], length) == "raises ValueError('too long')"
+    assert outcome(best, length) == "raises ValueError('too long')"

@@ -7,7 +7,7 @@ import sys
 from pathlib import Path
 
 sys.dont_write_bytecode = True
-from audit import convert
+from audit import converted
 
 if sys.platform != "linux":
     Path(os.environ["SKIP_FILE"]).write_text("memory is only limited on Linux")
@@ -18,12 +18,10 @@ PR_SET_CHILD_SUBREAPER = 36
 assert ctypes.CDLL(None).prctl(PR_SET_CHILD_SUBREAPER, 1) == 0
 
 # One guess at `rate` is a list, which makes each frame hold a long one.
-Path("cost.py").write_text("""
+converted("""
 def cost(length, rate):
     return 0 if length <= 0 else length * 10 * rate + cost(length - 1, rate) + (length > 12000)
 """)
-run = convert("cost.py")
-assert run.returncode == 0, run.stderr
 
 try:
     while True:

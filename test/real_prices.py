@@ -8,14 +8,7 @@ from pathlib import Path
 
 sys.dont_write_bytecode = True
 sys.setrecursionlimit(10_000)
-from audit import EXAMPLES, Audited, convert, outcome, remembering
-
-
-def converted(source, *options):
-    Path("in.py").write_text(source)
-    run = convert("in.py", *options)
-    assert run.returncode == 0, run.stderr
-    return run.stdout
+from audit import EXAMPLES, Audited, converted, loaded, outcome, remembering
 
 
 def check_by_table(looping, argument, answer, rows):
@@ -25,14 +18,13 @@ def check_by_table(looping, argument, answer, rows):
 
 
 # There's no prices.csv yet, so nothing can have read it.
-LOADED = (EXAMPLES / "price_list.py").read_text()
-file = converted(LOADED, "--with", "CUTS=[Cut(3, Decimal('1.20')), Cut(5, price=Decimal('2.05'))]", "--with", "KERF=1")
+PRICE_LIST = (EXAMPLES / "price_list.py").read_text()
+file = converted(PRICE_LIST, "--with", "CUTS=[Cut(3, Decimal('1.20')), Cut(5, price=Decimal('2.05'))]", "--with", "KERF=1")
 Path("prices.csv").write_text("600,2.10\n900,3.35\n")
 check_by_table(Audited(file, "best"), 6000, Decimal("20.95"), 904)
 
 # The data is read at each call, whatever it has turned into since the last.
-original, looping = {"__name__": "original"}, Audited(file, "best")
-exec(LOADED, original)
+original, looping = loaded(PRICE_LIST), Audited(file, "best")
 names = looping.function.__globals__
 LENGTHS = [[], [4], [7, 4, 4], [12, 0], [9, -1], [4, 5.5], [4, Decimal(5)], [Fraction(9, 2)], [True, 6], [4, None], [10 ** 30]]
 for lengths, kerf, kind in product(LENGTHS, [0, 2, -3, 1.5, Decimal(2), Fraction(2), "2"], [list, set, iter]):
