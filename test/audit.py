@@ -87,11 +87,12 @@ class Audited:
         [looping] = [node for node in tree.body if getattr(node, "name", None) == f"_{name}_by_table"]
         for node in ast.walk(looping):
             if isinstance(node, ast.Assign) and ast.unparse(node.value) == "{}":
-                kind = "Table" if isinstance(node.targets[0], ast.Name) else "Row"
-                node.value = ast.parse(f"{kind}()", mode="eval").body
+                kind = "audited table" if isinstance(node.targets[0], ast.Name) else "audited row"
+                node.value = ast.Call(ast.Name(kind, ast.Load()), [], [])
 
-        names = {"__name__": "looping", "Table": Table, "Row": Row}
-        exec(ast.unparse(tree), names)
+        # No name of the file's own can have a space, so none can replace these.
+        names = {"__name__": "looping", "audited table": Table, "audited row": Row}
+        exec(compile(ast.fix_missing_locations(tree), "looping", "exec"), names)
         self.function = names[name]
 
         def plain_step(*args, **keywords):

@@ -89,3 +89,13 @@ for clause, data in STEPS:
         if got != expected or looping.bad_reads or uses_table != (looping.most_rows > 0):
             failures.append(f"{clause}, with kind {at}: {got} for {expected}, {looping.most_rows} rows")
 assert not failures, f"{len(failures)} failures:\n" + "\n".join(failures[:20])
+
+# A table with two changing arguments has rows too, and the audit mustn't take the file's `Row` for those.
+source = """
+from collections import namedtuple
+Row = namedtuple('Row', 'length price')
+CUTS = [Row(2, 3), Row(3, 5)]
+def f(n, k): return max([0] + [x.price + f(n - x.length, k - 1) for x in CUTS if x.length <= n and k > 0])
+"""
+looping = Audited(converted(source), "f")
+assert looping.function(12, 3) == 15 and looping.most_rows == 2 and not looping.bad_reads
