@@ -46,9 +46,12 @@ claim before give_out(_, text) {
 }
 
 // The loops that are written follow a plan that was proved for each call in that very function.
-claim before writer.convert(_, _, function, safe) {
+// It's made from the same module as they are, which the claim above says has no stand-ins.
+claim before writer.convert(_, module, function, safe) {
   calls.has_every_call(safe.recursion, function)
-    and any planner.plan_for(planned) returned found { planned == function and found == safe }
+    and any planner.plan_for(planned, file) returned found {
+      planned == function and file == module.definitions and found == safe
+    }
 }
 
 // Nothing is saved over the file that was read.
@@ -173,6 +176,7 @@ fn give_out(out: Path?, text: Str) { io.save_or_print(out, add => add(text)) }
 
 fn run(options: Options) {
   claim if fails Refusal(_) { give_out never called }
+  claim before definitions.recursive_function(_, name) { name == options.function }
 
   source = SourceFile.new(io.read_text(options.file.path()))
   if options.out is some(out) and io.is_same_file(out.path(), options.file.path()) {
