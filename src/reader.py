@@ -2,12 +2,14 @@
 import ast
 import contextlib
 import copy
-import functools
 import io
 import re
 import tokenize
 import warnings
 
+from reader_parts.names import (
+    FUNCTIONS, SCOPES, declared, filled, identifiers, imported, mentions, names_in, names_set_by, path_of, top_level,
+)
 from stet import (
     Action, CacheUse, Call, Class, Clause, Container, Definition, Expr, Function, Meaning, Module,
     Operator, Parameter, Relation, Statement, Unreadable,
@@ -88,35 +90,6 @@ def check_encoding(source):
     raise Unreadable(None, f"its `coding:` comment says {encoding}, but it has to be UTF-8")
 
 
-def identifiers(tree):
-    names = (getattr(node, field, None) for node in ast.walk(tree) for field in ("id", "arg", "name", "asname"))
-    return sorted({name for name in names if isinstance(name, str)})
-
-
-def mentions(node):
-    read = [part for part in ast.walk(node) if isinstance(part, (ast.Name, ast.Attribute)) and isinstance(part.ctx, ast.Load)]
-    return sorted({part.id if isinstance(part, ast.Name) else part.attr for part in read})
-
-
-def declared(node):
-    match node:
-        case ast.FunctionDef() | ast.AsyncFunctionDef() | ast.ClassDef():
-            yield node.name
-        case ast.Import():
-            yield from names_set_by(node)
-        case ast.AST() if not isinstance(node, ast.expr):
-            for part in ast.iter_child_nodes(node):
-                yield from declared(part)
-
-
-def filled(tree):
-    """A method whose result isn't used is taken to change its owner."""
-    for node in ast.walk(tree):
-        match node:
-            case ast.Subscript(owner, ctx=ast.Store()) | ast.Attribute(owner, ctx=ast.Store()) | ast.Expr(ast.Call(ast.Attribute(owner))):
-                yield from names_in(owner)
-
-
 def definitions(node, lines, imports, caches):
     def definition(meaning, statement=node):
         return Definition(names_set_by(statement), meaning, node.lineno, ast.unparse(statement), mentions(statement))
@@ -145,27 +118,6 @@ def definitions(node, lines, imports, caches):
                 yield definition(Meaning.imported(path), statement)
         case _:
             yield definition(Meaning.unsupported("isn't a plain function or constant"))
-
-
-def imported(node):
-    """Each name that it imports, with its path and a statement that imports nothing else."""
-    match node:
-        case ast.Import():
-            for alias in node.names:
-                yield *names_set_by(alias), alias.name, ast.Import([alias])
-        case ast.ImportFrom():
-            is_all_of_functools = (node.level, node.module, node.names[0].name) == (0, "functools", "*")
-            for alias in node.names + [ast.alias(name) for name in functools.__all__ if is_all_of_functools]:
-                path = f"{'.' * node.level}{node.module or ''}.{alias.name}"
-                yield *names_set_by(alias), path, ast.ImportFrom(node.module, [alias], node.level)
-
-
-def path_of(node, imports):
-    match node:
-        case ast.Name(name):
-            return imports.get(name)
-        case ast.Attribute(ast.Name(owner), name) if owner in imports:
-            return f"{imports[owner]}.{name}"
 
 
 def origins(node):
@@ -217,7 +169,7 @@ def cache_uses(tree, lines):
     not_passed |= {node.value for node in nodes if isinstance(node, ast.Attribute)}
     values = {name.id for name in names if isinstance(name.ctx, ast.Load) and name not in not_passed}
     values |= {word for _, text in strings for word in re.findall(r"\b\w+\b(?!\s*[.(])", text)}
-    functions = set(top_level_functions(tree))
+    functions = {node.name for node in top_level(tree) if isinstance(node, FUNCTIONS)}
     passed = sorted(functions & values)
     for line, source, owner in sorted(found, key=lambda use: use[0]):
         match owner:
@@ -260,17 +212,9 @@ def uses_in_string(node, text, lines):
             yield line, use[0], None
 
 
-def top_level_functions(node):
-    if isinstance(node, (ast.FunctionDef, ast.AsyncFunctionDef)):
-        yield node.name
-    elif not isinstance(node, (ast.ClassDef, ast.expr)):
-        for part in ast.iter_child_nodes(node):
-            yield from top_level_functions(part)
-
-
 def local_names(node):
     """If it's a function, the nodes in its body that name its own variables."""
-    if not isinstance(node, (ast.FunctionDef, ast.AsyncFunctionDef, ast.Lambda)):
+    if not isinstance(node, (*FUNCTIONS, ast.Lambda)):
         return []
     body = [node.body] if isinstance(node, ast.Lambda) else node.body
     parts = [part for each in body for part in ast.walk(each)]
@@ -278,10 +222,6 @@ def local_names(node):
     own |= {name for each in body for name in names_set_by(each)}
     own -= {name for part in parts if isinstance(part, ast.Global) for name in part.names}
     return [part for part in parts if isinstance(part, ast.Name) and part.id in own]
-
-
-def names_in(node):
-    return [part.id for part in ast.walk(node) if isinstance(part, ast.Name)]
 
 
 class NotARow(Exception):
@@ -381,7 +321,7 @@ def field_name(node, is_typed):
 def set_as_globals(tree):
     """A function or a class can set the file's names too, by `global`."""
     for scope in ast.walk(tree):
-        if isinstance(scope, (ast.FunctionDef, ast.AsyncFunctionDef, ast.ClassDef)):
+        if isinstance(scope, SCOPES):
             for node in ast.walk(scope):
                 if isinstance(node, ast.Global):
                     names = [name for each in scope.body for name in names_set_by(each) if name in node.names]
@@ -397,29 +337,6 @@ def sets_only_names(assignment):
     targets = assignment.targets if isinstance(assignment, ast.Assign) else [assignment.target]
     parts = (part for target in targets for part in ast.walk(target))
     return not any(isinstance(part, (ast.Subscript, ast.Attribute)) for part in parts)
-
-
-def names_set_by(node):
-    """The names that it sets in the scope where it stands."""
-    names, parts = [], ast.iter_child_nodes(node)
-    match node:
-        case ast.FunctionDef() | ast.AsyncFunctionDef() | ast.ClassDef():
-            names, parts = [node.name], [part for part in parts if not isinstance(part, ast.stmt)]
-        case ast.alias():
-            names = [node.asname or node.name.split(".")[0]]
-        case ast.Name(ctx=ast.Store() | ast.Del()):
-            names = [node.id]
-        case ast.ExceptHandler(name=str(name)) | ast.MatchAs(name=str(name)) | ast.MatchStar(name=str(name)):
-            names = [name]
-        case ast.MatchMapping(rest=str(name)):
-            names = [name]
-        case ast.comprehension():
-            parts = node.ifs
-        case ast.Lambda():
-            parts = [node.args]
-        case ast.AnnAssign(value=None):
-            parts = [node.annotation]
-    return names + [name for part in parts for name in names_set_by(part)]
 
 
 def function(node, lines, imports):
