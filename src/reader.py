@@ -8,10 +8,11 @@ import tokenize
 import warnings
 
 from reader_parts.names import (
-    FUNCTIONS, SCOPES, declared, filled, identifiers, imported, mentions, names_in, names_set_by, path_of, top_level,
+    FUNCTIONS, SCOPES, declared, filled, identifiers, imported, mentions, names_set_by, path_of, top_level,
 )
-from reader_parts.tree import expression, expressions, function
-from stet import CacheUse, Class, Definition, Meaning, Module, Unreadable
+from reader_parts.rows import NAMED_TUPLES, called_class, declared_class
+from reader_parts.tree import expression, function
+from stet import CacheUse, Definition, Meaning, Module, Unreadable
 
 CACHES = {"functools.cache", "functools.lru_cache"}
 CACHE_MEMBERS = {"cache_clear", "cache_info", "cache_parameters", "__wrapped__"}
@@ -21,12 +22,6 @@ CACHE_USE = re.compile(
     r"""(?<![\w.])(?:([\w.]+)\s*)?\.\s*(?:{0})\b|(?:get|has)attr\(\s*([^,]*),\s*['"](?:{0})['"]\)?""".format("|".join(CACHE_MEMBERS))
 )
 
-NAMED_TUPLES = {"collections.namedtuple", "typing.NamedTuple"}
-
-# The options of `dataclass` and `field` that may be either True or False. Without `eq`, rows would be
-# compared as `is` does, and without `repr` they'd be shown by their addresses.
-CLASS_OPTIONS = {"frozen", "kw_only", "match_args", "order", "slots", "unsafe_hash", "weakref_slot"}
-FIELD_OPTIONS = {"compare", "hash", "kw_only", "repr"}
 
 # Stet takes a result of about 250 levels, and one of ast's nodes can become two.
 MAX_DEPTH = 120
@@ -197,100 +192,6 @@ def local_names(node):
     own |= {name for each in body for name in names_set_by(each)}
     own -= {name for part in parts if isinstance(part, ast.Global) for name in part.names}
     return [part for part in parts if isinstance(part, ast.Name) and part.id in own]
-
-
-class NotARow(Exception):
-    """Says what a class has that a row type can't."""
-
-
-def declared_class(node, imports):
-    members = [name for each in node.body for name in names_set_by(each)]
-    members += [name for each in node.body if isinstance(each, ast.AnnAssign) for name in names_in(each.target)]
-    members += [part.attr for part in ast.walk(node) if isinstance(part, ast.Attribute) and isinstance(part.ctx, ast.Store)]
-    try:
-        makers, defaults = names_in(class_maker(node, imports)), []
-        for each in node.body[ast.get_docstring(node) is not None:]:
-            if isinstance(each, ast.Pass):
-                continue
-            if not is_field(each, imports):
-                raise NotARow(f"has `{getattr(each, 'name', None) or ast.unparse(each).splitlines()[0]}`")
-            values = [each.value]
-            if node.decorator_list and path_of(getattr(each.value, "func", None), imports) == "dataclasses.field":
-                makers += names_in(each.value.func)
-                values = field_defaults(each.value)
-            defaults += [(each.target.id, value) for value in expressions(values)]
-        return Class(list(dict.fromkeys(members)), defaults, makers, None)
-    except NotARow as problem:
-        return Class(members, [], [], str(problem))
-
-
-def class_maker(node, imports):
-    match node.decorator_list, node.bases + node.keywords + getattr(node, "type_params", []):
-        case [], [base] if path_of(base, imports) == "typing.NamedTuple":
-            return base
-        case [maker], [] if path_of(maker, imports) == "dataclasses.dataclass":
-            return maker
-        case [ast.Call(maker, [], options)], [] if path_of(maker, imports) == "dataclasses.dataclass":
-            for option in options:
-                check_option(option, CLASS_OPTIONS)
-            return maker
-    raise NotARow("isn't just a named tuple or a data class")
-
-
-def check_option(option, free):
-    match option.value:
-        case ast.Constant(bool(is_on)) if option.arg in free or (is_on and option.arg in ("init", "repr", "eq")):
-            return
-    raise NotARow(f"has `{ast.unparse(option)}`")
-
-
-def is_field(node, imports):
-    """A name such as `__post_init__` is special to Python, and so are a few annotations."""
-    match node:
-        case ast.AnnAssign(ast.Name(name), annotation, simple=1) if not name.startswith("__"):
-            words = [ast.unparse(annotation), *(imports.get(each, "") for each in names_in(annotation))]
-            return not re.search(r"\b(ClassVar|InitVar|KW_ONLY)\b", " ".join(words))
-    return False
-
-
-def field_defaults(call):
-    """A factory is given as the call that's made of it."""
-    if call.args:
-        raise NotARow(f"has `{ast.unparse(call)}`")
-    for option in call.keywords:
-        match option.arg, option.value:
-            case ("default", value) | ("default_factory", ast.Lambda(ast.arguments([], [], None, [], [], None, []), value)):
-                yield value
-            case "default_factory", factory:
-                yield ast.copy_location(ast.Call(factory, [], []), factory)
-            case _:
-                check_option(option, FIELD_OPTIONS)
-
-
-def called_class(call, imports):
-    """Reads `namedtuple('Cut', 'length price')` or `NamedTuple('Cut', [('length', int)])`."""
-    given = dict(zip(["typename", "field_names"], call.args)) | {each.arg: each.value for each in call.keywords}
-    has_all = len(given) == len(call.args + call.keywords)
-    defaults = [("", value) for value in expressions([given.pop("defaults", None)])]
-    is_typed = path_of(call.func, imports) == "typing.NamedTuple"
-    match given:
-        case {"typename": ast.Constant(str()), "field_names": fields} if has_all and len(given) == 2:
-            if isinstance(fields, ast.Constant) and isinstance(fields.value, str):
-                names = fields.value.replace(",", " ").split()
-            else:
-                names = [field_name(each, is_typed) for each in getattr(fields, "elts", [None])]
-            if None not in names:
-                return Class(names, defaults, names_in(call.func), None)
-    return Class([], [], [], "isn't made from just a name, fields that are written out and defaults")
-
-
-def field_name(node, is_typed):
-    match node:
-        case ast.Constant(str(name)) if not is_typed:
-            return name
-        case ast.Tuple([ast.Constant(str(name)), _]) | ast.List([ast.Constant(str(name)), _]) if is_typed:
-            node.elts[1] = ast.Constant(None)  # The type isn't checked, so like an annotation it mustn't be run.
-            return name
 
 
 def set_as_globals(tree):
