@@ -1,5 +1,5 @@
 // Every position in a convertible function that can hold code, marked by `$`. Whatever walks the
-// syntax tree has to reach them all, so add a line here when reader.py learns a new form.
+// syntax tree has to reach them all, so add a line here when the reader learns a new form.
 //
 // The code may use the parameters `n` and `p`, its own list `a`, a helper `g`, `math` and `Row`.
 import ./samples { listed }
