@@ -1,7 +1,29 @@
-// Writes what a function that had a cache does when it can't use the table. It recurses with a
-// cache that's made for that one call. Only the changing arguments are in a key, since the others
-// are the same throughout, and so those may be lists.
+// Writes the function that has the original's name. It tries the table, and falls back on
+// recursion.
+//
+// A function that had no cache keeps its own body for that. One that had a cache recurses with one
+// that's made for that call. Only the changing arguments are in a key, since the others are the
+// same throughout, and so those may be lists.
 part of writer
+
+// The start of the function that has the original's name.
+fn Writer.try_table(edit self, indent: Str) {
+  @line(0, @function.header)
+  if @function.docstring is some(docstring) { @line(0, indent + docstring) }
+  @line(0, "{indent}{@is_answered}, {@answer} = {@looping_call()}")
+  @line(0, "{indent}if {@is_answered}:")
+  @line(0, "{indent}{indent}return {@answer}")
+  @lines.push("")
+}
+
+// The body has to be in this very function, or each level of a recursion would take two frames.
+// `lines` are the file's, as far as the function's end.
+fn Writer.outer_function(edit self, lines: [Str]) {
+  Body { indent, text } = body_of(@function, lines)
+  @try_table(indent)
+  @line(0, "{indent}# Otherwise take one step of the recursion. Keep this the same as {@cell}.")
+  @line(0, text)
+}
 
 // `lines` are the file's, as far as the function's end.
 fn Writer.remembering_functions(edit self, lines: [Str]) {
