@@ -3,7 +3,7 @@
 // to whatever is passed there: a function that reads the table. The original function tries the
 // table first, and still has its own body for when that can't be used. If it had a cache, that body
 // moves to a function that has one for the length of a call.
-part writer/entry_test, writer/fallback, writer/loops
+part writer/entry_test, writer/fallback, writer/loops, writer/original
 
 import ./formula { Formula }
 import ./limits
@@ -24,36 +24,18 @@ pub data Conversion {
 // Returns the whole file, with the function replaced. Its lines have to end in LF.
 pub fn convert(source: Str, module: Module, function: Function, safe: SafePlan) -> Conversion {
   check_builtins(module, function)
-  var writer = Writer.new(module, function, safe)
-  lines = source.split('\n').list()
+  var writer = Writer.new(source, module, function, safe)
   if writer.containers.any(each => not each.is_row) { writer.plain_data_functions() }
   if writer.containers.any(each => each.is_row) { writer.plain_rows_functions() }
-  writer.cell_function(lines[..function.last_line])
+  writer.cell_function()
   writer.looping_function()
-  if function.is_cached() {
-    writer.remembering_functions(lines[..function.last_line])
-  } else {
-    writer.outer_function(lines[..function.last_line])
-  }
+  if function.is_cached() { writer.remembering_functions() } else { writer.outer_function() }
 
-  before = without_cache(lines[..function.first_line - 1], function)
-  after = lines[function.last_line..].map(line => copy line)
   Conversion {
-    file: (before + writer.lines + after).join("\n"),
+    file: (writer.original.above() + writer.lines + writer.original.below()).join("\n"),
     added: writer.added,
     reader: writer.reader,
   }
-}
-
-// `lines` are those above the `def`. Brackets can put a decorator's ends on lines of their own.
-fn without_cache(lines: [Str], function: Function) -> List<Text> {
-  var kept = lines.map(line => copy line)
-  (first, last) = function.cache_lines else return kept
-  start = lines[..first].find_last_where(line => line.trim().starts_with("@"))
-    else panic("a decorator has an `@`")
-  closing = lines[last..].find_last_where(line => line.trim().starts_with(")"))
-  kept.remove_range(start, if closing is some(at) { last + at + 1 } else { last })
-  kept
 }
 
 fn check_builtins(module: Module, function: Function) {
@@ -74,6 +56,7 @@ fn check_builtins(module: Module, function: Function) {
 type Writer {
   function: read Function,
   safe: read SafePlan,
+  original: Original,
   containers: List<Container>,
   names: Names,
   spelling: Spelling = Spelling {},
@@ -95,12 +78,13 @@ type Writer {
   answer: Text,
 }
 
-fn Writer.new(module: Module, function: Function, safe: SafePlan) -> Writer {
+fn Writer.new(source: Str, module: Module, function: Function, safe: SafePlan) -> Writer {
   var names = Names.new(module.identifiers)
   prefix = "_{function.name.trim_chars("_")}"
   Writer {
     function,
     safe,
+    original: Original.new(source, function),
     containers: containers_to_test(safe),
     plain_types: names.fresh("{prefix}_plain_types"),
     are_plain: names.fresh("{prefix}_are_plain"),
@@ -122,19 +106,6 @@ fn Writer.new(module: Module, function: Function, safe: SafePlan) -> Writer {
 
 fn Writer.line(edit self, depth: Int, text: Str) { @lines.push("    ".repeat(depth) + text) }
 
-// A function's statements, without its docstring. Each line of the text has its indentation.
-data Body { indent: Text, text: Text }
-
-// `lines` are the file's, as far as the function's end.
-fn body_of(function: Function, lines: [Str]) -> Body {
-  // The body keeps its own indentation, unless it's on the line of the `def`.
-  (first_line, first_column) = function.body_starts[0]
-  margin = lines[first_line - 1][..first_column]
-  indent = if margin.is_blank() and not margin.is_empty() { margin } else { "    " }
-  (line, column) = function.body_starts[if function.docstring is none { 0 } else { 1 }]
-  Body { indent, text: indent + lines[line - 1..].join("\n")[column..] }
-}
-
 // The parameters for a new function that stands in for the original. Working out a default could
 // use up data, so only the original may. A recursive call can only leave out a whole number.
 fn parameter_list(function: Function) -> Text {
@@ -150,16 +121,16 @@ fn parameter_list(function: Function) -> Text {
   parameters.join(", ")
 }
 
-// `lines` are the file's, as far as the function's end.
-fn Writer.cell_function(edit self, lines: [Str]) {
+// It's the original as it was written, header and all, unless that has defaults. Then a copy of the
+// header would work them out a second time, so it gets a new one.
+fn Writer.cell_function(edit self) {
   @added.push(@cell)
   @line(0, "# Works out one cell. The first parameter answers the recursive calls.")
   if @function.parameters.any(each => each.default is not none) {
     @line(0, "def {@cell}({@function.name}, {parameter_list(@function)}):")
-    @line(0, body_of(@function, lines).text)
+    @line(0, @original.body())
   } else {
-    original = lines[@function.first_line - 1..].join("\n")
-    (_, some(rest)) = original.cut('(') else panic("a def has parentheses")
+    rest = @original.after_name()
     @line(0, "def {@cell}({@function.name},{if rest.starts_with("\n") { "" } else { " " }}{rest}")
   }
 

@@ -17,23 +17,21 @@ fn Writer.try_table(edit self, indent: Str) {
 }
 
 // The body has to be in this very function, or each level of a recursion would take two frames.
-// `lines` are the file's, as far as the function's end.
-fn Writer.outer_function(edit self, lines: [Str]) {
-  Body { indent, text } = body_of(@function, lines)
+fn Writer.outer_function(edit self) {
+  (indent, text) = (@original.indent(), @original.body())
   @try_table(indent)
   @line(0, "{indent}# Otherwise take one step of the recursion. Keep this the same as {@cell}.")
   @line(0, text)
 }
 
-// `lines` are the file's, as far as the function's end.
-fn Writer.remembering_functions(edit self, lines: [Str]) {
+fn Writer.remembering_functions(edit self) {
   tabled = @names.fresh("tabled")
   @key_function()
-  @recursing_function(lines, tabled)
+  @recursing_function(tabled)
 
   // A table for each of its own calls could be far more work than the original did, so that's a
   // last resort.
-  indent = body_of(@function, lines).indent
+  indent = @original.indent()
   @try_table(indent)
   @lines.push(indented(indent, """
     try:
@@ -73,12 +71,11 @@ fn Writer.key_function(edit self) {
 
 // Each `return` saves its own answer, and the calls go through a bound method. A wrapper would take
 // a second frame for each level, and so halve the depth.
-fn Writer.recursing_function(edit self, lines: [Str], tabled: Str) {
+fn Writer.recursing_function(edit self, tabled: Str) {
   @added.push(@recursing)
   (memory, answers, key) = (@names.fresh("memory"), @names.fresh("answers"), @names.fresh("key"))
   saved = "{answers}[{key}]"
-  saving = with_answers_saved(lines, @function, saved)
-  Body { indent, text } = body_of(@function, saving.map(line => line[..]))
+  (indent, text) = (@original.indent(), @original.body_saving_answers(saved))
 
   @line(0, "# Answers a call that can't use the table, with a cache that lasts for just that call.")
   @line(0, "def {@recursing}({memory}, {parameter_list(@function)}):")
@@ -103,17 +100,4 @@ fn Writer.recursing_function(edit self, lines: [Str], tabled: Str) {
   }
 
   @lines.append(["", ""])
-}
-
-// Turns each `return x` into `saved = x; return saved`.
-fn with_answers_saved(lines: [Str], function: Function, saved: Str) -> List<Text> {
-  var edited = lines.map(line => copy line)
-  for ((line, start), (last_line, end)) in reverse function.returns {
-    value = start + "return".size
-    missing = if (last_line, end) == (line, value) { " None" } else { "" }
-    edited[last_line - 1].insert(end, "{missing}; return {saved}")
-    edited[line - 1] = "{edited[line - 1][..start]}{saved} ={edited[line - 1][value..]}"
-  }
-
-  edited
 }
