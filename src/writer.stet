@@ -29,8 +29,13 @@ pub fn convert(source: Str, module: Module, function: Function, safe: SafePlan) 
   if writer.containers.any(each => each.is_row) { writer.plain_rows_functions() }
   writer.cell_function()
   writer.looping_function()
-  if function.is_cached() { writer.remembering_functions() } else { writer.outer_function() }
+  outer = writer.outer_function()
+  for helper in outer.helpers {
+    writer.added.push(helper.name)
+    writer.lines.append([helper.source, "", ""])
+  }
 
+  writer.lines.push(outer.code)
   Conversion {
     file: (writer.original.above() + writer.lines + writer.original.below()).join("\n"),
     added: writer.added,
@@ -53,6 +58,24 @@ fn check_builtins(module: Module, function: Function) {
   }
 }
 
+// A new top-level definition.
+data Helper { name: Text, source: Text }
+
+// Some Python, and the helpers that it needs above it.
+data Piece { helpers: List<Helper> = [], code: Text }
+
+// Moves the lines one level in. They're written with four spaces to a level, and come out with
+// `indent`. It's not for the user's own code, in which it would change a string that has several
+// lines.
+fn indented(code: Str, indent: Str = "    ") -> Text {
+  code.split('\n')
+    .map(line => {
+      text = line.trim_start()
+      if text.is_empty() { "" } else { indent.repeat(1 + (line.size - text.size) / 4) + text }
+    })
+    .join("\n")
+}
+
 type Writer {
   function: read Function,
   safe: read SafePlan,
@@ -67,15 +90,11 @@ type Writer {
   stored_types: Text,
   are_rows: Text,
   cell: Text,
-  looping: Text,
+  by_table: Text,
   stopped: Text,
-  make_key: Text,
-  recursing: Text,
   reader: Text,
   table: Text,
   error: Text,
-  is_answered: Text,
-  answer: Text,
 }
 
 fn Writer.new(source: Str, module: Module, function: Function, safe: SafePlan) -> Writer {
@@ -91,17 +110,17 @@ fn Writer.new(source: Str, module: Module, function: Function, safe: SafePlan) -
     stored_types: names.fresh("{prefix}_stored_types"),
     are_rows: names.fresh("{prefix}_are_rows"),
     cell: names.fresh("{prefix}_cell"),
-    looping: names.fresh("{prefix}_by_table"),
+    by_table: names.fresh("{prefix}_by_table"),
     stopped: names.fresh("{prefix}_Stopped"),
-    make_key: names.fresh("{prefix}_key"),
-    recursing: names.fresh("{prefix}_by_recursion"),
     reader: names.fresh("read"),
     table: names.fresh("table"),
     error: names.fresh("error"),
-    is_answered: names.fresh("is_answered"),
-    answer: names.fresh("answer"),
     names,
   }
+}
+
+fn Writer.top_level_name(edit self, suffix: Str) -> Text {
+  @names.fresh("_{@function.name.trim_chars("_")}_{suffix}")
 }
 
 fn Writer.line(edit self, depth: Int, text: Str) { @lines.push("    ".repeat(depth) + text) }
@@ -142,6 +161,6 @@ fn Writer.arguments(self) -> Text {
   @function.parameters.map(each => each.passing(each.name)).join(", ")
 }
 
-fn Writer.looping_call(self) -> Text {
-  "{@looping}({@function.parameters.map(each => each.name).join(", ")})"
+fn Writer.by_table_call(self) -> Text {
+  "{@by_table}({@function.parameters.map(each => each.name).join(", ")})"
 }

@@ -4,9 +4,9 @@ part of writer
 fn Writer.looping_function(edit self) {
   has_limit = not limits.found_in(@function).is_empty()
   if has_limit { @stopped_class() }
-  @added.push(@looping)
+  @added.push(@by_table)
   @line(0, "# Returns whether the table is proved for this call, and if so, the answer.")
-  @line(0, "def {@looping_call()}:")
+  @line(0, "def {@by_table_call()}:")
   @entry_test()
   @lines.push("")
   if has_limit { @try_without_table() }
