@@ -25,10 +25,14 @@ pub data Conversion {
 pub fn convert(source: Str, module: Module, function: Function, safe: SafePlan) -> Conversion {
   check_builtins(module, function)
   var writer = Writer.new(source, module, function, safe)
-  if writer.containers.any(each => not each.is_row) { writer.plain_data_functions() }
-  if writer.containers.any(each => each.is_row) { writer.plain_rows_functions() }
+  test = writer.entry_test()
+  for helper in test.helpers {
+    writer.added.push(helper.name)
+    writer.lines.append([helper.source, "", ""])
+  }
+
   writer.cell_function()
-  writer.looping_function()
+  writer.looping_function(test.code)
   outer = writer.outer_function()
   for helper in outer.helpers {
     writer.added.push(helper.name)
@@ -80,15 +84,10 @@ type Writer {
   function: read Function,
   safe: read SafePlan,
   original: Original,
-  containers: List<Container>,
   names: Names,
   spelling: Spelling = Spelling {},
   lines: List<Text> = [],
   added: List<Text> = [],
-  plain_types: Text,
-  are_plain: Text,
-  stored_types: Text,
-  are_rows: Text,
   cell: Text,
   by_table: Text,
   stopped: Text,
@@ -104,11 +103,6 @@ fn Writer.new(source: Str, module: Module, function: Function, safe: SafePlan) -
     function,
     safe,
     original: Original.new(source, function),
-    containers: containers_to_test(safe),
-    plain_types: names.fresh("{prefix}_plain_types"),
-    are_plain: names.fresh("{prefix}_are_plain"),
-    stored_types: names.fresh("{prefix}_stored_types"),
-    are_rows: names.fresh("{prefix}_are_rows"),
     cell: names.fresh("{prefix}_cell"),
     by_table: names.fresh("{prefix}_by_table"),
     stopped: names.fresh("{prefix}_Stopped"),
@@ -154,6 +148,11 @@ fn Writer.cell_function(edit self) {
   }
 
   @lines.append(["", ""])
+}
+
+fn Writer.changing_arguments(self) -> List<Text> {
+  variables = @safe.recursion.variables
+  List.filled_by(variables.dimensions, at => variables.argument_name(Size(at)))
 }
 
 // The source for passing each parameter on as it is.

@@ -26,53 +26,39 @@ fn containers_to_test(safe: SafePlan) -> List<Container> {
     .keys()
 }
 
-// The proof is about whole numbers that meet the plan's assumptions, so this tests for those.
-fn Writer.entry_test(edit self) {
-  variables = @safe.recursion.variables
-  var numbers = List<Text>(), setup = List<Text>()
-  for argument in 0..variables.dimensions {
-    @spelling.words[argument] = variables.argument_name(argument)
-    numbers.push(variables.argument_name(argument))
+// The code returns from the function that it's in, unless the call passes.
+fn Writer.entry_test(edit self) -> Piece {
+  (fits, item) = (@names.fresh("fits_table"), @names.fresh("item"))
+  containers = containers_to_test(@safe)
+  var test = Piece { code: @numbers_test(fits, item) }
+  if not containers.is_empty() {
+    plain = @containers_test(containers, item)
+    test = Piece { ..plain, code: "{fits} = {plain.code}\nif {fits}:\n{indented(test.code)}" }
   }
 
-  item = @names.fresh("item")
-  places = data_to_test(@safe)
-  for place in places { numbers.push(@introduce(place, item, edit setup)) }
+  // Reading the data can raise an error, which is left for the recursion to meet.
+  if not (containers.is_empty() and data_to_test(@safe).is_empty()) {
+    test.code = "try:\n{indented(test.code)}\nexcept Exception:\n    {fits} = False"
+  }
+
+  Piece { ..test, code: "{test.code}\nif not {fits}:\n    return False, None" }
+}
+
+// The proof is about whole numbers that meet the plan's assumptions, so these lines test for those.
+fn Writer.numbers_test(edit self, fits: Str, item: Str) -> Text {
+  var numbers = @changing_arguments(), setup = List<Text>()
+  for at, name in numbers { @spelling.words[at] = name }
+  for place in data_to_test(@safe) { numbers.push(@introduce(place, item, edit setup)) }
   are_whole = if numbers is [only] {
     "type({only}) is int"
   } else {
     "all(type({item}) is int for {item} in [{numbers.join(", ")}])"
   }
 
-  sequences = variables.sequences().map(place => spelling.is_never_dict(place, item))
+  sequences =
+    @safe.recursion.variables.sequences().map(place => spelling.is_never_dict(place, item))
   assumptions = @safe.plan.assumptions.map(each => @spelling.comparison(each))
-  test = ([are_whole] + sequences + assumptions).join(" and ")
-  fits = @names.fresh("fits_table")
-  if places.is_empty() and @containers.is_empty() {
-    @line(1, "{fits} = {test}")
-  } else {
-    @line(1, "try:")
-    if not @containers.is_empty() {
-      // The arguments go first, so that a recursion on floats doesn't read the data at each step.
-      quick_tests = numbers[..variables.dimensions].map(name => "type({name}) is int")
-      are_plain = @containers.map(each => {
-        "{if each.is_row { @are_rows } else { @are_plain }}([{spelling.place(each.place, item)}])"
-      })
-
-      @line(2, "{fits} = {(quick_tests + are_plain).join(" and ")}")
-      @line(2, "if {fits}:")
-    }
-
-    for each in setup + ["{fits} = {test}"] {
-      @line(if @containers.is_empty() { 2 } else { 3 }, each)
-    }
-
-    @line(1, "except Exception:")
-    @line(2, "{fits} = False")
-  }
-
-  @line(1, "if not {fits}:")
-  @line(2, "return False, None")
+  (setup + ["{fits} = {([are_whole] + sequences + assumptions).join(" and ")}"]).join("\n")
 }
 
 // Gives a spelling to the plan's variables that come from this data, with any lines that set them
@@ -107,21 +93,42 @@ fn stem(place: Place) -> Text {
   if place.root.starts_with("\{") { "literal" } else { place.root.lower_ascii() }
 }
 
+// An expression that's true if all of these are plain.
+fn Writer.containers_test(edit self, containers: [Container], item: Str) -> Piece {
+  (are_plain, are_rows) = (@top_level_name("are_plain"), @top_level_name("are_rows"))
+  var helpers = List<Helper>()
+  if containers.any(each => not each.is_row) {
+    helpers.append(plain_data_helpers(are_plain, @top_level_name("plain_types")))
+  }
+
+  if containers.any(each => each.is_row) {
+    helpers.append(plain_rows_helpers(are_rows, @top_level_name("stored_types")))
+  }
+
+  // The arguments go first, so that a recursion on floats doesn't read the data at each step.
+  quick_tests = @changing_arguments().map(name => "type({name}) is int")
+  tests = containers.map(each => {
+    "{if each.is_row { are_rows } else { are_plain }}([{spelling.place(each.place, item)}])"
+  })
+
+  Piece { helpers, code: (quick_tests + tests).join(" and ") }
+}
+
 // These import the builtins that `check_builtins` lets the file hide.
-fn Writer.plain_data_functions(edit self) {
-  @added.append([@plain_types, @are_plain])
-  @lines.push("""
+fn plain_data_helpers(name: Str, types: Str) -> List<Helper> {
+  types_source = """
     # The types of data that only give what a loop over them finds, and don't change when they're read.
-    def {@plain_types}():
+    def {types}():
         from builtins import bytearray, bytes, frozenset, list, set, str, tuple
         from collections import OrderedDict, deque
 
         views = \{type(view) for each in [\{}, OrderedDict()] for view in [each.keys(), each.values(), each.items()]}
         return views | \{list, tuple, set, frozenset, range, deque, dict, OrderedDict, str, bytes, bytearray}
+    """
 
-
+  source = """
     # Whether each is of one of those types, or is read just as a tuple is, like a named tuple.
-    def {@are_plain}(containers, plain_types={@plain_types}()):
+    def {name}(containers, plain_types={types}()):
         for kind in \{type(each) for each in containers} - plain_types:
             from builtins import callable, filter, getattr, tuple
 
@@ -130,24 +137,25 @@ fn Writer.plain_data_functions(edit self) {
             if methods != [tuple.__iter__, tuple.__getitem__, tuple.__contains__, tuple.__len__]:
                 return False
         return True
-    """)
-  @lines.append(["", ""])
+    """
+
+  [Helper { name: types, source: types_source }, Helper { name, source }]
 }
 
-// It looks only at their classes, since reading a computed field could change something.
-fn Writer.plain_rows_functions(edit self) {
-  @added.append([@stored_types, @are_rows])
-  @lines.push("""
+// These look only at the rows' classes, since reading a computed field could change something.
+fn plain_rows_helpers(name: Str, types: Str) -> List<Helper> {
+  types_source = """
     # The types of a class's members that don't work anything out when they're read.
-    def {@stored_types}():
+    def {types}():
         from collections import namedtuple
         from types import FunctionType, MemberDescriptorType
 
         return \{FunctionType, MemberDescriptorType, type(namedtuple("Row", "field").field)}
+    """
 
-
+  source = """
     # Whether each is a row that stores its fields, and has no property or the like to compute one.
-    def {@are_rows}(rows, stored_types={@stored_types}()):
+    def {name}(rows, stored_types={types}()):
         from builtins import classmethod, hasattr, object, staticmethod, tuple, vars
         from types import SimpleNamespace
 
@@ -161,6 +169,7 @@ fn Writer.plain_rows_functions(edit self) {
                     if hasattr(kind, "__get__") and kind not in stored_types:
                         return False
         return True
-    """)
-  @lines.append(["", ""])
+    """
+
+  [Helper { name: types, source: types_source }, Helper { name, source }]
 }

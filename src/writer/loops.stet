@@ -1,13 +1,13 @@
 // Writes the function that fills the table, in the plan's order, and answers a call from it.
 part of writer
 
-fn Writer.looping_function(edit self) {
+fn Writer.looping_function(edit self, entry_test: Str) {
   has_limit = not limits.found_in(@function).is_empty()
   if has_limit { @stopped_class() }
   @added.push(@by_table)
   @line(0, "# Returns whether the table is proved for this call, and if so, the answer.")
   @line(0, "def {@by_table_call()}:")
-  @entry_test()
+  @lines.push(indented(entry_test))
   @lines.push("")
   if has_limit { @try_without_table() }
   @line(1, "{@table} = \{}")
