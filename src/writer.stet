@@ -1,14 +1,20 @@
 // Writes the looping version. The original body is kept word for word, as a function that works
 // out one cell. It's given a first parameter with the original's name, so its recursive calls go
-// to whatever is passed there: a function that reads the table. The original function tries the
-// table first, and still has its own body for when that can't be used. If it had a cache, that body
-// moves to a function that has one for the length of a call.
+// to whatever is passed there: a function that reads the table.
+//
+// Each part returns its Python as text, and `convert` puts them in this order:
+// - entry_test: the helpers for testing whether a call's data can use the table
+// - this file: the function that works out a cell
+// - loops: the function that makes that test, and fills the table
+// - fallback: the function that has the original's name, and recurses if the table can't be used
+//
+// They get the user's own text from the part named original.
 part writer/entry_test, writer/fallback, writer/loops, writer/original
 
 import ./formula { Formula }
 import ./limits
 import ./locals
-import ./plan { SafePlan }
+import ./plan { Loop, SafePlan }
 import ./prover
 import ./refusal { Refusal }
 import ./spelling { Names, Spelling }
@@ -26,23 +32,14 @@ pub fn convert(source: Str, module: Module, function: Function, safe: SafePlan) 
   check_builtins(module, function)
   var writer = Writer.new(source, module, function, safe)
   test = writer.entry_test()
-  for helper in test.helpers {
-    writer.added.push(helper.name)
-    writer.lines.append([helper.source, "", ""])
-  }
-
-  writer.cell_function()
-  writer.looping_function(test.code)
+  by_table = writer.by_table_helpers(test.code)
   outer = writer.outer_function()
-  for helper in outer.helpers {
-    writer.added.push(helper.name)
-    writer.lines.append([helper.source, "", ""])
-  }
 
-  writer.lines.push(outer.code)
+  helpers = test.helpers + [writer.cell_function()] + by_table + outer.helpers
+  replacement = (helpers.map(each => each.source) + [outer.code]).join("\n\n\n")
   Conversion {
-    file: (writer.original.above() + writer.lines + writer.original.below()).join("\n"),
-    added: writer.added,
+    file: (writer.original.above() + [replacement] + writer.original.below()).join("\n"),
+    added: helpers.map(each => each.name),
     reader: writer.reader,
   }
 }
@@ -86,38 +83,29 @@ type Writer {
   original: Original,
   names: Names,
   spelling: Spelling = Spelling {},
-  lines: List<Text> = [],
-  added: List<Text> = [],
+
+  // The functions that are named outside their own part. Each part chooses its other names itself.
   cell: Text,
   by_table: Text,
-  stopped: Text,
   reader: Text,
-  table: Text,
-  error: Text,
 }
 
 fn Writer.new(source: Str, module: Module, function: Function, safe: SafePlan) -> Writer {
   var names = Names.new(module.identifiers)
-  prefix = "_{function.name.trim_chars("_")}"
   Writer {
     function,
     safe,
     original: Original.new(source, function),
-    cell: names.fresh("{prefix}_cell"),
-    by_table: names.fresh("{prefix}_by_table"),
-    stopped: names.fresh("{prefix}_Stopped"),
+    cell: names.fresh(prefixed(function, "cell")),
+    by_table: names.fresh(prefixed(function, "by_table")),
     reader: names.fresh("read"),
-    table: names.fresh("table"),
-    error: names.fresh("error"),
     names,
   }
 }
 
-fn Writer.top_level_name(edit self, suffix: Str) -> Text {
-  @names.fresh("_{@function.name.trim_chars("_")}_{suffix}")
-}
+fn prefixed(function: Function, name: Str) -> Text { "_{function.name.trim_chars("_")}_{name}" }
 
-fn Writer.line(edit self, depth: Int, text: Str) { @lines.push("    ".repeat(depth) + text) }
+fn Writer.top_level_name(edit self, name: Str) -> Text { @names.fresh(prefixed(@function, name)) }
 
 // The parameters for a new function that stands in for the original. Working out a default could
 // use up data, so only the original may. A recursive call can only leave out a whole number.
@@ -136,18 +124,19 @@ fn parameter_list(function: Function) -> Text {
 
 // It's the original as it was written, header and all, unless that has defaults. Then a copy of the
 // header would work them out a second time, so it gets a new one.
-fn Writer.cell_function(edit self) {
-  @added.push(@cell)
-  @line(0, "# Works out one cell. The first parameter answers the recursive calls.")
-  if @function.parameters.any(each => each.default is not none) {
-    @line(0, "def {@cell}({@function.name}, {parameter_list(@function)}):")
-    @line(0, @original.body())
+fn Writer.cell_function(self) -> Helper {
+  rest = if @function.parameters.any(each => each.default is not none) {
+    "{parameter_list(@function)}):\n{@original.body()}"
   } else {
-    rest = @original.after_name()
-    @line(0, "def {@cell}({@function.name},{if rest.starts_with("\n") { "" } else { " " }}{rest}")
+    @original.after_name()
   }
 
-  @lines.append(["", ""])
+  source = """
+    # Works out one cell. The first parameter answers the recursive calls.
+    def {@cell}({@function.name},{if rest.starts_with("\n") { "" } else { " " }}{rest}
+    """
+
+  Helper { name: @cell, source }
 }
 
 fn Writer.changing_arguments(self) -> List<Text> {

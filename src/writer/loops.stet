@@ -1,108 +1,126 @@
 // Writes the function that fills the table, in the plan's order, and answers a call from it.
 part of writer
 
-fn Writer.looping_function(edit self, entry_test: Str) {
-  has_limit = not limits.found_in(@function).is_empty()
-  if has_limit { @stopped_class() }
-  @added.push(@by_table)
-  @line(0, "# Returns whether the table is proved for this call, and if so, the answer.")
-  @line(0, "def {@by_table_call()}:")
-  @lines.push(indented(entry_test))
-  @lines.push("")
-  if has_limit { @try_without_table() }
-  @line(1, "{@table} = \{}")
-  @lines.push("")
-  @reader_function()
-  @lines.push("")
-  @loops()
-  @lines.append(["", ""])
+// The entry test has to be written first, since it spells the variables that the loops use.
+fn Writer.by_table_helpers(edit self, entry_test: Str) -> List<Helper> {
+  var helpers = List<Helper>(), sections: List<Text> = [entry_test]
+  if not limits.found_in(@function).is_empty() {
+    shortcut = @limit_shortcut()
+    helpers.append(shortcut.helpers)
+    sections.push(shortcut.code)
+  }
+
+  table = @new_table()
+  sections.append(["{table.name} = \{}", @reader_function(table), @fill_and_answer(table)])
+  source = """
+    # Returns whether the table is proved for this call, and if so, the answer.
+    def {@by_table_call()}:
+    {indented(sections.join("\n\n"))}
+    """
+
+  helpers + [Helper { name: @by_table, source }]
 }
 
-fn Writer.stopped_class(edit self) {
-  @added.push(@stopped)
-  @line(0, "class {@stopped}(Exception):")
-  @line(1, "\"\"\"A cell was stopped at its first recursive call.\"\"\"")
-  @lines.append(["", ""])
+// Runs the call's own cell as far as its first recursive call. The plan may take no notice of a
+// limit, so a call that's far over one would otherwise wait for a huge table.
+fn Writer.limit_shortcut(edit self) -> Piece {
+  (stopped, stop) = (@top_level_name("Stopped"), @names.fresh("stop"))
+  source = """
+    class {stopped}(Exception):
+        \"\"\"A cell was stopped at its first recursive call.\"\"\"
+    """
+
+  code = """
+    def {stop}(*arguments, **keywords):
+        raise {stopped}
+
+    try:  # A call that's over a limit raises its error here, with no wait for a table.
+        return True, {@cell}({stop}, {@arguments()})
+    except {stopped}:
+        pass
+    """
+
+  Piece { helpers: [Helper { name: stopped, source }], code }
 }
 
-fn Writer.try_without_table(edit self) {
-  stop = @names.fresh("stop")
-  @line(1, "def {stop}(*arguments, **keywords):")
-  @line(2, "raise {@stopped}")
-  @lines.push("")
-  @line(1, "try:  # A call that's over a limit raises its error here, with no wait for a table.")
-  @line(2, "return True, {@cell}({stop}, {@arguments()})")
-  @line(1, "except {@stopped}:")
-  @line(2, "pass")
-  @lines.push("")
+data Table {
+  name: Text,
+  entry: Text,  // where the current cell is kept, as a pair of its value and its error
+  error: Text,  // the variable for that error
 }
 
 // Each row is a dict, so a read of a cell that isn't there raises KeyError.
-fn Writer.current_cell(self) -> Text {
-  names = @safe.plan.loops.map(each => copy @spelling.words[each.argument])
-  if names.size == 1 {
-    "{@table}[{names[0]}]"
-  } else {
-    "{@table}[{names[0]}][{names[1..].join(", ")}]"
-  }
+fn Writer.new_table(edit self) -> Table {
+  name = @names.fresh("table")
+  keys = @safe.plan.loops.map(each => copy @spelling.words[each.argument])
+  in_row = if keys.size == 1 { "" } else { "[{keys[1..].join(", ")}]" }
+  Table { entry: "{name}[{keys[0]}]{in_row}", name, error: @names.fresh("error") }
 }
 
 // runner.py counts on the table being read in this function's first statement.
-fn Writer.reader_function(edit self) {
+fn Writer.reader_function(edit self, table: Table) -> Text {
   value = @names.fresh("value")
-  @line(1, "def {@reader}({parameter_list(@function)}):")
-  @line(2, "{value}, {@error} = {@current_cell()}")
-  @line(2, "if {@error} is not None:")
-  @line(3, "raise {@error}")
-  @line(2, "return {value}")
+  """
+    def {@reader}({parameter_list(@function)}):
+        {value}, {table.error} = {table.entry}
+        if {table.error} is not None:
+            raise {table.error}
+        return {value}
+    """
 }
 
-fn Writer.loops(edit self) {
-  plan = @safe.plan
-  variables = @safe.recursion.variables
-  var answer = Map.of(@function.parameters, each => (each.name, each.name))
-  for argument in 0..variables.dimensions {
-    name = variables.argument_name(argument)
+// The loops take over the changing arguments' names, so their first values are saved.
+fn Writer.fill_and_answer(edit self, table: Table) -> Text {
+  var lines = List<Text>(), answer = Map.of(@function.parameters, each => (each.name, each.name))
+  changing = @changing_arguments()
+  for at, name in changing {
     start = @names.fresh("start_{name}")
-    @spelling.words[variables.dimensions + argument] = start
+    @spelling.words[changing.size + at] = start
     answer[name] = start
-    @line(1, "{start} = {name}")
+    lines.push("{start} = {name}")
   }
 
-  rows_kept = @names.fresh("rows_kept")
-  if plan.reach is some(reach) {
-    @line(1, "{rows_kept} = {@spelling.extreme("max", reach, 1)}")
-  }
-
-  for depth, each in plan.loops {
-    name = variables.argument_name(each.argument)
-    @line(depth + 1, "for {name} in {@spelling.range(each)}:")
-    if depth > 0 { continue }
-    if plan.reach is not none {
-      @line(2, "{@table}.pop({name} {if each.is_rising { "-" } else { "+" }} {rows_kept}, None)")
-    }
-
-    if plan.loops.size > 1 { @line(2, "{@table}[{name}] = \{}") }
-  }
-
-  @fill(plan.loops.size + 1)
   arguments = @function.parameters.map(each => each.passing(answer[each.name]))
-  @line(1, "return True, {@reader}({arguments.join(", ")})")
+  (lines + [@loops(table), "return True, {@reader}({arguments.join(", ")})"]).join("\n")
 }
 
-fn Writer.fill(edit self, depth: Int) {
+fn Writer.loops(edit self, table: Table) -> Text {
+  plan = @safe.plan
+  rows = plan.loops[0]
+  row = copy @spelling.words[rows.argument]
+  var before = List<Text>(), each_turn = List<Text>()
+  if plan.reach is some(reach) {
+    rows_kept = @names.fresh("rows_kept")
+    before.push("{rows_kept} = {@spelling.extreme("max", reach, 1)}")
+    stale_row = "{row} {if rows.is_rising { "-" } else { "+" }} {rows_kept}"
+    each_turn.push("{table.name}.pop({stale_row}, None)")
+  }
+
+  if plan.loops.size > 1 { each_turn.push("{table.name}[{row}] = \{}") }
+  var fill_row = @fill_cell(table)
+  for each in reverse plan.loops[1..] { fill_row = @for_statement(each, [fill_row]) }
+  (before + [@for_statement(rows, each_turn + [fill_row])]).join("\n")
+}
+
+fn Writer.for_statement(self, each: Loop, body: [Text]) -> Text {
+  "for {@spelling.words[each.argument]} in {@spelling.range(each)}:\n{indented(body.join("\n"))}"
+}
+
+// A cell that breaks an assumption isn't in the table, so it's skipped.
+fn Writer.fill_cell(self, table: Table) -> Text {
   plan = @safe.plan
   visited: Formula = :all(plan.loops.map(each => each.cells()))
-  for assumption in plan.assumptions {
-    is_about_cell = assumption.variables().any(at => at < plan.loops.size)
-    if is_about_cell and not prover.implies(visited, assumption) {
-      @line(depth, "if not {@spelling.comparison(assumption)}:")
-      @line(depth + 1, "continue")
-    }
-  }
+  skips = plan.assumptions
+    .filter(each => each.variables().any(at => at < plan.loops.size))
+    .filter(each => not prover.implies(visited, each))
+    .map(each => "if not {@spelling.comparison(each)}:\n    continue")
 
-  @line(depth, "try:")
-  @line(depth + 1, "{@current_cell()} = {@cell}({@reader}, {@arguments()}), None")
-  @line(depth, "except Exception as {@error}:  # It only matters if this cell is ever read.")
-  @line(depth + 1, "{@current_cell()} = None, {@error}.with_traceback(None)")
+  fill = """
+    try:
+        {table.entry} = {@cell}({@reader}, {@arguments()}), None
+    except Exception as {table.error}:  # It only matters if this cell is ever read.
+        {table.entry} = None, {table.error}.with_traceback(None)
+    """
+
+  (skips + [fill]).join("\n")
 }
