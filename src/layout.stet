@@ -70,13 +70,13 @@ fn Layout.outer_loops(self) -> List<(Loop, List<Linear>?)> {
   // An argument that could go either way never moves, so its one row would be the whole table.
   moving = loops.filter(each => loops.count(other => other.argument == each.argument) == 1)
   moving
-    .map(each => (each, @longest_step(each) else @reach(each)))
+    .map(each => (each, @reach_by_steps(each) else @reach(each)))
     .sorted_by(((_, reach)) => reach_cost(reach))
 }
 
 // The reach, if the data's longest step gives it with no help from a limit on the argument. Such a
-// limit bounds the step too, but only by the table's own height.
-fn Layout.longest_step(self, rows: Loop) -> List<Linear>? {
+// limit bounds the step too, but only by the table's own height. See limits.stet.
+fn Layout.reach_by_steps(self, rows: Loop) -> List<Linear>? {
   variables = @recursion.variables
   sites = @recursion.sites.map(site => Site {
     ..site,

@@ -1,5 +1,16 @@
-// Finds the checks that reject an argument for being too large, such as `if n > LIMIT: raise ...`.
-// One of those would do for a table's edge or its rows, but is usually far beyond what's needed.
+// Upper limits: the checks that reject an argument for being too large, as
+// `if n > LIMIT: raise ...` does.
+//
+// A limit would do for a table's edge or its rows, but is usually far beyond what's needed. So it's
+// kept out of the plan where it can be, though the body that's written out still checks it:
+// 1. `found_in` finds the limits, and `without` hides some from the planner.
+// 2. `planner.plan_for` plans with as many of them hidden as it can. It leaves one in if there's no
+//    plan without it, or if `ruled_out.by_file` says that the file's own data could never use that
+//    plan.
+// 3. `Layout.reach_by_steps` stops one that's left in from setting the rows to keep. It does the
+//    same for a test that returns, which is a base case and is never hidden.
+// 4. `Writer.limit_shortcut` has a call that's over a limit raise its error before any table is
+//    made.
 import ./locals
 import ./syntax { Expr, Function, Statement }
 
@@ -37,12 +48,16 @@ fn block_without(statements: [Statement], limits: [Limit]) -> List<Statement> {
   })
 }
 
+// A hidden comparison could go either way. The planner knows nothing of such a number, not even
+// whether it's 0, so it follows both branches and learns nothing in either.
+const unknown_outcome: Expr = :other_number
+
 fn test_without(test: Expr, limits: [Limit]) -> Expr {
   match test {
     :opposite(inner) => :opposite(test_without(inner, limits))
     :all_of(parts) => :all_of(parts.map(part => test_without(part, limits)))
     :any_of(parts) => :any_of(parts.map(part => test_without(part, limits)))
-    else => if limits.any(limit => limit.comparison == test) { :other_number } else { test }
+    else => if limits.any(limit => limit.comparison == test) { unknown_outcome } else { test }
   }
 }
 

@@ -3,10 +3,10 @@
 // Many recursions only end for some inputs: `if n == 0` needs n >= 0, and `f(n - cut)` needs each
 // cut to be at least 1. So this assumes all that might help, and then drops what wasn't needed.
 import ./calls { Recursion, has_every_call }
-import ./constants { Constants }
 import ./formula { Formula }
 import ./layout
 import ./limits { Limit }
+import ./limits/ruled_out
 import ./linear { Linear, constant }
 import ./locals
 import ./plan { Plan, SafePlan }
@@ -16,26 +16,30 @@ import ./syntax { Definition, Function }
 import ./variables { Variables }
 
 // An upper limit on an argument is only used if there's no plan without it, or none that suits the
-// constants in the file.
-pub fn plan_for(function: Function, file: [Definition] = []) -> SafePlan {
+// file's constants. limits.stet says why. `file` has to be the user's own, with no stand-ins.
+pub fn plan_for(function: Function, file: [Definition]) -> SafePlan {
   claim if succeeds { has_every_call(result.recursion, function) }
 
-  written = Constants { function, file }
   found = limits.found_in(function)
   if not found.is_empty()
       and plan_without(function, found) is some(safe)
-      and not written.rule_out(safe) {
+      and not ruled_out.by_file(safe, function, file) {
     return safe
   }
 
+  plan_with_fewest_limits(function, found, file)
+}
+
+// Starts with all of the limits, and does without each in turn, unless that makes the plan useless.
+fn plan_with_fewest_limits(function: Function, found: [Limit], file: [Definition]) -> SafePlan {
+  claim if succeeds { has_every_call(result.recursion, function) }
+
   var safe = plan_as_written(function), ignored = List<Limit>()
   for limit in found {
-    ignored.push(limit)
-    if plan_without(function, ignored) is some(leaner)
-        and (not written.rule_out(leaner) or written.rule_out(safe)) {
+    leaner = plan_without(function, ignored + [limit]) else continue
+    if not ruled_out.by_file(leaner, function, file) or ruled_out.by_file(safe, function, file) {
+      ignored.push(limit)
       safe = leaner
-    } else {
-      _ = ignored.pop()
     }
   }
 

@@ -1,33 +1,31 @@
 import ./comparison { Agreement, Trial }
 import ./runner { Run }
-import ./samples { function_in, listed }
+import ./samples { listed, plan_in }
 import ./summary
 
-fn planned(source: Str) -> SafePlan { plan_for(function_in(source)) }
-
 fn reason(source: Str) -> Text {
-  _ = planned(source) catch Refusal(refusal) { return refusal.reason }
+  _ = plan_in(source) catch Refusal(refusal) { return refusal.reason }
   "accepted"
 }
 
 const n = linear.variable(0)
 
 test "nothing is assumed where nothing needs to be" {
-  expect planned("def f(n): return n if n < 2 else f(n - 1) + f(n - 2)").plan.assumptions == []
+  expect plan_in("def f(n): return n if n < 2 else f(n - 1) + f(n - 2)").plan.assumptions == []
 }
 
 test "a base case that's tested with == is assumed to lie ahead" {
-  expect planned("def f(n): return 1 if n == 0 else n * f(n - 1)").plan.assumptions
+  expect plan_in("def f(n): return 1 if n == 0 else n * f(n - 1)").plan.assumptions
     == [at_least(n, 0)]
-  expect planned("def f(n): return 1 if n == 0 or n == 50 else f(n - 1)").plan.assumptions
+  expect plan_in("def f(n): return 1 if n == 0 or n == 50 else f(n - 1)").plan.assumptions
     == [at_least(n, 0)]
-  expect planned("def f(n): return 1 if n == 9 else f(n + 1)").plan.assumptions
+  expect plan_in("def f(n): return 1 if n == 9 else f(n + 1)").plan.assumptions
     == [at_least(Linear { coefficients: [-1], constant: 9 }, 0)]
 }
 
 test "cuts are assumed to be whole and at least 1, and prices can be anything" {
   safe =
-    planned("def f(n, p): return max([0] + [b + f(n - a, p) for a, b in p if a <= n and b > 0])")
+    plan_in("def f(n, p): return max([0] + [b + f(n - a, p) for a, b in p if a <= n and b > 0])")
   [:at_least(least, one)] = safe.plan.assumptions[..] else panic("there's one assumption")
   expect one == constant(1)
   :least(cuts) =
@@ -47,7 +45,7 @@ test "a recursion in which nothing changes is refused" {
 fn described(source: Str) -> List<Text> {
   answered = Run { ending: :returned("1"), calls: 2, missed_reads: 0 }
   agreement = Agreement.of([Trial { input: "f(1)", original: answered, looping: answered }])
-  copy summary.lines(planned(source), agreement, [])[..3]
+  copy summary.lines(plan_in(source), agreement, [])[..3]
 }
 
 // Each has a plan with no limit. `#` is a place to check one on `n`.
@@ -159,6 +157,6 @@ test "a limit is kept just when the numbers in the file need it" {
       return f(day - 1, stock) + sum(f(day - 1, stock - x) for {clause})
     """
 
-  plan = plan_for(function_in(source), samples.parse(source).definitions).plan
+  plan = plan_in(source).plan
   expect plan.loops.any(each => each.highs.any(high => high.constant == 50)) == (number < 0)
 }

@@ -2,6 +2,8 @@
 import ./calls
 import ./definitions
 import ./locals
+import ./plan { SafePlan }
+import ./planner
 import ./reader { Reader }
 import ./runner { Job, Run, Runner }
 import ./syntax { Function, Module }
@@ -30,6 +32,11 @@ pub fn listed(text: Str) -> List<Text> {
 }
 
 pub fn function_in(source: Str) -> Function { definitions.recursive_function(parse(source), none) }
+
+pub fn plan_in(source: Str) -> SafePlan {
+  module = parse(source)
+  planner.plan_for(definitions.recursive_function(module, none), module.definitions)
+}
 
 pub fn recursion_in(source: Str) -> calls.Recursion {
   function = function_in(source)

@@ -1,6 +1,5 @@
-import ./planner
 import ./runner { Run }
-import ./samples { function_in, listed }
+import ./samples { listed, plan_in }
 
 const answered = Run { ending: :returned("1"), calls: 2, missed_reads: 0 }
 const agreed = Trial { input: "f(1)", original: answered, looping: answered }
@@ -9,7 +8,7 @@ const agreed = Trial { input: "f(1)", original: answered, looping: answered }
 // kept within bounds so that any whole number has a plan.
 fn skip_warnings(body: Str) -> Int {
   calls = body.replace("«", "f(max(0, min(n - 1, ").replace("»", ")), p)")
-  safe = planner.plan_for(function_in("def f(n, p):| if n < 1: return 1| {calls}"))
+  safe = plan_in("def f(n, p):| if n < 1: return 1| {calls}")
   lines(safe, Agreement.of([agreed]), []).count(line => line.contains("skips cells"))
 }
 
@@ -70,7 +69,7 @@ test "the summary counts just the inputs that both finished, and names the first
     }
   })
 
-  safe = planner.plan_for(function_in("def f(n): return n < 1 or f(n - 1)"))
+  safe = plan_in("def f(n): return n < 1 or f(n - 1)")
   report = lines(safe, Agreement.of(trials + [agreed]), [])
   finished = 1 + outcomes.count(outcome => outcome is not :never_ends)
   telling = 1 + outcomes.count(outcome => outcome is :agrees)

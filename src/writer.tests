@@ -6,7 +6,7 @@ import ./samples { unfolded }
 fn converted(source: Str) -> Text {
   module = samples.parse(source)
   function = definitions.recursive_function(module, none)
-  convert(unfolded(source), module, function, planner.plan_for(function)).file
+  convert(unfolded(source), module, function, planner.plan_for(function, module.definitions)).file
 }
 
 test "the body and the rest of the file are kept word for word" {
@@ -299,8 +299,8 @@ test "a field is a step wherever a part of a pair can be, and as few rows are ke
   expect not uses_table(with_fields, call.replace("#", "Cut(2.5, 1)"))
 
   with_pairs = function.replace("$", "[0]")
-  reach = planner.plan_for(samples.function_in(with_fields)).plan.reach
-  expect reach is not none and reach == planner.plan_for(samples.function_in(with_pairs)).plan.reach
+  reach = samples.plan_in(with_fields).plan.reach
+  expect reach is not none and reach == samples.plan_in(with_pairs).plan.reach
 }
 
 test "a number that only says where the recursion ends can't be a computed field either" {

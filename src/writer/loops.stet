@@ -22,7 +22,7 @@ fn Writer.by_table_helpers(edit self, entry_test: Str) -> List<Helper> {
 }
 
 // Runs the call's own cell as far as its first recursive call. The plan may take no notice of a
-// limit, so a call that's far over one would otherwise wait for a huge table.
+// limit, so a call that's far over one would otherwise wait for a huge table. See limits.stet.
 fn Writer.limit_shortcut(edit self) -> Piece {
   (stopped, stop) = (@top_level_name("Stopped"), @names.fresh("stop"))
   source = """

@@ -1,26 +1,30 @@
-// Looks at the numbers that are written out in the file's constants. It only guides the choice of a
-// plan, since the looping version tests the real data at each call.
-import ./formula
-import ./linear
-import ./plan { SafePlan }
-import ./prover
-import ./syntax { Definition, Expr, Function }
-import ./variables { Place, Step }
+// Tells whether the numbers that are written out in the file rule out a plan, so that the planner
+// should keep a limit that the plan does without. Nothing rests on the answer being right, since
+// the looping version tests the real data at each call.
+import ../formula
+import ../linear
+import ../plan { SafePlan }
+import ../prover
+import ../syntax { Definition, Expr, Function }
+import ../variables { Place, Step }
 
-pub data Constants { function: read Function, file: [Definition] }
-
-// Whether they plainly don't meet the plan's "used when", so that its table would never be used.
-pub fn Constants.rule_out(self, safe: SafePlan) -> Bool {
+// Whether the file's constants plainly fail the plan's "used when", so that its table would never
+// be used.
+pub fn by_file(safe: SafePlan, function: Function, file: [Definition]) -> Bool {
+  constants = Constants { function, file }
   variables = safe.recursion.variables
-  variables.trusted().any(column => @values_at(column).any(value => is_never_whole(value)))
+  variables.trusted().any(column => constants.values_at(column).any(value => is_never_whole(value)))
     or safe.plan.assumptions.any(assumption => {
       [at] = assumption.variables()[..] else return false
       column = variables.role(at).column() else return false
-      least = @values_at(column).filter_map(value => value.as_whole()).min() else return false
+      least =
+        constants.values_at(column).filter_map(value => value.as_whole()).min() else return false
       is_least = formula.equal(linear.variable(at), linear.constant(least))
       prover.is_impossible(:all([assumption, is_least]))
     })
 }
+
+type Constants { function: read Function, file: [Definition] }
 
 // Those that can be seen, if the place is in a constant that's set just once.
 fn Constants.values_at(self, place: Place) -> List<Expr> {
