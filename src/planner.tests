@@ -1,5 +1,3 @@
-import ./comparison { Agreement, Trial }
-import ./runner { Run }
 import ./samples { listed, plan_in }
 import ./summary
 
@@ -43,9 +41,7 @@ test "a recursion in which nothing changes is refused" {
 
 // The order, the rows kept and "used when".
 fn described(source: Str) -> List<Text> {
-  answered = Run { ending: :returned("1"), calls: 2, missed_reads: 0 }
-  agreement = Agreement.of([Trial { input: "f(1)", original: answered, looping: answered }])
-  copy summary.lines(plan_in(source), agreement, [])[..3]
+  copy summary.report_on(plan_in(source), [summary.agreed])[..3]
 }
 
 // Each has a plan with no limit. `#` is a place to check one on `n`.

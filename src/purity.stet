@@ -51,7 +51,7 @@ pub fn is_data(module: Module, name: Str) -> Bool {
 
 // Returns the names of the top-level definitions that the function needs, including its own. Each
 // comes after those that it uses. `rows` are the row types that its arguments need.
-pub fn check(module: Module, function: Function, rows: [Text] = []) -> List<Text> {
+pub fn check(module: Module, function: Function, rows: [Text]) -> List<Text> {
   // A cache may come from `from functools import *`, whose names the reader lists.
   if module.definitions.first_where(
     each => each.names.has("*")

@@ -8,7 +8,11 @@ fn verdict(statements: Str, rest_of_file: Str = "") -> Text {
 
 fn verdict_on(file: Str) -> Text {
   module = samples.parse(file)
-  needs = check(module, definitions.recursive_function(module, "f")) catch Refusal(refusal) {
+  needs = check(
+    module,
+    definitions.recursive_function(module, "f"),
+    rows: [],
+  ) catch Refusal(refusal) {
     return "{refusal.line else 0}: {refusal.reason}"
   }
 

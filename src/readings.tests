@@ -133,7 +133,7 @@ fn evaluated(file: Str, inputs: [Text]) -> List<Text> {
 fn reading_of(file: Str) -> Recursion? {
   module = samples.parse(file)
   function = definitions.recursive_function(module, none)
-  _ = purity.check(module, function)
+  _ = purity.check(module, function, rows: [])
   var variables = (calls.analyze(function, Variables.new(["n", "tag"])) catch Refusal(refusal) {
     expect refusal.reason.ends_with("isn't known to be a whole number")
     return none

@@ -52,8 +52,8 @@ pub fn lines(
   safe: SafePlan,
   agreement: Agreement,
   left_out: [Given],
-  stand_ins: [Text] = [],
-  had_cache: Bool = false,
+  stand_ins: [Text],
+  had_cache: Bool,
 ) -> List<Text> {
   words = spelling_for(safe)
   order = safe.plan.loops.map(each => {

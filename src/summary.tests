@@ -2,14 +2,19 @@ import ./runner { Run }
 import ./samples { listed, plan_in }
 
 const answered = Run { ending: :returned("1"), calls: 2, missed_reads: 0 }
-const agreed = Trial { input: "f(1)", original: answered, looping: answered }
+pub const agreed = Trial { input: "f(1)", original: answered, looping: answered }
+
+// The summary for a function that has no cache, and was given no `--with`.
+pub fn report_on(safe: SafePlan, trials: [Trial]) -> List<Text> {
+  lines(safe, Agreement.of(copy trials), left_out: [], stand_ins: [], had_cache: false)
+}
 
 // How many times the summary says that cells are skipped. `«x»` is a call that asks for x,
 // kept within bounds so that any whole number has a plan.
 fn skip_warnings(body: Str) -> Int {
   calls = body.replace("«", "f(max(0, min(n - 1, ").replace("»", ")), p)")
   safe = plan_in("def f(n, p):| if n < 1: return 1| {calls}")
-  lines(safe, Agreement.of([agreed]), []).count(line => line.contains("skips cells"))
+  report_on(safe, [agreed]).count(line => line.contains("skips cells"))
 }
 
 const divisions = listed("""
@@ -70,7 +75,7 @@ test "the summary counts just the inputs that both finished, and names the first
   })
 
   safe = plan_in("def f(n): return n < 1 or f(n - 1)")
-  report = lines(safe, Agreement.of(trials + [agreed]), [])
+  report = report_on(safe, trials + [agreed])
   finished = 1 + outcomes.count(outcome => outcome is not :never_ends)
   telling = 1 + outcomes.count(outcome => outcome is :agrees)
   expect report[3].ends_with("all {finished} inputs, of which {telling} put the table to work")
