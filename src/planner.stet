@@ -36,10 +36,13 @@ fn plan_with_fewest_limits(function: Function, found: [Limit], file: [Definition
 
   var safe = plan_as_written(function), ignored = List<Limit>()
   for limit in found {
-    leaner = plan_without(function, ignored + [limit]) else continue
-    if not ruled_out.by_file(leaner, function, file) or ruled_out.by_file(safe, function, file) {
-      ignored.push(limit)
+    ignored.push(limit)
+    if plan_without(function, ignored) is some(leaner)
+        and (not ruled_out.by_file(leaner, function, file)
+          or ruled_out.by_file(safe, function, file)) {
       safe = leaner
+    } else {
+      _ = ignored.pop()
     }
   }
 
