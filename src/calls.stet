@@ -61,20 +61,20 @@ pub fn analyze(function: Function, take variables: Variables) -> Recursion {
 }
 
 fn follow(function: Function, take variables: Variables) -> Recursion {
-  var path = Trail {}, dimension: Size = 0
-  for name in locals.set_by(function.body) { path.values[name] = :unknown }
-  for (name, imported) in function.imports {
-    if library.is_module(imported) { path.values[name] = :unknown }  // `math.inf` isn't a field.
+  var trail = Trail {}, dimension: Size = 0
+  for name in locals.set_by(function.body) { trail.values[name] = :unknown }
+  for (name, path) in function.imports {
+    if library.is_module(path) { trail.values[name] = :unknown }  // `math.inf` isn't a field.
   }
 
   changing = locals.changing_parameters(function)
   for name in changing {
-    path.values[name] = :number(linear.variable(dimension))
+    trail.values[name] = :number(linear.variable(dimension))
     dimension += 1
   }
 
   var walker = Walker { function, changing, variables }
-  _ = walker.block(function.body, path)
+  _ = walker.block(function.body, trail)
   Recursion { variables: walker.variables, sites: walker.sites }
 }
 
@@ -106,27 +106,27 @@ type Walker {
   sites: List<Site> = [],
 }
 
-fn Walker.bind(edit self, target: Expr, value: Value, edit path: Trail) {
+fn Walker.bind(edit self, target: Expr, value: Value, edit trail: Trail) {
   match target {
-    :variable(name) => path.values[name] = value
+    :variable(name) => trail.values[name] = value
     :display(_, parts, _) if not parts.any(part => part is :starred(_)) => {
       if value is :fixed(place) { @variables.note_unpacked(place) }
-      for position, part in parts { @bind(part, value.part(position), edit path) }
+      for position, part in parts { @bind(part, value.part(position), edit trail) }
     }
-    else => path.forget(locals.names_in(target))
+    else => trail.forget(locals.names_in(target))
   }
 }
 
 // Returns what's known after the statements, or none if their end can't be reached.
-fn Walker.block(edit self, statements: [Statement], take path: Trail) -> Trail? {
-  for statement in statements { path = try @statement(statement, path) }
-  path
+fn Walker.block(edit self, statements: [Statement], take trail: Trail) -> Trail? {
+  for statement in statements { trail = try @statement(statement, trail) }
+  trail
 }
 
-fn Walker.statement(edit self, statement: Statement, take path: Trail) -> Trail? {
+fn Walker.statement(edit self, statement: Statement, take trail: Trail) -> Trail? {
   match statement.action {
     :assign(targets, source) => {
-      var value = @value(source, path)
+      var value = @value(source, trail)
 
       // A list that's changed later won't keep its items, under any of its names.
       will_change = targets.any(target => {
@@ -135,38 +135,38 @@ fn Walker.statement(edit self, statement: Statement, take path: Trail) -> Trail?
 
       if will_change and value is not :number(_) { value = :unknown }
       for target in targets {
-        @visit_target(target, path)
-        @bind(target, value, edit path)
+        @visit_target(target, trail)
+        @bind(target, value, edit trail)
       }
     }
     :update(target, operator, change) =>
-      @bind(target, @value(:binary(operator, target, change), path), edit path)
+      @bind(target, @value(:binary(operator, target, change), trail), edit trail)
     :branch(test, if_true, if_false) => {
-      outcomes = @test(test, path)
+      outcomes = @test(test, trail)
       ends = [
-        @block(if_true, path.given(outcomes.if_true)),
-        @block(if_false, path.given(outcomes.if_false)),
+        @block(if_true, trail.given(outcomes.if_true)),
+        @block(if_false, trail.given(outcomes.if_false)),
       ]
       return match ends {
-        [some(first), some(second)] => @rejoin(path, [first, second])
+        [some(first), some(second)] => @rejoin(trail, [first, second])
         [first, second] => first else second
       }
     }
-    :for_each(_, _, _, _) => @for_statement(statement, edit path)
-    :evaluate(expression) => _ = @value(expression, path)
+    :for_each(_, _, _, _) => @for_statement(statement, edit trail)
+    :evaluate(expression) => _ = @value(expression, trail)
     :give_back(_) | :stop(_) => {
-      for expression in statement.expressions() { _ = @value(expression, path) }
+      for expression in statement.expressions() { _ = @value(expression, trail) }
       return none
     }
     :unsupported(_) => panic("the check for side effects comes first, and refuses this")
   }
 
-  path
+  trail
 }
 
 // A target such as `row[f(n - 1)]` can hold calls too. Its other parts may be set before them.
-fn Walker.visit_target(edit self, target: Expr, path: Trail) {
-  var unsure = copy path
+fn Walker.visit_target(edit self, target: Expr, trail: Trail) {
+  var unsure = copy trail
   unsure.forget(locals.names_in(target))
   _ = @value(target, unsure)
 }
@@ -204,15 +204,15 @@ fn Walker.joined(edit self, values: [Value], edit cases: [List<Formula>]) -> Val
   :number(chosen)
 }
 
-fn Walker.record_call(edit self, call: Call, path: Trail) {
-  for part in Expr.call(call).children() { _ = @value(part, path) }
+fn Walker.record_call(edit self, call: Call, trail: Trail) {
+  for part in Expr.call(call).children() { _ = @value(part, trail) }
 
   var target = List<Linear>()
   for position, parameter in @function.parameters {
     if not @changing.has(parameter.name) { continue }
     argument = locals.argument(call, position, parameter)
       else parameter.whole_default().map(number => Expr.whole(number))
-    value = if argument is some(given) { @value(given, path) } else { :unknown }
+    value = if argument is some(given) { @value(given, trail) } else { :unknown }
     number = @number(value) else fail Refusal {
       line: call.line,
       reason: "no provable filling order: `{call.source}` changes `{parameter.name}` to something that isn't known to be a whole number",
@@ -221,7 +221,7 @@ fn Walker.record_call(edit self, call: Call, path: Trail) {
     target.push(number)
   }
 
-  mentioned = Formula.all(path.facts).variables() + target.flat_map(sum => sum.variables())
-  condition: Formula = :all(@variables.definitions(mentioned) + path.facts)
+  mentioned = Formula.all(trail.facts).variables() + target.flat_map(sum => sum.variables())
+  condition: Formula = :all(@variables.definitions(mentioned) + trail.facts)
   @sites.push(Site { line: call.line, column: call.column, source: call.source, condition, target })
 }

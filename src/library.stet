@@ -1,7 +1,7 @@
 // What's known about Python's standard library. A path is a name as it's imported, such as `math`
 // or `math.inf`.
 
-pub const exact_numbers = ["decimal.Decimal", "fractions.Fraction"]
+pub const exact_number_paths = ["decimal.Decimal", "fractions.Fraction"]
 
 const roundings = ["05UP", "CEILING", "DOWN", "FLOOR", "HALF_DOWN", "HALF_EVEN", "HALF_UP", "UP"]
 
@@ -13,7 +13,7 @@ pub fn is_harmless(path: Str) -> Bool {
   is_module(path)
     or path.starts_with("math.")
     or path == "sys.maxsize"
-    or exact_numbers.has(path)
+    or exact_number_paths.has(path)
     or is_rounding(path)
 }
 

@@ -141,7 +141,8 @@ fn is_new(value: Expr, function: Function) -> Bool {
     :choice(_, if_true, if_false) => is_new(if_true, function) and is_new(if_false, function)
     :call(Call { callee: :attribute(_, "copy" | "quantize"), .. }) => true
     :call(call) => call.callee.as_name() is some(name)
-      and (name is "list" | "set" | "dict" | "sorted" or function.exact_numbers().has(name))
+      and (name is "list" | "set" | "dict" | "sorted"
+        or function.exact_number_spellings().has(name))
     else => false
   }
 }
@@ -163,7 +164,8 @@ pub fn numbers(function: Function, whole_parameters: [Text]) -> Set<Text> {
   }
 
   modules = function.imports.filter(((_, path)) => path is "math" | "sys").map(((name, _)) => name)
-  var names = Set.of(settings.map(binding => binding.name) + modules + function.exact_numbers())
+  var names =
+    Set.of(settings.map(binding => binding.name) + modules + function.exact_number_spellings())
   while settings.first_where(binding => {
     names.has(binding.name) and not (binding.value is some(value) and is_number(value, names))
   }) is some(other) {

@@ -4,7 +4,7 @@ import ./library
 
 pub type Operator = add | subtract | multiply | floor_divide | modulo | shift_right | other
 pub type Relation = equal | unequal | less | at_most | greater | at_least | member | not_member
-pub type Container = tuple | list | set | dict | generator
+pub type CollectionKind = tuple | list | set | dict | generator
 
 pub type Expr =
   | whole(Int)
@@ -22,8 +22,9 @@ pub type Expr =
   | attribute(Expr, Text)
   | index(Expr, position: Expr)
   | slice(Expr, start: Expr?, stop: Expr?, step: Expr?)
-  | display(Container, List<Expr>, source: Text)  // A dict's items are its keys and its values.
-  | comprehension(Container, results: List<Expr>, List<Clause>)
+  // A dict's items are its keys and its values.
+  | display(CollectionKind, List<Expr>, source: Text)
+  | comprehension(CollectionKind, results: List<Expr>, List<Clause>)
   | key_function(parameter: Text, Expr)  // a lambda with one parameter
   | starred(Expr)
   | formatted(List<Expr>)
@@ -91,8 +92,8 @@ pub data Function {
 pub fn Function.is_cached(self) -> Bool { @cache_lines is not none }
 
 // Its ways to write `Decimal` and `Fraction`, such as `decimal.Decimal`.
-pub fn Function.exact_numbers(self) -> List<Text> {
-  @imports.flat_map(((name, path)) => library.exact_numbers.filter_map(wanted => {
+pub fn Function.exact_number_spellings(self) -> List<Text> {
+  @imports.flat_map(((name, path)) => library.exact_number_paths.filter_map(wanted => {
     if wanted == path or wanted.starts_with("{path}.") { name + wanted[path.size..] } else { none }
   }))
 }

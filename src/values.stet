@@ -10,8 +10,8 @@ import ./syntax { Definition, Expr, Function, Module }
 
 pub data BadOption { message: Text }
 
-// The runner provides these, so the file needn't import them.
-const exact_numbers = [("Decimal", "decimal.Decimal"), ("Fraction", "fractions.Fraction")]
+// The runner provides these, so the file needn't import them. Each has its name and its path.
+const provided_types = [("Decimal", "decimal.Decimal"), ("Fraction", "fractions.Fraction")]
 
 fn bad_value(given: Given, problem: Str) -> BadOption {
   BadOption { message: "--with {given.name}={given.source}: {problem}" }
@@ -83,7 +83,7 @@ fn read_one(text: Str, module: Module, function: Function) -> Given {
   [definition] = parsed.definitions[..] else fail bad
   ([name], :constant(value)) = (definition.names[..], definition.meaning) else fail bad
   source = definition.source.strip_prefix("{name} = ") else fail bad
-  if not value.is_literal(exact_numbers.map(each => copy each.0) + row_types(module)) {
+  if not value.is_literal(provided_types.map(each => copy each.0) + row_types(module)) {
     for called in called_names(value) {
       if module.class_named(called)?.problem is some(problem) {
         fail BadOption { message: "--with {text}: `{called}` {problem}, so it isn't a row type" }
@@ -125,7 +125,7 @@ pub fn Values.try_out(self, original: Version) {
   tried = @arguments + @stand_ins
   if tried.is_empty() { return }
   for definition in original.definitions() {
-    for (name, path) in exact_numbers {
+    for (name, path) in provided_types {
       is_other = definition.names.has(name)
         and definition.meaning is not :class(_)
         and definition.meaning != :imported(path)

@@ -16,54 +16,54 @@ fn Walker.numbers(edit self, values: [Value]) -> List<Linear>? {
   sums
 }
 
-fn Walker.values(edit self, expressions: [Expr], path: Trail) -> List<Value> {
-  expressions.map(expression => @value(expression, path))
+fn Walker.values(edit self, expressions: [Expr], trail: Trail) -> List<Value> {
+  expressions.map(expression => @value(expression, trail))
 }
 
-fn Walker.value(edit self, expression: Expr, path: Trail) -> Value {
+fn Walker.value(edit self, expression: Expr, trail: Trail) -> Value {
   match expression {
     :whole(number) => :number(constant(number))
-    :variable(name) => path.value(name)
-    :negative(inner) => @value(:binary(:subtract, :whole(0), copy inner), path)
+    :variable(name) => trail.value(name)
+    :negative(inner) => @value(:binary(:subtract, :whole(0), copy inner), trail)
     :binary(operator, left, right) => {
-      some([a, b]) = @numbers([@value(left, path), @value(right, path)]) else return :unknown
+      some([a, b]) = @numbers([@value(left, trail), @value(right, trail)]) else return :unknown
       @arithmetic(operator, a, b)
     }
     :all_of(_) | :any_of(_) => {
-      _ = @test(expression, path)
+      _ = @test(expression, trail)
       :unknown
     }
     :choice(test, if_true, if_false) => {
-      outcomes = @test(test, path)
+      outcomes = @test(test, trail)
       values = [
-        @value(if_true, path.given(outcomes.if_true)),
-        @value(if_false, path.given(outcomes.if_false)),
+        @value(if_true, trail.given(outcomes.if_true)),
+        @value(if_false, trail.given(outcomes.if_false)),
       ]
       @one_of(values, [[outcomes.if_true], [outcomes.if_false]])
     }
-    :call(call) => @call(call, path)
+    :call(call) => @call(call, trail)
     :attribute(owner, name) => {
-      :fixed(place) = @value(owner, path) else return :unknown
+      :fixed(place) = @value(owner, trail) else return :unknown
       :fixed(place.then(:field(name)))
     }
-    :index(container, position) => @subscript(@value(container, path), position, path)
+    :index(container, position) => @subscript(@value(container, trail), position, trail)
     :display(:tuple | :list, parts, _) if not parts.any(part => part is :starred(_)) => {
-      :items(@values(parts, path))
+      :items(@values(parts, trail))
     }
-    :display(:dict | :set, _, source) if expression.is_literal(@function.exact_numbers()) =>
-      :fixed(Place { root: source })
+    :display(:dict | :set, _, source)
+      if expression.is_literal(@function.exact_number_spellings()) => :fixed(Place { root: source })
     :comprehension(_, _, _) => {
-      _ = @item(expression, path)
+      _ = @item(expression, trail)
       :unknown
     }
     :key_function(parameter, body) => {
-      var inner = copy path
+      var inner = copy trail
       inner.forget([parameter])
       _ = @value(body, inner)
       :unknown
     }
     else => {
-      _ = @values(expression.children(), path)
+      _ = @values(expression.children(), trail)
       :unknown
     }
   }
@@ -140,8 +140,8 @@ fn Walker.remainder(edit self, dividend: Linear, divisor: Linear) -> Linear? {
   )
 }
 
-fn Walker.subscript(edit self, container: Value, position: Expr, path: Trail) -> Value {
-  index = @value(position, path)
+fn Walker.subscript(edit self, container: Value, position: Expr, trail: Trail) -> Value {
+  index = @value(position, trail)
   known = if index is :number(sum) { sum.as_constant() } else { none }
   match container {
     :fixed(_) | :items(_) if known is some(at) => container.part(at)
@@ -153,24 +153,24 @@ fn Walker.subscript(edit self, container: Value, position: Expr, path: Trail) ->
 }
 
 // purity.stet has made sure that these names mean what Python means by them.
-fn Walker.call(edit self, call: Call, path: Trail) -> Value {
+fn Walker.call(edit self, call: Call, trail: Trail) -> Value {
   if call.callee == :variable(@function.name) {
-    @record_call(call, path)
+    @record_call(call, trail)
     return :unknown
   }
 
   // A key function is only called with the items of what's being searched or sorted.
   if (call.callee, call.arguments[..], call.keywords[..])
       is (:variable(_), [source], [("key", :key_function(name, body))]) {
-    var inner = copy path
-    @enter_loop(:variable(name), @item(source, path), edit inner)
+    var inner = copy trail
+    @enter_loop(:variable(name), @item(source, trail), edit inner)
     _ = @value(body, inner)
     return :unknown
   }
 
-  _ = @value(call.callee, path)
-  for (_, keyword) in call.keywords { _ = @value(keyword, path) }
-  arguments = @values(call.arguments, path)
+  _ = @value(call.callee, trail)
+  for (_, keyword) in call.keywords { _ = @value(keyword, trail) }
+  arguments = @values(call.arguments, trail)
   :variable(name) = call.callee else return :unknown
   if not call.keywords.is_empty() { return :unknown }
   if name == "len" and arguments is [container] { return :number(@size(container)) }
@@ -225,40 +225,46 @@ fn all_true(parts: [Outcomes]) -> Outcomes {
   }
 }
 
-fn Walker.test(edit self, expression: Expr, path: Trail) -> Outcomes {
+fn Walker.test(edit self, expression: Expr, trail: Trail) -> Outcomes {
   match expression {
-    :opposite(inner) => @test(inner, path).flipped()
-    :any_of(parts) => @test(:all_of(parts.map(part => :opposite(copy part))), path).flipped()
+    :opposite(inner) => @test(inner, trail).flipped()
+    :any_of(parts) => @test(:all_of(parts.map(part => :opposite(copy part))), trail).flipped()
     :all_of(parts) => {
       // Each part only runs if those before it passed.
-      var inner = copy path
+      var inner = copy trail
       all_true(parts.map(part => {
         outcomes = @test(part, inner)
         inner.facts.push(outcomes.if_true)
         outcomes
       }))
     }
-    :compare(relation, left, right) => @compare(relation, left, right, path)
+    :compare(relation, left, right) => @compare(relation, left, right, trail)
     else => {
-      number = @number(@value(expression, path)) else return Outcomes {}
+      number = @number(@value(expression, trail)) else return Outcomes {}
       exactly(formula.unequal(number, constant(0)))
     }
   }
 }
 
-fn Walker.compare(edit self, relation: Relation, left: Expr, right: Expr, path: Trail) -> Outcomes {
+fn Walker.compare(
+  edit self,
+  relation: Relation,
+  left: Expr,
+  right: Expr,
+  trail: Trail,
+) -> Outcomes {
   match relation {
-    :equal => @equality(@value(left, path), @value(right, path))
+    :equal => @equality(@value(left, trail), @value(right, trail))
     :at_least => {
-      some([a, b]) = @numbers([@value(left, path), @value(right, path)]) else return Outcomes {}
+      some([a, b]) = @numbers([@value(left, trail), @value(right, trail)]) else return Outcomes {}
       exactly(:at_least(a, b))
     }
-    :member => @membership(left, right, path)
-    :unequal => @compare(:equal, left, right, path).flipped()
-    :less => @compare(:at_least, left, right, path).flipped()
-    :at_most => @compare(:at_least, right, left, path)
-    :greater => @compare(:less, right, left, path)
-    :not_member => @compare(:member, left, right, path).flipped()
+    :member => @membership(left, right, trail)
+    :unequal => @compare(:equal, left, right, trail).flipped()
+    :less => @compare(:at_least, left, right, trail).flipped()
+    :at_most => @compare(:at_least, right, left, trail)
+    :greater => @compare(:less, right, left, trail)
+    :not_member => @compare(:member, left, right, trail).flipped()
   }
 }
 

@@ -1,7 +1,7 @@
 """Copies ast's functions, statements and expressions into the types of syntax.stet."""
 import ast
 
-from stet import Action, Call, Clause, Container, Expr, Function, Operator, Parameter, Relation, Statement
+from stet import Action, Call, Clause, CollectionKind, Expr, Function, Operator, Parameter, Relation, Statement
 
 OPERATORS = {
     ast.Add: Operator.add, ast.Sub: Operator.subtract, ast.Mult: Operator.multiply,
@@ -12,9 +12,10 @@ RELATIONS = {
     ast.LtE: Relation.at_most, ast.Gt: Relation.greater, ast.GtE: Relation.at_least,
     ast.In: Relation.member, ast.NotIn: Relation.not_member,
 }
-CONTAINERS = {
-    ast.Tuple: Container.tuple, ast.List: Container.list, ast.Set: Container.set,
-    ast.ListComp: Container.list, ast.SetComp: Container.set, ast.GeneratorExp: Container.generator,
+COLLECTION_KINDS = {
+    ast.Tuple: CollectionKind.tuple, ast.List: CollectionKind.list, ast.Set: CollectionKind.set,
+    ast.ListComp: CollectionKind.list, ast.SetComp: CollectionKind.set,
+    ast.GeneratorExp: CollectionKind.generator,
 }
 UNSUPPORTED = {
     ast.Global: "`global`, to change a variable outside it",
@@ -172,13 +173,13 @@ def expression(node):
         case ast.Subscript():
             return Expr.index(expression(node.value), expression(node.slice))
         case ast.Tuple() | ast.List() | ast.Set():
-            return Expr.display(CONTAINERS[type(node)], expressions(node.elts), ast.unparse(node))
+            return Expr.display(COLLECTION_KINDS[type(node)], expressions(node.elts), ast.unparse(node))
         case ast.Dict():
-            return Expr.display(Container.dict, expressions(node.keys + node.values), ast.unparse(node))
+            return Expr.display(CollectionKind.dict, expressions(node.keys + node.values), ast.unparse(node))
         case ast.ListComp() | ast.SetComp() | ast.GeneratorExp():
-            return Expr.comprehension(CONTAINERS[type(node)], [expression(node.elt)], clauses(node))
+            return Expr.comprehension(COLLECTION_KINDS[type(node)], [expression(node.elt)], clauses(node))
         case ast.DictComp():
-            return Expr.comprehension(Container.dict, expressions([node.key, node.value]), clauses(node))
+            return Expr.comprehension(CollectionKind.dict, expressions([node.key, node.value]), clauses(node))
         case ast.Lambda(args=ast.arguments([], [parameter], None, [], [], None, [])):
             return Expr.key_function(parameter.arg, expression(node.body))
         case ast.Starred():
