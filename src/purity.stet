@@ -79,9 +79,16 @@ type Checker {
   needed: List<Text> = [],  // These include what makes a row type, which no other code may use.
   used_as_code: List<Text> = [],  // A stand-in would be no use for these.
 
-  held: List<Text> = [],                // what's used as a value, and may be a function or a module
+  held: List<Held> = [],
   methods: List<(Text, Refusal)> = [],  // those that are called, and what to say if one's a field
 }
+
+// Code that's kept as a value, and so could end up in a field.
+type Held =
+  | named(Text)           // a builtin, or one of the file's functions or classes
+  | imported(path: Text)  // a module, or a function or a class from one
+  | method(Text)          // what `x.get` gives, say, if `x` isn't a row
+  | some_class            // what `type(x)` gives
 
 // Adds to a refusal from what was being checked at the time.
 fn Checker.explained(self, take refusal: Refusal, function: Function) -> Refusal {
@@ -106,10 +113,14 @@ fn Checker.explained(self, take refusal: Refusal, function: Function) -> Refusal
 fn Checker.require_no_field_is_called(self) {
   fields = @needed.filter_map(name => @module.class_named(name)).flat_map(class => class.members)
   for (name, refusal) in @methods {
-    if fields.has(name) and @held.any(other => other != name) { fail refusal }
+    // Any read of the field counts as holding the method, which this call has been checked as. A
+    // helper of that name is let off too, and has passed the check itself.
+    could_be_other_code = @held.any(each => each != :method(name) and each != :named(name))
+    if fields.has(name) and could_be_other_code { fail refusal }
   }
 
-  if @held.has("sys") and not fields.is_empty() {
+  // A helper or a class that's only named `sys` is taken for the module.
+  if @held.any(each => each is :imported("sys") | :named("sys")) and not fields.is_empty() {
     fail Refusal { reason: "`sys` is held in a value, so reading a field could have side effects" }
   }
 }
@@ -201,7 +212,7 @@ fn Checker.field(edit self, name: Str, scope: Scope) {
 
   // On anything but a row, such a name gives a method.
   if name == "get" or locals.is_changing_method(name) or other_changing_methods.has(name) {
-    @held.push(name)
+    @held.push(:method(name))
   }
 
   if classes.any(each => @checked.has(each) or @checking.has(each)) { return }
@@ -293,14 +304,22 @@ fn Checker.expression(edit self, expression: Expr, scope: Scope) {
     :unsupported(what) => fail scope.refuse("uses {what}")
     :variable(name) => if not scope.locals.has(name) {
       @global(name, scope.line)
-      if not is_data(@module, name) { @held.push(@module_named(expression, scope) else name) }
+      if not is_data(@module, name) {
+        @held.push(
+          if @module_named(expression, scope) is some(path) {
+            :imported(path)
+          } else {
+            :named(name)
+          }
+        )
+      }
     }
     :attribute(owner, name) => if @module_named(owner, scope) is none {
       @expression(owner, scope)
       @field(name, scope)
     } else {
       path = @module_member(owner, name, scope)
-      if library.is_code(path) { @held.push(path) }
+      if library.is_code(path) { @held.push(:imported(path)) }
     }
     :call(Call { callee: :variable(name), .. }) if iterator_makers.has(name) =>
       fail stored_iterator(scope)
@@ -409,7 +428,7 @@ fn Checker.function_named(edit self, callee: Expr, scope: Scope) {
           and definitions.find(@module, name)?.meaning is not some(:constant(_) | :stand_in(_)) => {
       @used_as_code.push(name)
       @global(name, scope.line)
-      if name == "type" { @held.push(name) }
+      if name == "type" { @held.push(:some_class) }
     }
     :attribute(owner, name) if @module_named(owner, scope) is not none => {
       _ = @module_member(owner, name, scope)

@@ -395,6 +395,15 @@ test "a field may have the name of a method that's also used" {
   expect verdict("Row(p.count(1), p.items()).count + p.items", file) == "needs namedtuple Row f"
 }
 
+test "a method with a field's name can't be called if other code is kept in a value" {
+  file =
+    makers + "Row = namedtuple('Row', 'count get')|import math|def g(x): pass|def count(x): pass"
+  held = each("g", "len", "Row", "math", "math.floor", "p.get", "type(p)")
+  expect verdict("Row({held}, 1)| p.count(1)", file).contains("may call the field `.count`")
+  expect verdict(each("Row(p.get, 1)| p.get(1)", "Row(count, 1)| p.count(1)"), file)
+    .starts_with("needs")
+}
+
 test "a stand-in is only advised where it would help" {
   (code, file) = each(
     ("m.PRICES", "import prices as m"),
